@@ -1,10 +1,11 @@
-// Groups birdsong syllables by k-means.
+// Groups birdsong syllables by k-means. The same syllables and seed give the same repertoire on any
+// number of threads.
 
 pub module
 
 import ./core/geometry
-
-pub type Coordinate = geometry.Coordinate
+import ./core/rounds
+import ./core/seeding
 
 // Four features, each from 0 to 255, such as duration, pitch, sweep and noisiness. They have equal
 // weight, so scale them first.
@@ -12,5 +13,42 @@ pub type Syllable = geometry.Syllable
 
 // The same four features, each multiplied by `steps_per_unit`.
 pub type Centre = geometry.Point
+pub type Coordinate = geometry.Coordinate
 
 pub const steps_per_unit = geometry.steps_per_unit
+
+pub type Repertoire = rounds.Repertoire
+
+pub type ClusterCount = Int where 1 <= it <= geometry.max_clusters
+pub type ThreadCount = Int where it >= 1
+
+pub data Options {
+  clusters: ClusterCount = 12,
+  seed: Int = 0,
+  max_rounds: Size = 50,
+  threads: ThreadCount? = none,  // The most threads to use. By default there's one for each core.
+}
+
+pub data NoSyllables {}
+
+NoSyllables is Shown {
+  fn text(self) -> Text { "there are no syllables to cluster" }
+}
+
+// Less work than this isn't worth handing to a thread.
+const min_share_size = 1 << 16
+
+pub fn cluster(syllables: [Syllable], options: Options = Options {}) -> Repertoire
+    fails NoSyllables {
+  if syllables.is_empty() { fail NoSyllables {} }
+  start = seeding.starting_centres(syllables, options.clusters, options.seed)
+  rounds.run(syllables, start, options.max_rounds, share_size(syllables.size, options.threads))
+}
+
+// A share is done by one thread, so limiting the shares limits the threads.
+fn share_size(count: Size, threads: ThreadCount?) -> Size {
+  claim result >= 1
+  claim if threads is some(limit) { result * limit >= count }
+
+  if threads is some(limit) { max(min_share_size, count.ceil_div(limit)) } else { min_share_size }
+}

@@ -1,0 +1,58 @@
+import random
+import ../tests/compare { answer_of, plain_centres }
+import ../tests/plain
+
+fn expect_plain_answer(syllables: [Syllable], start: [Point], max_rounds: Size, share_size: Size) {
+  expected = plain.k_means(syllables, plain_centres(start), max_rounds)
+  expect answer_of(run(syllables, start, max_rounds, share_size)) == expected
+}
+
+// Each feature is one of `levels` evenly spaced values from 0 to 255, so few levels give many ties.
+fn on_grid(count: Size, levels: Int, edit rng: random.Rng) -> List<Syllable> {
+  List.filled_by(count, _ => {
+    var syllable: Syllable = [0; 4]
+    for edit feature in syllable { feature = u8(rng.below(levels) * (255 / (levels - 1))) }
+    syllable
+  })
+}
+
+type Few = Int where 1 <= it <= 20
+type ShareSize = Int where 1 <= it <= 300
+type OtherCentres = List<Point> where it.size < 256
+
+test "any syllables and centres get the plain answer" (
+  syllables: List<Syllable>,
+  first: Point,
+  rest: OtherCentres,
+  max_rounds: u8,
+  share_size: Few,
+) {
+  expect_plain_answer(syllables, [first] + rest, max_rounds, share_size)
+}
+
+test "syllables with many ties get the plain answer" (
+  seed: Int,
+  clusters: Few,
+  share_size: ShareSize,
+) {
+  var rng = random.new(seed)
+  levels = [2, 3, 4, 256][rng.below(4)]
+  syllables = on_grid(rng.below(400), levels, edit rng)
+  expect_plain_answer(syllables, on_grid(clusters, levels, edit rng).map(point_of), 20, share_size)
+}
+
+test "every label can be used" {
+  var rng = random.new(3)
+  syllables = on_grid(700, 256, edit rng)
+  expect_plain_answer(syllables, syllables[..each(1, 16, 17, 256)].map(point_of), 4, 500)
+}
+
+test "an empty cluster keeps its centre, and can win syllables later" {
+  syllables: List<Syllable> = [[10, 0, 0, 0], [90, 0, 0, 0]]
+  start = [point_of([10, 0, 0, 0]), point_of([10, 0, 0, 0]), point_of([0, 0, 0, 255])]
+  expect run(syllables, start, 0, 1).sizes == [2, 0, 0]
+
+  found = run(syllables, start, 9, 1)
+  expect found.labels == [1, 0]
+  expect found.centres[2] == start[2]
+}
