@@ -2,7 +2,8 @@
 // sums, which are merged when the round ends.
 
 import parallel
-import ./geometry { Point, Syllable, nearest, point_of }
+import ./geometry { Point, Syllable }
+import ./measuring
 import ./moves { Moves }
 import ./tally { Tally }
 
@@ -60,12 +61,11 @@ fn label_share(
   edit labels: [u8],
 ) -> Moves {
   var moves = Moves.new(centres.size)
-  for at, syllable in syllables {
-    label = nearest(point_of(syllable), centres)
-    if not is_first { moves.leave(labels[at], syllable) }
-    moves.join(label, syllable)
-    labels[at] = label
+  if not is_first {
+    for at, syllable in syllables { moves.leave(labels[at], syllable) }
   }
 
+  measuring.measure(syllables, centres, edit labels)
+  for at, syllable in syllables { moves.join(labels[at], syllable) }
   moves
 }

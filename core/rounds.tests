@@ -1,4 +1,5 @@
 import random
+import ./geometry { point_of }
 import ../tests/compare { answer_of, plain_centres }
 import ../tests/plain
 

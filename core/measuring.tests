@@ -1,0 +1,21 @@
+import random
+
+fn expect_nearest(syllables: [Syllable], centres: [Point]) {
+  var labels = List.filled(syllables.size, u8(99))
+  measure(syllables, centres, edit labels)
+  expect labels == syllables.map(syllable => nearest(point_of(syllable), centres))
+}
+
+test "whole rows and the last few are all measured" {
+  var rng = random.new(1)
+  syllables: List<Syllable> = List.filled_by(50, _ => u32.wrap(rng.next()).le_bytes())
+  expect_nearest(syllables[..each(0, 1, 15, 16, 17, 50)], syllables[..7].map(point_of))
+}
+
+test "the corners are measured without overflow, and their ties go to the lowest label" {
+  corners: List<Syllable> = List.filled_by(16, i => {
+    [u8(i % 2 * 255), u8(i / 2 % 2 * 255), u8(i / 4 % 2 * 255), u8(i / 8 * 255)]
+  })
+
+  expect_nearest(corners, [point_of(corners[each(0..16)]), point_of(corners[each(0..16)])])
+}
