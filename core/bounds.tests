@@ -1,0 +1,22 @@
+// A float is most likely to round the wrong way beside a perfect square.
+test "roots are rounded outward, by at most a step, at every perfect square" {
+  for root in 1..=max_distance {
+    square = i32(root * root)
+    expect lower_bound(square) == root and upper_bound(square) == root + 1
+    expect lower_bound(square - 1) < root <= upper_bound(square - 1)
+  }
+}
+
+test "a label's rivals don't include its own centre" {
+  before: List<Point> = [[0, 0, 0, 0], [50, 0, 0, 0], [99, 0, 0, 0]]
+  after: List<Point> = [[0, 30, 40, 1], [50, 1, 1, 0], [99, 0, 0, 0]]
+  expect drift_of(0, before, after) == Drift { own: 51, rival: 2 }
+  expect drift_of(1, before, after) == Drift { own: 2, rival: 51 }
+  expect drift_of(2, before, after) == Drift { own: 0, rival: 51 }
+}
+
+test "bounds stop at the ends of their range" {
+  expect loosened(65_000, 100, Drift { own: 1000, rival: 1000 }) == (65_535, 0)
+}
+
+test "a possible tie is in doubt" { expect is_in_doubt(7, 7) and not is_in_doubt(7, 8) }
