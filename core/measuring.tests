@@ -1,9 +1,15 @@
 import random
+import ./geometry { squared_distance }
 
 fn expect_nearest(syllables: [Syllable], centres: [Point]) {
   var labels = List.filled(syllables.size, u8(99))
-  measure(syllables, centres, edit labels)
+  var uppers = List.filled(syllables.size, u16(0)), lowers = List.filled(syllables.size, u16(0))
+  measure(syllables, centres, edit labels, edit uppers, edit lowers)
   expect labels == syllables.map(syllable => nearest(point_of(syllable), centres))
+  for at, syllable in syllables {
+    squares = centres.map(centre => squared_distance(point_of(syllable), centre)).sorted()
+    expect uppers[at] == upper_bound(squares[0]) and lowers[at] == lower_bound(squares[1])
+  }
 }
 
 test "whole rows and the last few are all measured" {

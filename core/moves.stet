@@ -4,7 +4,7 @@
 import ./geometry { Syllable }
 import ./tally { Tally }
 
-pub type Moves { joined: List<Tally>, left: List<Tally> }
+pub type Moves { joined: List<Tally>, left: List<Tally>, pub measured: Size = 0 }
 
 pub fn Moves.new(clusters: Size) -> Moves {
   Moves { joined: List.filled(clusters, Tally.empty()), left: List.filled(clusters, Tally.empty()) }

@@ -1,5 +1,6 @@
 import random
 import ./geometry { point_of }
+import ../simulated
 import ../tests/compare { answer_of, plain_centres }
 import ../tests/plain
 
@@ -56,4 +57,18 @@ test "an empty cluster keeps its centre, and can win syllables later" {
   found = run(syllables, start, 9, 1)
   expect found.labels == [1, 0]
   expect found.centres[2] == start[2]
+}
+
+test "shares of several batches get the plain answer" {
+  syllables = simulated.song(5000, kinds: 5, seed: 2)
+  expect_plain_answer(syllables, syllables[..each(5, 17)].map(point_of), 6, each(2048, 4200))
+}
+
+test "most distances are skipped once the centres settle" {
+  syllables = simulated.song(2000, kinds: 4, seed: 2)
+  start = syllables[..4].map(point_of)
+  (early, late) = (run(syllables, start, 3, 2000), run(syllables, start, 50, 2000))
+  expect run(syllables, start, 0, 2000).measured == 2000
+  expect late.is_settled and late.rounds > early.rounds
+  expect late.measured - early.measured < 2000 * (late.rounds - early.rounds) / 2
 }

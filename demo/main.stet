@@ -45,6 +45,8 @@ fn print_repertoire(found: Repertoire) {
 
   outcome = if found.is_settled { "settled" } else { "still moving" }
   Console.print("{outcome} after {found.rounds.with_noun("round", "rounds")}")
+  skipped = 1.0 - F64(found.measured) / F64(found.labels.size * (found.rounds + 1))
+  Console.print("{(100.0 * skipped).to_fixed(1)}% of the distances were skipped")
   Console.print("labels' SHA-256: {codec.hex(sha256.sha256(found.labels))}")
 }
 

@@ -1,0 +1,146 @@
+// One thread's work in one round. The labels and both bounds are separate lists, so that each loads
+// straight into vectors.
+
+import masks
+import ./bounds { Drift, is_in_doubt, loosened }
+import ./geometry { Point, Syllable, max_clusters }
+import ./measuring { measure }
+import ./moves { Moves }
+
+// A batch and its scratch space fit in the fastest cache.
+const batch_size = 2048
+const lanes = 64
+
+// A table of this many u16s fits in one vector, where looking labels up is several times faster.
+const few_clusters = 16
+
+// Gives each syllable its first label and bounds.
+pub fn label(
+  syllables: [Syllable],
+  centres: [Point],
+  edit labels: [u8],
+  edit uppers: [u16],
+  edit lowers: [u16],
+) -> Moves {
+  var moves = Moves.new(centres.size)
+  measure(syllables, centres, edit labels, edit uppers, edit lowers)
+  for at, syllable in syllables { moves.join(labels[at], syllable) }
+  moves.measured = syllables.size
+  moves
+}
+
+// Brings the labels and bounds up to date after the centres have moved. Only the syllables whose
+// bounds leave their label in doubt are measured.
+pub fn relabel(
+  syllables: [Syllable],
+  centres: [Point],
+  drifts: [Drift],
+  edit labels: [u8],
+  edit uppers: [u16],
+  edit lowers: [u16],
+) -> Moves {
+  var moves = Moves.new(centres.size), doubts = Doubts {}
+  for start in 0..syllables.size by batch_size {
+    end = min(start + batch_size, syllables.size)
+    edit batch_labels = labels[start..end]
+    edit batch_uppers = uppers[start..end]
+    edit batch_lowers = lowers[start..end]
+    count = if drifts.size <= few_clusters {
+      loosen<few_clusters>(
+        drifts,
+        batch_labels,
+        edit batch_uppers,
+        edit batch_lowers,
+        edit doubts.places,
+      )
+    } else {
+      loosen<max_clusters>(
+        drifts,
+        batch_labels,
+        edit batch_uppers,
+        edit batch_lowers,
+        edit doubts.places,
+      )
+    }
+
+    batch = syllables[start..end]
+    for i, at in doubts.places[..count] { doubts.syllables[i] = batch[at] }
+    measure(
+      doubts.syllables[..count],
+      centres,
+      edit doubts.labels[..count],
+      edit doubts.uppers[..count],
+      edit doubts.lowers[..count],
+    )
+    for i, at in doubts.places[..count] {
+      batch_uppers[at] = doubts.uppers[i]
+      batch_lowers[at] = doubts.lowers[i]
+      if doubts.labels[i] != batch_labels[at] {
+        moves.leave(batch_labels[at], batch[at])
+        moves.join(doubts.labels[i], batch[at])
+        batch_labels[at] = doubts.labels[i]
+      }
+    }
+
+    moves.measured += count
+  }
+
+  moves
+}
+
+// A batch's doubtful syllables, packed together so that they fill the lanes.
+type Doubts {
+  places: [u16; batch_size] = [0; batch_size],
+  syllables: [Syllable; batch_size] = [[0; 4]; batch_size],
+  labels: [u8; batch_size] = [0; batch_size],
+  uppers: [u16; batch_size] = [0; batch_size],
+  lowers: [u16; batch_size] = [0; batch_size],
+}
+
+// Widens every bound by its label's drift. It lists the places that are then in doubt, and returns
+// how many there are.
+simd fn loosen<n>(
+  drifts: [Drift],
+  labels: [u8],
+  edit uppers: [u16],
+  edit lowers: [u16],
+  edit places: [u16; batch_size],
+) -> Size {
+  require drifts.size <= n, labels.size <= batch_size
+  require uppers.size == labels.size, lowers.size == labels.size
+
+  var own = [u16(0); n], rival = [u16(0); n]
+  for label, drift in drifts { (own[label], rival[label]) = (drift.own, drift.rival) }
+
+  var at: Size = 0, count: Size = 0
+  while at + lanes <= labels.size {
+    var upper = [u16(0); lanes], lower = [u16(0); lanes]
+    for k in 0..lanes {
+      // Every label is below n. The remainder shows the compiler that it's in the table.
+      label = Int(labels[at + k]) % n
+      drift = Drift { own: own[label], rival: rival[label] }
+      (upper[k], lower[k]) = loosened(uppers[at + k], lowers[at + k], drift)
+    }
+
+    for k in 0..lanes { uppers[at + k] = upper[k] }
+    for k in 0..lanes { lowers[at + k] = lower[k] }
+    var doubtful = masks.bitmask_x64(k => is_in_doubt(upper[k], lower[k]))
+    while doubtful != 0 {
+      places[count] = u16(at + masks.first_set_bit(doubtful))
+      count += 1
+      doubtful = masks.clear_first_set_bit(doubtful)
+    }
+
+    at += lanes
+  }
+
+  for place in at..labels.size {
+    (uppers[place], lowers[place]) = loosened(uppers[place], lowers[place], drifts[labels[place]])
+    if is_in_doubt(uppers[place], lowers[place]) {
+      places[count] = u16(place)
+      count += 1
+    }
+  }
+
+  count
+}
