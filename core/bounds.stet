@@ -4,25 +4,26 @@
 
 must only panic explicitly
 
-import ./geometry { Point, SquaredDistance, max_distance, squared_distance }
+import ./geometry { Point, max_distance, squared_distance }
 
 // A float only guesses the root. The guess is checked in integers, and if it's on the wrong side
-// the bound falls back to one that always holds.
-pub inline fn upper_bound(squared: SquaredDistance) -> u16 {
+// the bound falls back to one that always holds. These take any i32, since testing for a
+// SquaredDistance in each lane would cost up to a fifth of a run.
+pub inline fn upper_bound(squared: i32) -> u16 {
   claim Int(result) * result >= squared
 
   guess = guess_root(squared) + 1
-  u16(if guess * guess >= squared { guess } else { max_distance })
+  u16(if guess * guess >= squared { guess } else { 65_535 })
 }
 
-pub inline fn lower_bound(squared: SquaredDistance) -> u16 {
-  claim Int(result) * result <= squared
+pub inline fn lower_bound(squared: i32) -> u16 {
+  claim if squared >= 0 { Int(result) * result <= squared }
 
   guess = guess_root(squared)
   u16(if guess * guess <= squared { guess } else { 0 })
 }
 
-inline fn guess_root(squared: SquaredDistance) -> i32 {
+inline fn guess_root(squared: i32) -> i32 {
   claim 0 <= result <= max_distance
 
   i32(F32(squared).sqrt().to_int_clamped(0, max_distance))

@@ -10,6 +10,7 @@ import ./moves { Moves }
 // A batch and its scratch space fit in the fastest cache.
 const batch_size = 2048
 const lanes = 64
+const read_ahead = 1024
 
 // A table of this many u16s fits in one vector, where looking labels up is several times faster.
 const few_clusters = 16
@@ -42,36 +43,31 @@ pub fn relabel(
   var moves = Moves.new(centres.size), doubts = Doubts {}
   for start in 0..syllables.size by batch_size {
     end = min(start + batch_size, syllables.size)
+    batch = syllables[start..end]
     edit batch_labels = labels[start..end]
     edit batch_uppers = uppers[start..end]
     edit batch_lowers = lowers[start..end]
     count = if drifts.size <= few_clusters {
       loosen<few_clusters>(
         drifts,
+        batch,
         batch_labels,
         edit batch_uppers,
         edit batch_lowers,
-        edit doubts.places,
+        edit doubts,
       )
     } else {
       loosen<max_clusters>(
         drifts,
+        batch,
         batch_labels,
         edit batch_uppers,
         edit batch_lowers,
-        edit doubts.places,
+        edit doubts,
       )
     }
 
-    batch = syllables[start..end]
-    for i, at in doubts.places[..count] { doubts.syllables[i] = batch[at] }
-    measure(
-      doubts.syllables[..count],
-      centres,
-      edit doubts.labels[..count],
-      edit doubts.uppers[..count],
-      edit doubts.lowers[..count],
-    )
+    doubts.measure(count, batch, centres)
     for i, at in doubts.places[..count] {
       batch_uppers[at] = doubts.uppers[i]
       batch_lowers[at] = doubts.lowers[i]
@@ -97,14 +93,26 @@ type Doubts {
   lowers: [u16; batch_size] = [0; batch_size],
 }
 
+fn Doubts.measure(edit self, count: Size, batch: [Syllable], centres: [Point]) {
+  for i, at in @places[..count] { @syllables[i] = batch[at] }
+  measure(
+    @syllables[..count],
+    centres,
+    edit @labels[..count],
+    edit @uppers[..count],
+    edit @lowers[..count],
+  )
+}
+
 // Widens every bound by its label's drift. It lists the places that are then in doubt, and returns
 // how many there are.
 simd fn loosen<n>(
   drifts: [Drift],
+  syllables: [Syllable],
   labels: [u8],
   edit uppers: [u16],
   edit lowers: [u16],
-  edit places: [u16; batch_size],
+  edit doubts: Doubts,
 ) -> Size {
   require drifts.size <= n, labels.size <= batch_size
   require uppers.size == labels.size, lowers.size == labels.size
@@ -114,6 +122,13 @@ simd fn loosen<n>(
 
   var at: Size = 0, count: Size = 0
   while at + lanes <= labels.size {
+    // This loop mostly waits for memory. A row of bounds takes two cache lines.
+    labels.prefetch(at + read_ahead)
+    for half in 0..2 {
+      uppers.prefetch(at + read_ahead + half * lanes / 2)
+      lowers.prefetch(at + read_ahead + half * lanes / 2)
+    }
+
     var upper = [u16(0); lanes], lower = [u16(0); lanes]
     for k in 0..lanes {
       // Every label is below n. The remainder shows the compiler that it's in the table.
@@ -126,7 +141,9 @@ simd fn loosen<n>(
     for k in 0..lanes { lowers[at + k] = lower[k] }
     var doubtful = masks.bitmask_x64(k => is_in_doubt(upper[k], lower[k]))
     while doubtful != 0 {
-      places[count] = u16(at + masks.first_set_bit(doubtful))
+      place = at + masks.first_set_bit(doubtful)
+      syllables.prefetch(place)  // It's about to be measured.
+      doubts.places[count] = u16(place)
       count += 1
       doubtful = masks.clear_first_set_bit(doubtful)
     }
@@ -137,7 +154,7 @@ simd fn loosen<n>(
   for place in at..labels.size {
     (uppers[place], lowers[place]) = loosened(uppers[place], lowers[place], drifts[labels[place]])
     if is_in_doubt(uppers[place], lowers[place]) {
-      places[count] = u16(place)
+      doubts.places[count] = u16(place)
       count += 1
     }
   }
