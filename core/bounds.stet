@@ -5,6 +5,7 @@
 must only panic explicitly
 
 import ./geometry { Point, max_distance, squared_distance }
+import ./triangle { is_within }
 
 // A float only guesses the root. The guess is checked in integers, and if it's on the wrong side
 // the bound falls back to one that always holds. These take any i32, since testing for a
@@ -37,6 +38,10 @@ pub data Drift {
 
 pub fn drift_of(label: Size, before: [Point], after: [Point]) -> Drift {
   require label < before.size, after.size == before.size
+  claim is_within(before[label], after[label], result.own)
+  claim every other in 0..before.size {
+    other == label or is_within(before[other], after[other], result.rival)
+  }
 
   var rival: u16 = 0
   for other in 0..before.size {
@@ -50,6 +55,8 @@ pub fn drift_of(label: Size, before: [Point], after: [Point]) -> Drift {
 
 // This is exactly 0 for a centre that stayed put, so that it doesn't wear the bounds down.
 fn distance_moved(from: Point, to: Point) -> u16 {
+  claim is_within(from, to, result)
+
   if from == to { 0 } else { upper_bound(squared_distance(from, to)) }
 }
 
