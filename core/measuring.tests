@@ -25,3 +25,9 @@ test "the corners are measured without overflow, and their ties go to the lowest
 
   expect_nearest(corners, [point_of(corners[each(0..16)]), point_of(corners[each(0..16)])])
 }
+
+// The rival's squared distance is one less than 8,193 squared, which a float can't tell apart.
+test "a lower bound isn't rounded up to the next whole distance" {
+  expect lower_bound(8193 * 8193 - 1) < 8193
+  expect_nearest(List.filled(lanes + 1, [0; 4]), [[1, 0, 0, 0], [8192, 128, 0, 0]])
+}

@@ -1,4 +1,5 @@
 import random
+import sim
 import ./geometry { point_of }
 import ../simulated
 import ../tests/compare { answer_of, plain_centres }
@@ -71,4 +72,13 @@ test "most distances are skipped once the centres settle" {
   expect run(syllables, start, 0, 2000).measured == 2000
   expect late.is_settled and late.rounds > early.rounds
   expect late.measured - early.measured < 2000 * (late.rounds - early.rounds) / 2
+}
+
+test "each syllable takes five bytes, however many rounds there are" {
+  syllables = simulated.song(2000, kinds: 4, seed: 2)
+  start = syllables[..4].map(point_of)
+  twice = syllables + syllables
+  small = sim.bytes_allocated(() => { _ = run(syllables, start, 5, 4000) })
+  large = sim.bytes_allocated(() => { _ = run(twice, start, 5, 4000) })
+  expect large - small == 5 * 2000
 }
