@@ -10,3 +10,10 @@ None. SPEC.md leaves the seeding, the features, the precision and empty clusters
 4. Once a run has settled, each centre is the mean of its syllables, to the nearest step.
 5. No sum overflows, however many syllables I have and however extreme they are.
 6. Fifty million syllables take seconds, and only a few extra bytes each.
+
+## Other rules
+- The labels are always those of the returned centres. If a run stops at its cap, the centres are the means of the round before, and `is_settled` is false.
+- A run has settled when another round would move no centre. With `max_rounds: 0` it returns the starting centres and their labels.
+- An empty cluster keeps its centre, has a size of 0, and may win syllables in a later round.
+- The starting centres are syllables, chosen from a sample of 16,384, so the syllables' order matters as well as the seed. They repeat only if there are fewer different syllables than clusters, and the spare clusters then stay empty.
+- A thread takes at least 65,536 syllables, so a short list uses fewer threads than it's allowed.
