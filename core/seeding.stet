@@ -2,10 +2,19 @@
 // integers, so the choice depends on nothing but the syllables and the seed.
 
 import random
-import ./geometry { Point, SquaredDistance, Syllable, point_of, squared_distance }
+import ./geometry { Point, Syllable, point_of, steps_per_unit }
+import ./rows { Row, lanes, row_at }
 
 const sample_size = 16_384
 const candidates_per_centre = 8
+
+// A syllable's cost is its squared distance from the nearest centre so far, in whole units.
+const max_cost = 4 * 255 * 255
+type Cost = i32 where 0 <= it <= max_cost
+type Gap = i16 where -255 <= it <= 255
+
+// A draw passes over this many costs at a time.
+const block_size = 128
 
 // The centres are all different, unless there are fewer than `count` different syllables.
 pub fn starting_centres(syllables: [Syllable], count: Size, seed: Int) -> List<Point> {
@@ -22,41 +31,112 @@ pub fn starting_centres(syllables: [Syllable], count: Size, seed: Int) -> List<P
   centres
 }
 
-fn draw_sample(syllables: [Syllable], edit rng: random.Rng) -> List<Point> {
-  if syllables.size <= sample_size { return syllables.map(point_of) }
-  List.filled_by(sample_size, _ => point_of(syllables[rng.below(syllables.size)]))
+fn draw_sample(syllables: [Syllable], edit rng: random.Rng) -> List<Syllable> {
+  if syllables.size <= sample_size { return syllables.list() }
+
+  // Drawing the places first lets their cache misses overlap.
+  places = List.filled_by(sample_size, _ => rng.below(syllables.size))
+  places.map(at => syllables[at])
 }
 
 // Returns `count` different points of the sample, or all of them if it has fewer.
-fn spread_over(sample: [Point], count: Size, edit rng: random.Rng) -> List<Point> {
-  first = sample[rng.below(sample.size)]
-  var centres: List<Point> = [first]
+fn spread_over(take sample: List<Syllable>, count: Size, edit rng: random.Rng) -> List<Point> {
+  var newest = sample[rng.below(sample.size)]
+  var centres: List<Point> = [point_of(newest)]
 
-  // A point's cost is its squared distance from the nearest centre so far.
-  var costs = sample.map(point => Int(squared_distance(point, first)))
-  while centres.size < count and costs.any(cost => cost > 0) {
-    candidates = List.filled_by(candidates_per_centre, _ => sample[draw_by_cost(costs, edit rng)])
-    best = candidates.min_by(each => costs_with(each, sample, costs).sum()) else never
-    centres.push(best)
-    costs = costs_with(best, sample, costs)
+  // The last row is padded with syllables that cost nothing.
+  var costs = List<Cost>.filled(sample.size, max_cost)
+  sample.grow_to(sample.size.round_up(lanes), newest)
+  costs.grow_to(sample.size, 0)
+  while centres.size < count {
+    lower_costs(newest, sample, edit costs)
+    block_costs = costs.chunks(block_size).map(block => block.sum(cost => Int(cost)))
+    if block_costs.sum() == 0 { break }
+
+    candidates = List.filled_by(candidates_per_centre, _ => {
+      sample[draw_by_cost(costs, block_costs, edit rng)]
+    })
+
+    newest = candidates.min_by(each => total_cost_with(each, sample, costs)) else never
+    centres.push(point_of(newest))
   }
 
   centres
 }
 
 // Returns an index, with a chance in proportion to its cost.
-fn draw_by_cost(costs: [Int], edit rng: random.Rng) -> Int {
-  var left = rng.below(costs.sum())
-  for at, cost in costs {
-    if left < cost { return at }
-    left -= cost
+fn draw_by_cost(costs: [Cost], block_costs: [Int], edit rng: random.Rng) -> Int {
+  // The draw is in squared steps. Drawing in squared units would change every seed's centres.
+  scale = steps_per_unit * steps_per_unit
+  var left = rng.below(block_costs.sum() * scale) / scale, at = 0
+  while left >= block_costs[at / block_size] {
+    left -= block_costs[at / block_size]
+    at += block_size
   }
 
-  panic("the draw is below the total cost")
+  while left >= costs[at] {
+    left -= costs[at]
+    at += 1
+  }
+
+  at
 }
 
-fn costs_with(centre: Point, sample: [Point], costs: [Int]) -> List<Int> {
-  List.filled_by(sample.size, at => min(costs[at], Int(squared_distance(sample[at], centre))))
+simd fn total_cost_with(centre: Syllable, sample: [Syllable], costs: [Cost]) -> Int {
+  require costs.size == sample.size, sample.size <= sample_size
+
+  var totals = [i32(0); lanes], at: Size = 0
+  while at + lanes <= sample.size {
+    invariant every k in 0..lanes { 0 <= totals[k] <= at / lanes * max_cost }
+
+    squares = squared_distances(row_at(sample, at), centre)
+    for k in 0..lanes { totals[k] += min(costs[at + k], squares[k]) }
+    at += lanes
+  }
+
+  totals.sum(total => Int(total))
+}
+
+simd fn lower_costs(centre: Syllable, sample: [Syllable], edit costs: [Cost]) {
+  require costs.size == sample.size
+
+  var at: Size = 0
+  while at + lanes <= sample.size {
+    squares = squared_distances(row_at(sample, at), centre)
+    for k in 0..lanes { costs[at + k] = min(costs[at + k], squares[k]) }
+    at += lanes
+  }
+}
+
+inline fn squared_distances(row: Row, centre: Syllable) -> [Cost; lanes] {
+  (even, odd) = (gaps<0>(row, centre), gaps<1>(row, centre))
+  var squares: [Cost; lanes] = [0; lanes]
+  for k in 0..lanes { squares[k] = pair_squared(even, k) + pair_squared(odd, k) }
+  squares
+}
+
+// How far each syllable is from the centre in features f and f + 2. They're kept in pairs, since
+// one instruction squares and adds two neighbouring i16s.
+inline fn gaps<f>(row: Row, centre: Syllable) -> [Gap; 2 * lanes] {
+  var words: Row = [0; lanes]
+  var halves = [u16(0); 2 * lanes]
+  var pairs: [Gap; 2 * lanes] = [0; 2 * lanes]
+  for k in 0..lanes { words[k] = row[k] >> (8 * f) }
+  for k in 0..lanes {
+    (halves[2 * k], halves[2 * k + 1]) = (u16(words[k] & 0xffff), u16(words[k] >> 16))
+  }
+
+  for k in 0..2 * lanes {
+    pairs[k] = i16(halves[k] & 255) - i16(centre[f + 2 * (k % 2)])
+  }
+
+  pairs
+}
+
+inline fn pair_squared(pairs: [Gap; 2 * lanes], k: Int) -> i32 {
+  require 0 <= k < lanes
+
+  i32(pairs[2 * k]) * i32(pairs[2 * k]) + i32(pairs[2 * k + 1]) * i32(pairs[2 * k + 1])
 }
 
 // If the sample had too little variety, this looks for the rare syllables that it missed.

@@ -6,11 +6,12 @@ import random
 import birdsong/simulated
 import ./compare { answer_of, plain_centres }
 import ./plain
+import ./plain_seeding
 
 data Mismatch { name: Text, threads: Int }
 
 fn check(name: Str, syllables: [Syllable], options: Options) {
-  start = birdsong.cluster(syllables, Options { ..options, max_rounds: 0 }).centres
+  start = plain_seeding.starting_centres(syllables, options.clusters, options.seed)
   expected = plain.k_means(syllables, plain_centres(start), options.max_rounds)
   for threads in [1, 2, 3, 7, 1000] {
     found = birdsong.cluster(syllables, Options { ..options, threads })

@@ -1,0 +1,20 @@
+// A row is sixteen syllables, with one in each lane of a vector.
+
+import ./geometry { Syllable }
+
+pub const lanes = 16
+
+// Each byte of a lane is a feature, lowest first.
+pub type Row = [u32; lanes]
+
+pub inline fn word_of(syllable: Syllable) -> u32 {
+  u32(syllable[0]) | (u32(syllable[1]) << 8) | (u32(syllable[2]) << 16) | (u32(syllable[3]) << 24)
+}
+
+pub inline fn row_at(syllables: [Syllable], at: Size) -> Row {
+  require at + lanes <= syllables.size
+
+  var row: Row = [0; lanes]
+  for k in 0..lanes { row[k] = word_of(syllables[at + k]) }
+  row
+}

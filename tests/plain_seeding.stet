@@ -1,0 +1,72 @@
+// The plain version of greedy k-means++ on a sample, which core/seeding.stet is tested against.
+
+import random
+import ../core/geometry { Point, SquaredDistance, Syllable, point_of, squared_distance }
+
+const sample_size = 16_384
+const candidates_per_centre = 8
+
+// The centres are all different, unless there are fewer than `count` different syllables.
+pub fn starting_centres(syllables: [Syllable], count: Size, seed: Int) -> List<Point> {
+  require syllables.size >= 1, count >= 1
+
+  var rng = random.new(seed)
+  sample = draw_sample(syllables, edit rng)
+  var centres = spread_over(sample, count, edit rng)
+  add_unsampled(syllables, count, edit centres)
+
+  // These lose every tie with the first centre, so they start out empty.
+  first = centres[0]
+  centres.grow_to(count, first)
+  centres
+}
+
+fn draw_sample(syllables: [Syllable], edit rng: random.Rng) -> List<Point> {
+  if syllables.size <= sample_size { return syllables.map(point_of) }
+  List.filled_by(sample_size, _ => point_of(syllables[rng.below(syllables.size)]))
+}
+
+// Returns `count` different points of the sample, or all of them if it has fewer.
+fn spread_over(sample: [Point], count: Size, edit rng: random.Rng) -> List<Point> {
+  first = sample[rng.below(sample.size)]
+  var centres: List<Point> = [first]
+
+  // A point's cost is its squared distance from the nearest centre so far.
+  var costs = sample.map(point => Int(squared_distance(point, first)))
+  while centres.size < count and costs.any(cost => cost > 0) {
+    candidates = List.filled_by(candidates_per_centre, _ => sample[draw_by_cost(costs, edit rng)])
+    best = candidates.min_by(each => costs_with(each, sample, costs).sum()) else never
+    centres.push(best)
+    costs = costs_with(best, sample, costs)
+  }
+
+  centres
+}
+
+// Returns an index, with a chance in proportion to its cost.
+fn draw_by_cost(costs: [Int], edit rng: random.Rng) -> Int {
+  var left = rng.below(costs.sum())
+  for at, cost in costs {
+    if left < cost { return at }
+    left -= cost
+  }
+
+  panic("the draw is below the total cost")
+}
+
+fn costs_with(centre: Point, sample: [Point], costs: [Int]) -> List<Int> {
+  List.filled_by(sample.size, at => min(costs[at], Int(squared_distance(sample[at], centre))))
+}
+
+// If the sample had too little variety, this looks for the rare syllables that it missed.
+fn add_unsampled(syllables: [Syllable], count: Size, edit centres: List<Point>) {
+  var seen = Set.of(centres)
+  for syllable in syllables {
+    if centres.size >= count { return }
+    point = point_of(syllable)
+    if not seen.has(point) {
+      seen.add(point)
+      centres.push(point)
+    }
+  }
+}
