@@ -1,0 +1,190 @@
+// Sorts the syllables by which cell of a grid they're in. Neighbours are in doubt at the same time
+// and between the same few centres, so a round can then read them together.
+//
+// A cell is the high four bits of each feature. Only the low four, a syllable's offset, are stored.
+
+import parallel
+import ./geometry { Syllable }
+import ./rows { lanes, word_of }
+
+pub const cell_width = 16
+const cell_count = 1 << 16
+
+// A crowded cell is cut into patches of this size, so that threads can share it.
+pub const max_patch_size = 1 << 15
+pub type PatchSize = Int where 0 <= it <= max_patch_size
+
+// Vector loops may read or write this many items past the last real one.
+pub const padding = 2 * lanes
+
+// Some consecutive offsets.
+pub data Run { start: Size, size: PatchSize }
+
+// Syllables of one cell. `corner` is the cell's lowest syllable.
+pub data Patch { corner: Syllable, size: PatchSize, runs: List<Run> }
+
+pub data Grid { offsets: List<u16>, patches: List<Patch> }
+
+// Each patch has the same syllables in the same order, however many threads there are.
+pub fn sort(syllables: [Syllable], threads: Size) -> Grid {
+  require threads >= 1
+
+  if syllables.size < min_counted { return sort_few(syllables) }
+  sort_in_sections(syllables, section_count(syllables.size, threads), threads)
+}
+
+// A shorter list isn't worth a table of every cell.
+const min_counted = 1 << 13
+
+fn sort_few(syllables: [Syllable]) -> Grid {
+  var words = syllables.map(word_of), patches = List<Patch>(), start: Size = 0
+  words.sort_by_int(word => cell_of(word))
+  for neighbours in words.chunks_by(cell_of) {
+    add_run(cell_of(neighbours[0]), start, start + neighbours.size, edit patches)
+    start += neighbours.size
+  }
+
+  var offsets = words.map(offset_of)
+  offsets.grow_by(padding, 0)
+  Grid { offsets, patches }
+}
+
+// Each section is sorted by one thread, but adds a run to every cell, which slows the rounds. The
+// two balance when the sections grow as the square root of the syllables.
+fn section_count(count: Size, threads: Size) -> Size {
+  var sections: Size = 1
+  while sections * sections <= count >> 19 { sections *= 2 }
+
+  // A place in a section is a u32.
+  max(min(sections, threads), count.ceil_div(u32.max_value()))
+}
+
+fn sort_in_sections(syllables: [Syllable], sections: Size, threads: Size) -> Grid {
+  require sections >= 1, threads >= 1
+
+  size = max(syllables.size.ceil_div(sections), 1)
+  stretch = size * sections.ceil_div(threads)
+  bounds =
+    List.filled_by(syllables.size.ceil_div(stretch) + 1, k => { min(k * stretch, syllables.size) })
+
+  var offsets = List.filled(syllables.size + padding, u16(0)), ends = List<List<u32>>()
+  found = parallel.map_parts(edit offsets, bounds, (k, edit own_offsets) => {
+    own = syllables.chunk_up_to(k, stretch)
+    List.filled_by(own.size.ceil_div(size), s => {
+      sort_section(own.chunk_up_to(s, size), edit own_offsets.chunk_up_to(s, size))
+    })
+  })
+
+  for more in take found { ends.append(more) }
+  patches = parallel.fold(
+    cell_count,
+    min(sections, threads),
+    List<Patch>(),
+    (edit so_far, cell) => add_cell(u16(cell), ends, size, edit so_far),
+    (edit so_far, take later) => so_far.append(later),
+  )
+
+  Grid { offsets, patches }
+}
+
+inline fn add_cell(
+  cell: u16,
+  all_ends: [List<u32>],
+  section_size: Size,
+  edit patches: List<Patch>,
+) {
+  for section, ends in all_ends {
+    (start, end) = (if cell == 0 { 0 } else { ends[cell - 1] }, ends[cell])
+    if start < end {
+      add_run(cell, section * section_size + start, section * section_size + end, edit patches)
+    }
+  }
+}
+
+fn add_run(cell: u16, start: Size, end: Size, edit patches: List<Patch>) {
+  corner = (word_at(cell) << 4).le_bytes()
+  var at = start
+  while at < end {
+    has_room = patches.last() is some(last) and last.corner == corner and last.size < max_patch_size
+    if not has_room { patches.push(Patch { corner, size: 0, runs: [] }) }
+
+    edit patch = patches[patches.size - 1]
+    size = min(end - at, max_patch_size - patch.size)
+    patch.runs.push(Run { start: at, size })
+    patch.size += size
+    at += size
+  }
+}
+
+const batch_size = 512
+
+// How many syllables ahead to prefetch the input, and the place where an offset will be written.
+const read_ahead = 1024
+const write_ahead = 32
+
+// A counting sort. It returns where each cell's offsets end.
+fn sort_section(syllables: [Syllable], edit offsets: [u16]) -> List<u32> {
+  var places = List.filled(cell_count, u32(0)), start: u32 = 0
+  count_cells(syllables, edit places)
+  for edit place in places { (place, start) = (start, start + place) }
+  scatter(syllables, edit places, edit offsets)
+  places
+}
+
+simd fn count_cells(syllables: [Syllable], edit counts: [u32]) {
+  require counts.size == cell_count
+
+  var cells = [u16(0); batch_size], at: Size = 0
+  while at + batch_size <= syllables.size {
+    for k in 0..batch_size { cells[k] = cell_of(word_of(syllables[at + k])) }
+    for row in 0..batch_size / lanes {
+      syllables.prefetch(at + lanes * row + read_ahead)
+      for k in 0..lanes { counts[cells[lanes * row + k]] += 1 }
+    }
+
+    at += batch_size
+  }
+
+  for syllable in syllables[at..] { counts[cell_of(word_of(syllable))] += 1 }
+}
+
+// Writes each offset at its cell's place, and moves that place on.
+simd fn scatter(syllables: [Syllable], edit places: [u32], edit offsets: [u16]) {
+  require places.size == cell_count
+
+  var cells = [u16(0); batch_size + write_ahead], batch = [u16(0); batch_size], at: Size = 0
+  while at + batch_size + write_ahead <= syllables.size {
+    for k in 0..batch_size + write_ahead { cells[k] = cell_of(word_of(syllables[at + k])) }
+    for k in 0..batch_size { batch[k] = offset_of(word_of(syllables[at + k])) }
+    for row in 0..batch_size / lanes {
+      syllables.prefetch(at + lanes * row + read_ahead)
+      for k in 0..lanes {
+        // The place may move on a little before it's written.
+        offsets.prefetch(Int(places[cells[lanes * row + k + write_ahead]]) + 2)
+        put(batch[lanes * row + k], edit places[cells[lanes * row + k]], edit offsets)
+      }
+    }
+
+    at += batch_size
+  }
+
+  for syllable in syllables[at..] {
+    put(offset_of(word_of(syllable)), edit places[cell_of(word_of(syllable))], edit offsets)
+  }
+}
+
+inline fn put(offset: u16, edit place: u32, edit offsets: [u16]) {
+  at = place
+  offsets[at] = offset
+  place = at + 1
+}
+
+inline fn cell_of(word: u32) -> u16 { offset_of(word >> 4) }
+
+inline fn offset_of(word: u32) -> u16 {
+  low = word & 0x0f0f_0f0f
+  u16((low | (low >> 12)) & 0xffff)
+}
+
+// Spreads an offset out again, with a byte for each feature.
+pub inline fn word_at(offset: u16) -> u32 { (u32(offset) | (u32(offset) << 12)) & 0x0f0f_0f0f }

@@ -1,0 +1,39 @@
+import ../simulated
+
+fn Grid.syllables_by_patch(self) -> List<List<Syllable>> {
+  @patches.map(patch => {
+    own = patch.runs.flat_map(run => @offsets[run.start..run.start + run.size].list())
+    expect own.size == patch.size
+    own.map(offset => (word_of(patch.corner) + word_at(offset)).le_bytes())
+  })
+}
+
+test "sorting keeps every syllable" (syllables: List<Syllable>) {
+  expect sort(syllables, 1).syllables_by_patch().flatten().map(word_of).sorted()
+    == syllables.map(word_of).sorted()
+}
+
+test "the patches are the same for any number of sections and threads" {
+  song = simulated.song(3 * (batch_size + write_ahead) + 1, kinds: 2)
+  (sections, threads) = each((1, 1), (3, 3), (3, 2), (4, 1))
+  expect sort_in_sections(song, sections, threads).syllables_by_patch()
+    == sort_few(song).syllables_by_patch()
+}
+
+test "the first and last cells are sorted too" {
+  song: List<Syllable> = [[255; 4], [0; 4], [240; 4], [15; 4]]
+  expect sort_in_sections(song, 2, 2).syllables_by_patch()
+    == [[[0; 4], [15; 4]], [[255; 4], [240; 4]]]
+}
+
+test "a crowded cell is cut into patches" {
+  song = List<Syllable>.filled(2 * max_patch_size + 5, [17, 2, 255, 40])
+  patches = sort_in_sections(song, each(1, 3), 3).patches
+  expect patches.map(patch => Int(patch.size)) == [max_patch_size, max_patch_size, 5]
+  expect patches.all(patch => patch.corner == [16, 0, 240, 32])
+}
+
+test "a section's places fit in 32 bits, even on one thread" {
+  count = each(1 << 32, 1 << 48)
+  expect count.ceil_div(section_count(count, each(1, 1 << 30))) <= u32.max_value()
+}
