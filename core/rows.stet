@@ -18,3 +18,13 @@ pub inline fn row_at(syllables: [Syllable], at: Size) -> Row {
   for k in 0..lanes { row[k] = word_of(syllables[at + k]) }
   row
 }
+
+// The low and then the high half of each lane. This costs no instruction.
+pub inline fn halves_of(row: Row) -> [u16; 2 * lanes] {
+  var halves = [u16(0); 2 * lanes]
+  for k in 0..lanes {
+    (halves[2 * k], halves[2 * k + 1]) = (u16(row[k] & 0xffff), u16(row[k] >> 16))
+  }
+
+  halves
+}
