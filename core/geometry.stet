@@ -38,7 +38,7 @@ pub fn squared_distance(a: Point, b: Point) -> SquaredDistance {
     + squared_gap(a[3], b[3])
 }
 
-fn squared_gap(a: Coordinate, b: Coordinate) -> i32 {
+pub inline fn squared_gap(a: Coordinate, b: Coordinate) -> i32 {
   claim 0 <= result <= max_coordinate * max_coordinate
 
   gap = i32(a - b)
