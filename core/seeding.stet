@@ -3,7 +3,7 @@
 
 import random
 import ./geometry { Point, Syllable, point_of, steps_per_unit }
-import ./rows { Row, lanes, row_at }
+import ./rows { Row, halves_of, lanes, row_at }
 
 const sample_size = 16_384
 const candidates_per_centre = 8
@@ -118,16 +118,10 @@ inline fn squared_distances(row: Row, centre: Syllable) -> [Cost; lanes] {
 // How far each syllable is from the centre in features f and f + 2. They're kept in pairs, since
 // one instruction squares and adds two neighbouring i16s.
 inline fn gaps<f>(row: Row, centre: Syllable) -> [Gap; 2 * lanes] {
-  var words: Row = [0; lanes]
-  var halves = [u16(0); 2 * lanes]
+  halves = halves_of(row)
   var pairs: [Gap; 2 * lanes] = [0; 2 * lanes]
-  for k in 0..lanes { words[k] = row[k] >> (8 * f) }
-  for k in 0..lanes {
-    (halves[2 * k], halves[2 * k + 1]) = (u16(words[k] & 0xffff), u16(words[k] >> 16))
-  }
-
   for k in 0..2 * lanes {
-    pairs[k] = i16(halves[k] & 255) - i16(centre[f + 2 * (k % 2)])
+    pairs[k] = i16((halves[k] >> (8 * f)) & 255) - i16(centre[f + 2 * (k % 2)])
   }
 
   pairs

@@ -28,6 +28,24 @@ pub inline fn Tally.of(syllable: Syllable) -> Tally {
   Tally { count: 1, sums: [syllable[0], syllable[1], syllable[2], syllable[3]] }
 }
 
+// The tally of `count` syllables, given the sums of their offsets from `corner`.
+pub fn Tally.of_offsets(corner: Syllable, count: u16, offsets: [u32; feature_count]) -> Tally {
+  require every f in 0..feature_count { offsets[f] <= (255 - Int(corner[f])) * count }
+  claim never panics
+  claim result.count == count
+  claim every f in 0..feature_count { result.sums[f] == Int(corner[f]) * count + offsets[f] }
+
+  Tally {
+    count,
+    sums: [
+      Int(corner[0]) * count + offsets[0],
+      Int(corner[1]) * count + offsets[1],
+      Int(corner[2]) * count + offsets[2],
+      Int(corner[3]) * count + offsets[3],
+    ],
+  }
+}
+
 pub inline fn Tally.plus(self, other: Tally) -> Tally {
   require @count + other.count <= max_syllables
   claim never panics
