@@ -23,28 +23,27 @@ pub fn follow_centres(
   before: [Point],
   after: [Point],
   label: u8,
-  upper: u16,
-  lower: u16,
-) -> (u16, u16) {
-  proved require after.size == before.size, bounds_hold(point, before, label, upper, lower)
-  claim bounds_hold(point, after, label, result.0, result.1)
+  upper: Size,
+  margin: u16,
+) -> (Int, u16) {
+  proved require after.size == before.size, bounds_hold(point, before, label, upper, upper + margin)
+  claim is_in_doubt(result.1) or bounds_hold(point, after, label, result.0, result.0 + result.1)
 
   drift = drift_of(label, before, after)
-  (new_upper, new_lower) = loosened(upper, lower, drift)
   proof no_further(point, before[label], after[label], upper, drift.own)
   prove every other in 0..after.size {
-    other == label or is_beyond(point, after[other], new_lower)
+    other == label or is_beyond(point, after[other], max(upper + margin - drift.rival, 0))
   } by {
     if other != label {
-      no_nearer(point, before[other], after[other], lower, drift.rival)
+      no_nearer(point, before[other], after[other], upper + margin, drift.rival)
     }
   }
 
-  (new_upper, new_lower)
+  (upper + drift.own, loosened(margin, drift))
 }
 
 // A syllable that's skipped has the label that measuring would give it, ties included.
-pub proof fn skipping_is_safe(point: Point, centres: [Point], label: u8, upper: u16, lower: u16) {
-  require centres.size <= max_clusters, bounds_hold(point, centres, label, upper, lower)
-  claim if not is_in_doubt(upper, lower) { nearest(point, centres) == label }
+pub proof fn skipping_is_safe(point: Point, centres: [Point], label: u8, upper: Int, margin: u16) {
+  require centres.size <= max_clusters, bounds_hold(point, centres, label, upper, upper + margin)
+  claim if not is_in_doubt(margin) { nearest(point, centres) == label }
 }

@@ -1,6 +1,7 @@
 // Bounds on a syllable's distances, in steps. The upper bound is at least the distance to its own
-// centre, and the lower bound is at most the distance to any rival. Every rounding here widens
-// them, so it may cost a measurement but can't change a label.
+// centre, and the lower bound is at most the distance to any rival. They're only ever compared with
+// each other, so they're kept as a margin: the lower bound less the upper. Every rounding here
+// narrows a margin, so it may cost a measurement but can't change a label.
 
 must only panic explicitly
 
@@ -54,17 +55,27 @@ pub fn drift_of(label: Size, before: [Point], after: [Point]) -> Drift {
 }
 
 // This is exactly 0 for a centre that stayed put, so that it doesn't wear the bounds down.
-fn distance_moved(from: Point, to: Point) -> u16 {
+pub fn distance_moved(from: Point, to: Point) -> u16 {
   claim is_within(from, to, result)
 
   if from == to { 0 } else { upper_bound(squared_distance(from, to)) }
 }
 
-// By the triangle inequality, a distance changes by no more than its centre moved. Saturating is
-// safe at both ends, since every distance is between 0 and the largest u16.
-pub inline fn loosened(upper: u16, lower: u16, drift: Drift) -> (u16, u16) {
-  (upper.saturating_add(drift.own), lower.saturating_sub(drift.rival))
+// By the triangle inequality, a distance changes by no more than its centre moved. So the upper
+// bound rises by one drift, and the lower bound falls by the other.
+pub inline fn loosened(margin: u16, drift: Drift) -> u16 {
+  margin.saturating_sub(drift.own).saturating_sub(drift.rival)
 }
 
-// Equal bounds allow a tie, which a rival with a lower label would win.
-pub inline fn is_in_doubt(upper: u16, lower: u16) -> Bool { upper >= lower }
+// Bounds that meet allow a tie, which a rival with a lower label would win.
+pub inline fn is_in_doubt(margin: u16) -> Bool { margin == 0 }
+
+// A syllable's own margin is kept as a difference of scores, shifted right, which needs no root.
+// That's twice the difference of two distances times their sum, give or take 255. This returns the
+// largest that's in doubt, if that sum was at most `reach` and the two centres have since moved
+// this far between them.
+pub fn last_in_doubt(moved: Size, reach: u16, shift: Int) -> u8 {
+  require moved < 1 << 32, 0 <= shift < 32
+
+  u8(min((2 * (moved + 2) * reach + 255) >> shift, 255))
+}

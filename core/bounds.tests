@@ -15,8 +15,9 @@ test "a label's rivals don't include its own centre" {
   expect drift_of(2, before, after) == Drift { own: 0, rival: 51 }
 }
 
-test "bounds stop at the ends of their range" {
-  expect loosened(65_000, 100, Drift { own: 1000, rival: 1000 }) == (65_535, 0)
+test "a margin loses both drifts, and stops at 0" {
+  expect loosened(100, Drift { own: 10, rival: 20 }) == 70
+  expect loosened(100, Drift { own: 65_000, rival: 1000 }) == 0
 }
 
-test "a possible tie is in doubt" { expect is_in_doubt(7, 7) and not is_in_doubt(7, 8) }
+test "a possible tie is in doubt" { expect is_in_doubt(0) and not is_in_doubt(1) }

@@ -1,12 +1,12 @@
 // Runs the rounds of k-means. Each thread labels its own share of the syllables and keeps its own
 // sums, which are merged when the round ends.
 
-import parallel
-import ./bounds { Drift, drift_of }
 import ./geometry { Point, Syllable }
-import ./moves { Moves }
+import ./grid { Grid }
+import ./scoring
 import ./share
 import ./tally { Tally }
+import ./territory { Round }
 
 pub data Repertoire {
   labels: List<u8>,  // For each syllable, the index of its nearest centre.
@@ -25,40 +25,43 @@ pub fn run(
 ) -> Repertoire {
   require share_size >= 1
 
-  var centres = copy start, rounds: Size = 0, measured: Size = 0
+  // The grid is freed before the labels are made, so the two never take memory together.
+  var found = settle(syllables, start, max_rounds, max(syllables.size.ceil_div(share_size), 1))
   var labels = List.filled(syllables.size, u8(0))
-  var uppers = List.filled(syllables.size, u16(0)), lowers = List.filled(syllables.size, u16(0))
-  var totals = List.filled(centres.size, Tally.empty())
-  var all_moves = List.filled(syllables.size.ceil_div(share_size), Moves.new(0))
-  var drifts = List<Drift>()
-  loop {
-    parallel.each_index(all_moves.size, k => {
-      own = syllables.chunk_up_to(k, share_size)
-      edit own_labels = labels.chunk_up_to(k, share_size)
-      edit own_uppers = uppers.chunk_up_to(k, share_size)
-      edit own_lowers = lowers.chunk_up_to(k, share_size)
-      all_moves[k] = if rounds == 0 {
-        share.label(own, centres, edit own_labels, edit own_uppers, edit own_lowers)
-      } else {
-        share.relabel(own, centres, drifts, edit own_labels, edit own_uppers, edit own_lowers)
-      }
-    })
+  labels.parallel_chunks(share_size, (at, edit own) => {
+    scoring.label_all(syllables[at..at + own.size], found.centres, edit own)
+  })
 
-    for moves in all_moves {
-      moves.apply_to(edit totals)
-      measured += moves.measured
+  found.labels = labels
+  found.measured += syllables.size
+  found
+}
+
+// Returns everything but the labels, and the last round's part of `measured`.
+fn settle(syllables: [Syllable], start: [Point], max_rounds: Size, threads: Size) -> Repertoire {
+  Grid { offsets, patches } = take grid.sort(syllables, threads)
+  count = min(threads, patches.size / 256 + 1)
+  var shares = share.deal(patches, count)
+  var round = Round.new(start, start), rounds: Size = 0, measured: Size = 0
+  loop {
+    shares.parallel_each((_, edit own) => own.follow(round, offsets))
+
+    var totals = List.filled(start.size, Tally.empty())
+    for each in shares {
+      for label, edit total in totals { total = total.plus(each.totals[label]) }
     }
 
     // A cluster with no syllables keeps its centre.
+    centres = round.centres
     means = List.filled_by(centres.size, label => totals[label].mean() else centres[label])
     is_settled = means == centres
     if is_settled or rounds == max_rounds {
       sizes: List<Size> = totals.map(total => total.count)
-      return Repertoire { labels, centres, sizes, rounds, is_settled, measured }
+      return Repertoire { labels: [], centres, sizes, rounds, is_settled, measured }
     }
 
-    drifts = List.filled_by(centres.size, label => drift_of(label, centres, means))
-    centres = means
+    measured += shares.sum(each => Int(each.measured))
+    round = Round.new(centres, means)
     rounds += 1
   }
 }

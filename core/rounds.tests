@@ -60,8 +60,8 @@ test "an empty cluster keeps its centre, and can win syllables later" {
   expect found.centres[2] == start[2]
 }
 
-test "shares of several batches get the plain answer" {
-  syllables = simulated.song(5000, kinds: 5, seed: 2)
+test "a song that's long enough to be sorted by counting gets the plain answer" {
+  syllables = simulated.song(8200, kinds: 5, seed: 2)
   expect_plain_answer(syllables, syllables[..each(5, 17)].map(point_of), 6, each(2048, 4200))
 }
 
@@ -74,11 +74,11 @@ test "most distances are skipped once the centres settle" {
   expect late.measured - early.measured < 2000 * (late.rounds - early.rounds) / 2
 }
 
-test "each syllable takes five bytes, however many rounds there are" {
-  syllables = simulated.song(2000, kinds: 4, seed: 2)
-  start = syllables[..4].map(point_of)
+test "a contested syllable takes two bytes for its offset, one for its margin and one for its label" {
+  syllables: List<Syllable> = List.filled_by(8192, i => [u8(i % 16), 0, 0, 0])
+  start = syllables[..2].map(point_of)
   twice = syllables + syllables
-  small = sim.bytes_allocated(() => { _ = run(syllables, start, 5, 4000) })
-  large = sim.bytes_allocated(() => { _ = run(twice, start, 5, 4000) })
-  expect large - small == 5 * 2000
+  small = sim.bytes_allocated(() => { _ = run(syllables, start, 0, twice.size) })
+  large = sim.bytes_allocated(() => { _ = run(twice, start, 0, twice.size) })
+  expect large - small == 4 * syllables.size
 }

@@ -1,163 +1,35 @@
-// One thread's work in one round. The labels and both bounds are separate lists, so that each loads
-// straight into vectors.
+// One thread's share of the patches, and its own sums for the latest round.
 
-import masks
-import ./bounds { Drift, is_in_doubt, loosened }
-import ./geometry { Point, Syllable, max_clusters }
-import ./measuring { measure }
-import ./moves { Moves }
+import ./grid { Patch }
+import ./tally { Tally }
+import ./territory { Round, Scratch, Territory }
 
-// A batch and its scratch space fit in the fastest cache.
-const batch_size = 2048
-const lanes = 64
-const read_ahead = 1024
-
-// A table of this many u16s fits in one vector, where looking labels up is several times faster.
-const few_clusters = 16
-
-// Gives each syllable its first label and bounds.
-pub fn label(
-  syllables: [Syllable],
-  centres: [Point],
-  edit labels: [u8],
-  edit uppers: [u16],
-  edit lowers: [u16],
-) -> Moves {
-  var moves = Moves.new(centres.size)
-  measure(syllables, centres, edit labels, edit uppers, edit lowers)
-  for at, syllable in syllables { moves.join(labels[at], syllable) }
-  moves.measured = syllables.size
-  moves
+pub type Share {
+  territories: List<Territory> = [],
+  pub readonly totals: List<Tally> = [],
+  pub readonly measured: Size = 0,
 }
 
-// Brings the labels and bounds up to date after the centres have moved. Only the syllables whose
-// bounds leave their label in doubt are measured.
-pub fn relabel(
-  syllables: [Syllable],
-  centres: [Point],
-  drifts: [Drift],
-  edit labels: [u8],
-  edit uppers: [u16],
-  edit lowers: [u16],
-) -> Moves {
-  var moves = Moves.new(centres.size), doubts = Doubts {}
-  for start in 0..syllables.size by batch_size {
-    end = min(start + batch_size, syllables.size)
-    batch = syllables[start..end]
-    edit batch_labels = labels[start..end]
-    edit batch_uppers = uppers[start..end]
-    edit batch_lowers = lowers[start..end]
-    count = if drifts.size <= few_clusters {
-      loosen<few_clusters>(
-        drifts,
-        batch,
-        batch_labels,
-        edit batch_uppers,
-        edit batch_lowers,
-        edit doubts,
-      )
-    } else {
-      loosen<max_clusters>(
-        drifts,
-        batch,
-        batch_labels,
-        edit batch_uppers,
-        edit batch_lowers,
-        edit doubts,
-      )
-    }
+// Neighbouring patches are busy in the same rounds, so they go to different shares.
+pub fn deal(take patches: List<Patch>, count: Size) -> List<Share> {
+  require count >= 1
 
-    doubts.measure(count, batch, centres)
-    for i, at in doubts.places[..count] {
-      batch_uppers[at] = doubts.uppers[i]
-      batch_lowers[at] = doubts.lowers[i]
-      if doubts.labels[i] != batch_labels[at] {
-        moves.leave(batch_labels[at], batch[at])
-        moves.join(doubts.labels[i], batch[at])
-        batch_labels[at] = doubts.labels[i]
-      }
-    }
-
-    moves.measured += count
+  var shares = List.filled(count, Share {})
+  for edit share in shares {
+    share.territories.reserve_exact(patches.size.ceil_div(count))
   }
 
-  moves
+  for at, patch in take patches { shares[at % count].territories.push(Territory.new(patch)) }
+  shares
 }
 
-// A batch's doubtful syllables, packed together so that they fill the lanes.
-type Doubts {
-  places: [u16; batch_size] = [0; batch_size],
-  syllables: [Syllable; batch_size] = [[0; 4]; batch_size],
-  labels: [u8; batch_size] = [0; batch_size],
-  uppers: [u16; batch_size] = [0; batch_size],
-  lowers: [u16; batch_size] = [0; batch_size],
-}
-
-fn Doubts.measure(edit self, count: Size, batch: [Syllable], centres: [Point]) {
-  for i, at in @places[..count] { @syllables[i] = batch[at] }
-  measure(
-    @syllables[..count],
-    centres,
-    edit @labels[..count],
-    edit @uppers[..count],
-    edit @lowers[..count],
-  )
-}
-
-// Widens every bound by its label's drift. It lists the places that are then in doubt, and returns
-// how many there are.
-simd fn loosen<n>(
-  drifts: [Drift],
-  syllables: [Syllable],
-  labels: [u8],
-  edit uppers: [u16],
-  edit lowers: [u16],
-  edit doubts: Doubts,
-) -> Size {
-  require drifts.size <= n, labels.size <= batch_size
-  require uppers.size == labels.size, lowers.size == labels.size
-
-  var own = [u16(0); n], rival = [u16(0); n]
-  for label, drift in drifts { (own[label], rival[label]) = (drift.own, drift.rival) }
-
-  var at: Size = 0, count: Size = 0
-  while at + lanes <= labels.size {
-    // This loop mostly waits for memory. A row of bounds takes two cache lines.
-    labels.prefetch(at + read_ahead)
-    for half in 0..2 {
-      uppers.prefetch(at + read_ahead + half * lanes / 2)
-      lowers.prefetch(at + read_ahead + half * lanes / 2)
-    }
-
-    var upper = [u16(0); lanes], lower = [u16(0); lanes]
-    for k in 0..lanes {
-      // Every label is below n. The remainder shows the compiler that it's in the table.
-      label = Int(labels[at + k]) % n
-      drift = Drift { own: own[label], rival: rival[label] }
-      (upper[k], lower[k]) = loosened(uppers[at + k], lowers[at + k], drift)
-    }
-
-    for k in 0..lanes { uppers[at + k] = upper[k] }
-    for k in 0..lanes { lowers[at + k] = lower[k] }
-    var doubtful = masks.bitmask_x64(k => is_in_doubt(upper[k], lower[k]))
-    while doubtful != 0 {
-      place = at + masks.first_set_bit(doubtful)
-      syllables.prefetch(place)  // It's about to be measured.
-      doubts.places[count] = u16(place)
-      count += 1
-      doubtful = masks.clear_first_set_bit(doubtful)
-    }
-
-    at += lanes
+// Brings the totals up to date with a round's centres.
+pub fn Share.follow(edit self, round: Round, offsets: [u16]) {
+  var scratch = Scratch.new()
+  @totals = List.filled(round.centres.size, Tally.empty())
+  @measured = 0
+  for edit territory in @territories {
+    @measured += territory.follow(round, offsets, edit scratch)
+    territory.add_to(edit @totals)
   }
-
-  for place in at..labels.size {
-    (uppers[place], lowers[place]) = loosened(uppers[place], lowers[place], drifts[labels[place]])
-    if is_in_doubt(uppers[place], lowers[place]) {
-      doubts.places[count] = u16(place)
-      count += 1
-    }
-  }
-
-  count
 }

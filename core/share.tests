@@ -1,31 +1,54 @@
 import random
-import ./bounds { drift_of }
-import ./geometry { max_coordinate, nearest, point_of, squared_distance }
+import ./geometry { Point, Syllable, max_coordinate, nearest, point_of }
+import ./grid
+
+// Follows the centres through each of these places, and returns how many syllables were measured.
+fn expect_true_totals(syllables: [Syllable], path: [List<Point>]) -> Size {
+  sorted = grid.sort(syllables, 1)
+  var share = copy deal(sorted.patches, 1)[0], measured: Size = 0
+  for at, centres in path {
+    share.follow(Round.new(path[max(at - 1, 0)], centres), sorted.offsets)
+    measured += share.measured
+    var totals = List.filled(centres.size, Tally.empty())
+    for syllable in syllables {
+      edit total = totals[nearest(point_of(syllable), centres)]
+      total = total.plus(Tally.of(syllable))
+    }
+
+    expect share.totals == totals
+  }
+
+  measured
+}
 
 type Clusters = Int where 1 <= it <= 20
 
 // Real rounds only move centres toward their means. These jump about, by steps of every size.
-test "labels and bounds stay true however the centres move" (seed: Int, clusters: Clusters) {
+test "totals stay true however the centres move" (seed: Int, clusters: Clusters) {
   var rng = random.new(seed)
   syllables: List<Syllable> = List.filled_by(150, _ => u32.wrap(rng.next()).le_bytes())
-  var centres = syllables[..clusters].map(point_of)
-  var labels = List.filled(150, u8(0))
-  var uppers = List.filled(150, u16(0)), lowers = List.filled(150, u16(0))
-  _ = label(syllables, centres, edit labels, edit uppers, edit lowers)
-  for _ in 0..6 {
-    moved = centres.map(centre => nudged(centre, [0, 1, 60, 900, 9000][rng.below(5)], edit rng))
-    drifts = List.filled_by(clusters, each => drift_of(each, centres, moved))
-    centres = moved
-    _ = relabel(syllables, centres, drifts, edit labels, edit uppers, edit lowers)
-    for at, syllable in syllables {
-      point = point_of(syllable)
-      expect labels[at] == nearest(point, centres)
-      expect squared_distance(point, centres[labels[at]]) <= Int(uppers[at]).pow(2)
-      for other, centre in centres {
-        expect other == labels[at] or squared_distance(point, centre) >= Int(lowers[at]).pow(2)
-      }
-    }
+  var path: List<List<Point>> = [syllables[..clusters].map(point_of)]
+  for at in 0..6 {
+    path.push(path[at].map(centre => nudged(centre, [0, 1, 60, 900, 9000][rng.below(5)], edit rng)))
   }
+
+  _ = expect_true_totals(syllables, path)
+}
+
+test "totals stay true as centres creep through crowded cells" (seed: Int) {
+  var rng = random.new(seed)
+  syllables: List<Syllable> = List.filled_by(300, _ => {
+    ((u32.wrap(rng.next()) & 0x0f0f_0f1f) | 0x4040_4040).le_bytes()
+  })
+
+  (spread, pace) = ([300, 2000, 9000][rng.below(3)], [1, 4, 16, 64][rng.below(4)])
+  start = List.filled_by(rng.between(2, 6), _ => nudged(point_of([72; 4]), spread, edit rng))
+  var path: List<List<Point>> = [start]
+  for at in 0..12 {
+    path.push(path[at].map(centre => nudged(centre, pace, edit rng)))
+  }
+
+  _ = expect_true_totals(syllables, path)
 }
 
 fn nudged(centre: Point, reach: Int, edit rng: random.Rng) -> Point {
@@ -37,14 +60,16 @@ fn nudged(centre: Point, reach: Int, edit rng: random.Rng) -> Point {
   moved
 }
 
-// The bounds and drifts are exact here: centres at 110 and 100 steps both move to 104. There are
-// syllables for a row of lanes, and one left over.
+// Everything is on one line, where the triangle inequality has no slack. The centres' midpoint
+// sweeps across a cell, and stops exactly on each syllable.
 test "a rival with a lower label wins when it draws level" {
-  syllables = List<Syllable>.filled(lanes + 1, [0, 0, 0, 0])
-  after: List<Point> = [[104, 0, 0, 0], [0, 104, 0, 0]]
-  var labels = List.filled(syllables.size, u8(1))
-  var uppers = List.filled(syllables.size, u16(100)), lowers = List.filled(syllables.size, u16(110))
-  drifts = [Drift { own: 6, rival: 4 }, Drift { own: 4, rival: 6 }]
-  _ = relabel(syllables, after, drifts, edit labels, edit uppers, edit lowers)
-  expect labels.all(label => label == 0)
+  syllables: List<Syllable> = List.filled_by(48, i => [u8(128 + i % 16), 0, 0, 0])
+  (apart, pace) = (each(600, 6000), each(4, 64))
+  path: List<List<Point>> = List.filled_by(1280 / pace, at => {
+    midpoint = 126 * 64 + at * pace
+    [[i16(midpoint - apart), 0, 0, 0], [i16(midpoint + apart), 0, 0, 0]]
+  })
+
+  measured = expect_true_totals(syllables, path)
+  expect pace > 4 or measured < syllables.size * path.size / 3
 }
