@@ -71,11 +71,11 @@ pub inline fn loosened(margin: u16, drift: Drift) -> u16 {
 pub inline fn is_in_doubt(margin: u16) -> Bool { margin == 0 }
 
 // A syllable's own margin is kept as a difference of scores, shifted right, which needs no root.
-// That's twice the difference of two distances times their sum, give or take 255. This returns the
+// That's twice the difference of two distances times their sum, give or take 511. This returns the
 // largest that's in doubt, if that sum was at most `reach` and the two centres have since moved
 // this far between them.
 pub fn last_in_doubt(moved: Size, reach: u16, shift: Int) -> u8 {
   require moved < 1 << 32, 0 <= shift < 32
 
-  u8(min((2 * (moved + 2) * reach + 255) >> shift, 255))
+  u8(min((2 * (moved + 2) * reach + 511) >> shift, 255))
 }

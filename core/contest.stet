@@ -1,63 +1,50 @@
 // Measures syllables of one cell against the centres that contend for it, and adds up the ones that
 // each centre wins.
 
-import ./geometry { Syllable }
-import ./grid { Run, word_at }
+import ./blocks { Block, BlockSize, block_rows, block_size, cut_into_blocks, read_ahead }
+import ./geometry { Syllable, feature_count }
+import ./grid { Run, max_patch_size, word_at }
 import ./rows { Row, lanes }
-import ./scoring { Features, Scorer }
+import ./scoring { Duel, Features, Scorer }
 import ./tally { Tally }
 
 // A syllable's margin is stored as the runner-up's score less the winner's, without this many low
 // bits, and at most 255. Both of those round it down.
-pub type MarginShift = Int where 0 <= it < 32
-
-// An offset is at most 15, so a byte can hold the sum of this many.
-const block_rows = 16
-const block_size = block_rows * lanes
-
-type Word = u32 where it <= 0x0f0f_0f0f
-
-// Rows that have been measured, but not yet added up. A lane with no syllable has no winner.
-type Block {
-  words: [Word; block_size] = [0; block_size],
-  winners: [i32; block_size] = [no_winner; block_size],
-}
-
-const no_winner = -1
+pub type MarginShift = Int where 8 <= it < 32
 
 // How many syllables a contender has won, and the sums of their offsets.
-type Winnings { count: u16 = 0, offsets: [u32; 4] = [0; 4] }
+type Winnings { count: u32 = 0, offsets: [u32; feature_count] = [0; feature_count] }
 
 // One thread's scratch space.
 pub type Contest {
-  corner: Syllable = [0; 4],
+  corner: Syllable = [0; feature_count],
   scorers: List<Scorer> = [],
   winnings: List<Winnings> = [],
-  block: Block = Block {},
+  blocks: List<Block> = [],
 }
 
-pub fn Contest.new() -> Contest { Contest {} }
+pub fn Contest.new() -> Contest {
+  var contest = Contest {}
+  contest.blocks.reserve(2 * max_patch_size / block_size)
+  contest
+}
 
 pub fn Contest.start(edit self, corner: Syllable) {
   @corner = corner
   @scorers.clear()
-  @winnings.clear()
 }
 
-pub fn Contest.enter(edit self, scorer: Scorer) {
-  @scorers.push(scorer)
-  @winnings.push(Winnings {})
-}
+pub fn Contest.enter(edit self, scorer: Scorer) { @scorers.push(scorer) }
 
 // Contenders are numbered in the order that they were entered.
 pub fn Contest.won_by(self, contender: Size) -> Tally {
-  Tally.of_offsets(@corner, @winnings[contender].count, @winnings[contender].offsets)
+  Tally.of_offsets(@corner, u16(@winnings[contender].count), @winnings[contender].offsets)
 }
 
 // `offsets` needs padding after the last run.
 pub fn Contest.measure(edit self, offsets: [u16], runs: [Run]) {
   var no_margins = [u8(0); 0]
-  @measure_any<0>(offsets, runs, 0, edit no_margins)
+  @measure_any<0>(offsets, runs, 8, edit no_margins)
 }
 
 // This also writes each syllable's margin, in order. `margins` needs padding too.
@@ -78,73 +65,154 @@ fn Contest.measure_any<margin_bytes>(
   shift: MarginShift,
   edit margins: [u8],
 ) {
+  cut_into_blocks(runs, offsets, edit @blocks)
+  @winnings.clear()
+  @winnings.grow_to(@scorers.size, Winnings {})
   match @scorers.size {
-    1 => @measure_runs<1, margin_bytes>(offsets, runs, shift, edit margins)
-    2 => @measure_runs<2, margin_bytes>(offsets, runs, shift, edit margins)
-    else => @measure_runs<3, margin_bytes>(offsets, runs, shift, edit margins)
+    1 => @measure_few<1, margin_bytes>(offsets, shift, edit margins)
+    2 => @measure_few<2, margin_bytes>(offsets, shift, edit margins)
+    3 => @measure_few<3, margin_bytes>(offsets, shift, edit margins)
+    4 => @measure_few<4, margin_bytes>(offsets, shift, edit margins)
+    else => @measure_many<margin_bytes>(offsets, shift, edit margins)
   }
+
+  // Each run's last row was filled up with syllables at the corner, which add only to a count.
+  at_corner = @scorers.find_min_by(scorer => scorer.base) else panic("a cell has a contender")
+  @winnings[at_corner].count -= u32(runs.sum(run => run.size.round_up(lanes) - run.size))
 }
 
-// The first n scorers stay in registers. Few cells have more than three.
-simd fn Contest.measure_runs<n, margin_bytes>(
+// Nearly every cell has few enough contenders for their scorers and sums to stay in registers.
+simd fn Contest.measure_few<n, margin_bytes>(
   edit self,
   offsets: [u16],
-  runs: [Run],
   shift: MarginShift,
   edit margins: [u8],
 ) {
-  require @scorers.size >= n, n >= 1
+  require n >= 1, @scorers.size == n, @winnings.size == n
 
-  var first = [@scorers[0]; n]
-  for c in 0..n { first[c] = @scorers[c] }
+  var scorers = [@scorers[0]; n], written: Size = 0
+  for c in 0..n { scorers[c] = @scorers[c] }
+  duel = Duel.of(scorers[0], scorers[n - 1])
+  for group in 0..@blocks.size by group_size {
+    var wide = [WideSums {}; n]
+    for b in group..min(group + group_size, @blocks.size) {
+      read_ahead(@blocks, b, offsets)
+      Block { start, size } = @blocks[b]
+      own = offsets[start..start + size + lanes]
+      edit own_margins = margins[written..written + margin_bytes * (size + lanes)]
+      var sums = [Sums {}; n]
+      for r in 0..(size + lanes - 1) / lanes {
+        words = words_at(own, size, r * lanes)
+        sums[0] = sums[0].plus(words, _ => true)
+        if n == 2 {
+          leads = duel.leads(row_of(words))
+          sums[n - 1] = sums[n - 1].plus(words, k => leads[k] < 0)
+          if margin_bytes > 0 {
+            write_margins(k => u32(leads[k].abs()) >> (shift - 8), edit own_margins[r * lanes..])
+          }
+        } else if n > 2 {
+          features = Features.of(row_of(words))
+          var scores = [[i32(0); lanes]; n]
+          for c in 0..n { scores[c] = scorers[c].scores(features) }
+          var best = Best.of(scores[0], scores[n - 1])
+          for c in 1..n - 1 { best.challenge(scores[c]) }
+          for c in 1..n {
+            sums[c] = sums[c].plus(words, k => scores[c][k] == best.least[k])
+          }
 
-  var filled: Size = 0, written: Size = 0
-  for r, run in runs {
-    next = runs[min(r + 1, runs.size - 1)].start
-    own = offsets[run.start..run.start + run.size + lanes]
-    edit own_margins = margins[written..written + margin_bytes * (run.size + lanes)]
-    for at in 0..run.size by lanes {
-      offsets.prefetch(
-        if at + 512 < run.size { run.start + at + 512 } else { next + min(at, at + 512 - run.size) }
-      )
-      var words: [Word; lanes] = [0; lanes], row: Row = [0; lanes]
-      for k in 0..lanes { words[k] = word_at(own[at + k]) }
-      for k in 0..lanes { row[k] = words[k] }
-      features = Features.of(row)
-      var best = Best { least: first[0].scores(features), second: [i32.max_value(); lanes] }
-      for c in 1..n { best.challenge(first[c].scores(features)) }
-      if n == 3 {
-        for scorer in @scorers[n..] { best.challenge(scorer.scores(features)) }
-      }
-
-      if margin_bytes > 0 {
-        for k in 0..lanes {
-          lead = u32.wrap(best.second[k]) -% u32.wrap(best.least[k])
-          own_margins[at + k] = u8(min(lead >> shift, 255))
+          if margin_bytes > 0 {
+            write_margins(k => best.lead(k) >> shift, edit own_margins[r * lanes..])
+          }
         }
       }
 
-      real = i32(run.size - at)
-      for k in 0..lanes { @block.words[filled + k] = words[k] }
-      for k in 0..lanes {
-        @block.winners[filled + k] = if i32(k) < real { best.least[k] & 255 } else { no_winner }
-      }
-
-      filled += lanes
-      if filled + lanes > block_size {
-        for c, scorer in @scorers { @block.add_up(block_rows, scorer, edit @winnings[c]) }
-        filled = 0
-      }
+      for c in 0..n { wide[c] = wide[c].plus(sums[c]) }
+      written += margin_bytes * size
     }
 
-    written += margin_bytes * run.size
+    for c in 0..n { @winnings[c].add(wide[c]) }
   }
 
-  for c, scorer in @scorers { @block.add_up(filled / lanes, scorer, edit @winnings[c]) }
+  // The first contender was given every syllable, which saves a comparison.
+  for c in 1..n { @winnings[0].take_away(@winnings[c]) }
+}
+
+// This finds a block's winners first, and then adds them up for one contender at a time.
+simd fn Contest.measure_many<margin_bytes>(
+  edit self,
+  offsets: [u16],
+  shift: MarginShift,
+  edit margins: [u8],
+) {
+  require @scorers.size >= 2, @winnings.size == @scorers.size
+
+  var words: [[Word; lanes]; block_rows] = [[0; lanes]; block_rows]
+  var ranks = [[i32(0); lanes]; block_rows], written: Size = 0
+  for b in 0..@blocks.size {
+    read_ahead(@blocks, b, offsets)
+    Block { start, size } = @blocks[b]
+    own = offsets[start..start + size + lanes]
+    edit own_margins = margins[written..written + margin_bytes * (size + lanes)]
+    rows = (size + lanes - 1) / lanes
+    for r in 0..rows {
+      words[r] = words_at(own, size, r * lanes)
+      features = Features.of(row_of(words[r]))
+      var best = Best.of(@scorers[0].scores(features), @scorers[1].scores(features))
+      for scorer in @scorers[2..] { best.challenge(scorer.scores(features)) }
+      if margin_bytes > 0 {
+        write_margins(k => best.lead(k) >> shift, edit own_margins[r * lanes..])
+      }
+
+      for k in 0..lanes { ranks[r][k] = best.least[k] & 255 }
+    }
+
+    for c, scorer in @scorers {
+      var sums = Sums {}
+      for r in 0..rows {
+        sums = sums.plus(words[r], k => ranks[r][k] == scorer.base & 255)
+      }
+
+      @winnings[c].add(WideSums {}.plus(sums))
+    }
+
+    written += margin_bytes * size
+  }
+}
+
+// An offset with a byte for each feature.
+const max_word = 0x0f0f_0f0f
+type Word = u32 where it <= max_word
+
+// Read from the right place, this clears the lanes that are past the end of a block.
+const end_mask: List<Word> = List.filled_by(block_size + lanes, at => {
+  if at < block_size { max_word } else { 0 }
+})
+
+inline fn words_at(block: [u16], size: BlockSize, at: Size) -> [Word; lanes] {
+  require at <= size, at + lanes <= block.size
+
+  var words: [Word; lanes] = [0; lanes]
+  for k in 0..lanes {
+    words[k] = word_at(block[at + k]) & end_mask[block_size - size + at + k]
+  }
+
+  words
+}
+
+inline fn row_of(words: [Word; lanes]) -> Row {
+  var row: Row = [0; lanes]
+  for k in 0..lanes { row[k] = words[k] }
+  row
 }
 
 // Each lane's two lowest scores.
 type Best { least: [i32; lanes], second: [i32; lanes] }
+
+inline fn Best.of(a: [i32; lanes], b: [i32; lanes]) -> Best {
+  var least = [i32(0); lanes], second = [i32(0); lanes]
+  for k in 0..lanes { (least[k], second[k]) = (min(a[k], b[k]), max(a[k], b[k])) }
+  Best { least, second }
+}
 
 inline fn Best.challenge(edit self, scores: [i32; lanes]) {
   for k in 0..lanes {
@@ -153,29 +221,93 @@ inline fn Best.challenge(edit self, scores: [i32; lanes]) {
   }
 }
 
-inline fn Block.add_up(self, rows: Size, scorer: Scorer, edit winnings: Winnings) {
-  require rows <= block_rows
+// An unsigned subtraction gives the exact distance from any i32 to a larger one.
+inline fn Best.lead(self, k: Lane) -> u32 { u32.wrap(@second[k]) -% u32.wrap(@least[k]) }
 
-  rank = scorer.base & 255
-  var sums: Row = [0; lanes], counts: Row = [0; lanes]
-  for r in 0..rows {
-    invariant every k in 0..lanes { sums[k] <= r * 0x0f0f_0f0f and counts[k] <= r }
+inline fn write_margins(margin: pure fn(Lane) -> u32, edit margins: [u8]) {
+  require margins.size >= lanes
 
-    for k in 0..lanes {
-      has_won = @winners[r * lanes + k] == rank
-      sums[k] += if has_won { @words[r * lanes + k] } else { 0 }
-      counts[k] += if has_won { 1 } else { 0 }
-    }
+  for k in 0..lanes { margins[k] = u8(min(margin(k), 255)) }
+}
+
+// A block's sums in each lane, with a byte for each feature.
+type Sums { rows: u32 = 0, words: Row = [0; lanes], counts: Row = [0; lanes] }
+  where rows <= block_rows,
+    every k in 0..lanes { words[k] <= rows * max_word and counts[k] <= rows }
+
+inline fn Sums.plus(self, row: [Word; lanes], is_added: pure fn(Lane) -> Bool) -> Sums {
+  require @rows < block_rows
+
+  var words: Row = [0; lanes], counts: Row = [0; lanes], added: [Word; lanes] = [0; lanes]
+  var ones: [Bit; lanes] = [0; lanes]
+  for k in 0..lanes {
+    added[k] = if is_added(k) { row[k] } else { 0 }
   }
 
-  // A sum over the lanes takes two bytes, so the even and the odd features are added separately.
-  var even: u32 = 0, odd: u32 = 0, count: u32 = 0
-  for k in 0..lanes { even += sums[k] & 0x00ff_00ff }
-  for k in 0..lanes { odd += (sums[k] >> 8) & 0x00ff_00ff }
-  for k in 0..lanes { count += counts[k] }
-  winnings.count += u16(count)
-  winnings.offsets[0] += even & 0xffff
-  winnings.offsets[1] += odd & 0xffff
-  winnings.offsets[2] += even >> 16
-  winnings.offsets[3] += odd >> 16
+  for k in 0..lanes {
+    ones[k] = if is_added(k) { 1 } else { 0 }
+  }
+
+  for k in 0..lanes { words[k] = @words[k] + added[k] }
+  for k in 0..lanes { counts[k] = @counts[k] + ones[k] }
+  Sums { rows: @rows + 1, words, counts }
+}
+
+type Lane = Int where 0 <= it < lanes
+type Bit = u32 where it <= 1
+
+// Two bytes hold a feature's sum over all the lanes of this many blocks.
+const group_size = 16
+
+// A group's sums in each lane, with features 0 and 2 in `even`, and 1 and 3 in `odd`.
+type WideSums {
+  blocks: u32 = 0,
+  even: Row = [0; lanes],
+  odd: Row = [0; lanes],
+  counts: Row = [0; lanes],
+}
+  where blocks <= group_size,
+    every k in 0..lanes {
+      even[k] <= blocks * low_bytes
+        and odd[k] <= blocks * low_bytes
+        and counts[k] <= blocks * block_rows
+    }
+
+const low_bytes = 0x00ff_00ff
+
+inline fn WideSums.plus(self, sums: Sums) -> WideSums {
+  require @blocks < group_size
+
+  var even: Row = [0; lanes], odd: Row = [0; lanes], counts: Row = [0; lanes]
+  for k in 0..lanes { even[k] = @even[k] + (sums.words[k] & low_bytes) }
+  for k in 0..lanes { odd[k] = @odd[k] + ((sums.words[k] >> 8) & low_bytes) }
+  for k in 0..lanes { counts[k] = @counts[k] + sums.counts[k] }
+  WideSums { blocks: @blocks + 1, even, odd, counts }
+}
+
+inline fn Winnings.add(edit self, wide: WideSums) {
+  (even, odd) = (across_lanes(wide.even), across_lanes(wide.odd))
+  @count += across_lanes(wide.counts)
+  @offsets[0] += even & 0xffff
+  @offsets[1] += odd & 0xffff
+  @offsets[2] += even >> 16
+  @offsets[3] += odd >> 16
+}
+
+inline fn across_lanes(row: Row) -> u32 {
+  require every k in 0..lanes { row[k] < 1 << 28 }
+
+  var total: u32 = 0
+  for k in 0..lanes {
+    invariant total <= k * ((1 << 28) - 1)
+
+    total += row[k]
+  }
+
+  total
+}
+
+inline fn Winnings.take_away(edit self, other: Winnings) {
+  @count -= other.count
+  for f in 0..feature_count { @offsets[f] -= other.offsets[f] }
 }

@@ -21,7 +21,7 @@ fn expect_measured(corner: Syllable, offsets: [u16], runs: [Run], centres: [Poin
     squares = centres.map(centre => Int(squared_distance(point_of(syllable), centre))).sorted()
     if squares is [least, second, ..] {
       lead = 2 * (second - least)
-      expect min((lead - 255) >> 12, 255) <= margins[at] <= (lead + 255) >> 12
+      expect min((lead - 511) >> 12, 255) <= margins[at] <= (lead + 511) >> 12
     }
   }
 

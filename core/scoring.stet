@@ -79,6 +79,46 @@ inline fn dot(pairs: [i16; 2 * lanes], weights: [Weight; 2 * lanes], k: Int) -> 
   i32(pairs[2 * k]) * i32(weights[2 * k]) + i32(pairs[2 * k + 1]) * i32(weights[2 * k + 1])
 }
 
+// The difference of two scorers, which takes half the work of using both.
+pub type Duel { base: Term, even: [DuelWeight; 2], odd: [DuelWeight; 2] }
+
+type Term = i32 where -(1 << 23) <= it <= 1 << 23
+type DuelWeight = i16 where -max_coordinate <= it <= max_coordinate
+
+pub inline fn Duel.of(first: Scorer, second: Scorer) -> Duel {
+  Duel {
+    base: i32((Int(second.base) - first.base) >> 8),
+    even: [second.even[0] - first.even[0], second.even[1] - first.even[1]],
+    odd: [second.odd[0] - first.odd[0], second.odd[1] - first.odd[1]],
+  }
+}
+
+// The second's score less the first's, divided by 256 and rounded down. So it's negative exactly
+// where the second wins. Each byte of the row is a feature less the origin's, and isn't negative.
+pub inline fn Duel.leads(self, row: Row) -> [Lead; lanes] {
+  halves = halves_of(row)
+  (even, odd) = (weigh<0>(halves, @even), weigh<8>(halves, @odd))
+  var leads: [Lead; lanes] = [0; lanes]
+  for k in 0..lanes { leads[k] = @base + even[k] + odd[k] }
+  leads
+}
+
+pub type Lead = i32 where -(1 << 25) <= it <= 1 << 25
+type Feature = i16 where 0 <= it <= 255
+
+inline fn weigh<shift>(halves: [u16; 2 * lanes], pair: [DuelWeight; 2]) -> [Term; lanes] {
+  var features: [Feature; 2 * lanes] = [0; 2 * lanes]
+  var weights: [DuelWeight; 2 * lanes] = [0; 2 * lanes], sums: [Term; lanes] = [0; lanes]
+  for k in 0..2 * lanes { features[k] = i16((halves[k] >> shift) & 255) }
+  for k in 0..2 * lanes { weights[k] = pair[k % 2] }
+  for k in 0..lanes {
+    sums[k] = i32(features[2 * k]) * i32(weights[2 * k])
+      + i32(features[2 * k + 1]) * i32(weights[2 * k + 1])
+  }
+
+  sums
+}
+
 // A table of this many labels fits in one vector, where looking them up is several times faster.
 const few_clusters = 32
 
