@@ -41,14 +41,14 @@ pub fn run(
 fn settle(syllables: [Syllable], start: [Point], max_rounds: Size, threads: Size) -> Repertoire {
   Grid { offsets, patches } = take grid.sort(syllables, threads)
   count = min(threads, patches.size / 256 + 1)
-  var shares = share.deal(patches, count)
-  var round = Round.new(start, start), rounds: Size = 0, measured: Size = 0
+  var shares = share.deal(patches, count, start.size)
+  var round = Round.first(start), rounds: Size = 0, measured: Size = 0
   loop {
     shares.parallel_each((_, edit own) => own.follow(round, offsets))
 
     var totals = List.filled(start.size, Tally.empty())
     for each in shares {
-      for label, edit total in totals { total = total.plus(each.totals[label]) }
+      for label, edit total in totals { total = total.plus(each.totals()[label]) }
     }
 
     // A cluster with no syllables keeps its centre.
@@ -61,7 +61,7 @@ fn settle(syllables: [Syllable], start: [Point], max_rounds: Size, threads: Size
     }
 
     measured += shares.sum(each => Int(each.measured))
-    round = Round.new(centres, means)
+    round = round.next(means)
     rounds += 1
   }
 }

@@ -74,11 +74,11 @@ test "most distances are skipped once the centres settle" {
   expect late.measured - early.measured < 2000 * (late.rounds - early.rounds) / 2
 }
 
-test "a contested syllable takes two bytes for its offset, one for its margin and one for its label" {
+test "sorting and labelling take three bytes for each syllable" {
   syllables: List<Syllable> = List.filled_by(8192, i => [u8(i % 16), 0, 0, 0])
   start = syllables[..2].map(point_of)
   twice = syllables + syllables
   small = sim.bytes_allocated(() => { _ = run(syllables, start, 0, twice.size) })
   large = sim.bytes_allocated(() => { _ = run(twice, start, 0, twice.size) })
-  expect large - small == 4 * syllables.size
+  expect large - small == 3 * syllables.size
 }

@@ -1,35 +1,49 @@
-// One thread's share of the patches, and its own sums for the latest round.
+// One thread's share of the patches, and its own sums for them.
 
 import ./grid { Patch }
 import ./tally { Tally }
-import ./territory { Round, Scratch, Territory }
+import ./territory { Lookout, Round, Territory, Worker }
 
 pub type Share {
   territories: List<Territory> = [],
-  pub readonly totals: List<Tally> = [],
-  pub readonly measured: Size = 0,
+  lookouts: List<Lookout> = [],
+  worker: Worker,
+  pub readonly measured: Size = 0,  // In the latest round.
 }
 
 // Neighbouring patches are busy in the same rounds, so they go to different shares.
-pub fn deal(take patches: List<Patch>, count: Size) -> List<Share> {
+pub fn deal(take patches: List<Patch>, count: Size, clusters: Size) -> List<Share> {
   require count >= 1
 
-  var shares = List.filled(count, Share {})
+  var shares = List.filled_by(count, _ => Share { worker: Worker.new(clusters) })
   for edit share in shares {
     share.territories.reserve_exact(patches.size.ceil_div(count))
   }
 
-  for at, patch in take patches { shares[at % count].territories.push(Territory.new(patch)) }
+  for at, patch in take patches {
+    shares[at % count].territories.push(Territory.new(patch))
+    shares[at % count].lookouts.push(Lookout.new())
+  }
+
   shares
 }
 
+pub fn Share.totals(self) -> [Tally] { @worker.totals }
+
 // Brings the totals up to date with a round's centres.
 pub fn Share.follow(edit self, round: Round, offsets: [u16]) {
-  var scratch = Scratch.new()
-  @totals = List.filled(round.centres.size, Tally.empty())
+  // A branch here would be hard to predict, so every place is written, and only the busy ones kept.
+  var busy = List<Size>.filled(@lookouts.size, 0), count: Size = 0
+  for at, edit lookout in @lookouts {
+    busy[count] = at
+    count += Int(lookout.notice(round))
+  }
+
+  busy.truncate(count)
   @measured = 0
-  for edit territory in @territories {
-    @measured += territory.follow(round, offsets, edit scratch)
-    territory.add_to(edit @totals)
+  for i, at in busy {
+    if busy.get(i + 4) is some(later) { @territories.prefetch(later) }
+    if busy.get(i + 1) is some(next) { @territories[next].prefetch() }
+    @measured += @territories[at].follow(edit @lookouts[at], round, offsets, edit @worker)
   }
 }

@@ -5,9 +5,11 @@ import ./grid
 // Follows the centres through each of these places, and returns how many syllables were measured.
 fn expect_true_totals(syllables: [Syllable], path: [List<Point>]) -> Size {
   sorted = grid.sort(syllables, 1)
-  var share = copy deal(sorted.patches, 1)[0], measured: Size = 0
+  var share = copy deal(sorted.patches, 1, path[0].size)[0], measured: Size = 0
+  var round = Round.first(path[0])
   for at, centres in path {
-    share.follow(Round.new(path[max(at - 1, 0)], centres), sorted.offsets)
+    if at > 0 { round = round.next(centres) }
+    share.follow(round, sorted.offsets)
     measured += share.measured
     var totals = List.filled(centres.size, Tally.empty())
     for syllable in syllables {
@@ -15,7 +17,7 @@ fn expect_true_totals(syllables: [Syllable], path: [List<Point>]) -> Size {
       total = total.plus(Tally.of(syllable))
     }
 
-    expect share.totals == totals
+    expect share.totals() == totals
   }
 
   measured
@@ -63,7 +65,7 @@ fn nudged(centre: Point, reach: Int, edit rng: random.Rng) -> Point {
 // Everything is on one line, where the triangle inequality has no slack. The centres' midpoint
 // sweeps across a cell, and stops exactly on each syllable.
 test "a rival with a lower label wins when it draws level" {
-  syllables: List<Syllable> = List.filled_by(48, i => [u8(128 + i % 16), 0, 0, 0])
+  syllables: List<Syllable> = List.filled_by(160, i => [u8(128 + i % 16), 0, 0, 0])
   (apart, pace) = (each(600, 6000), each(4, 64))
   path: List<List<Point>> = List.filled_by(1280 / pace, at => {
     midpoint = 126 * 64 + at * pace

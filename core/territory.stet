@@ -1,190 +1,235 @@
 // Follows one patch from round to round, and measures only the syllables whose bounds leave their
 // label in doubt.
 
-import masks
-import cpu/filters
-import ./bounds {
-  Drift, distance_moved, drift_of, is_in_doubt, last_in_doubt, loosened, upper_bound,
-}
-import ./contest { Contest, MarginShift }
-import ./geometry { Point }
-import ./grid { Patch, PatchSize, Run, padding }
+import ./bounds { Drift, distance_moved, drift_of, is_in_doubt, loosened, upper_bound }
+import ./contest { Contest }
+import ./geometry { Point, steps_per_unit }
+import ./grid { Patch, Run }
+import ./margins { Margins }
 import ./scoring { Scorer, Scorers }
-import ./survey { Surveyor, squared_reach }
+import ./survey { Survey, Surveyor, squared_reach }
 import ./tally { Tally }
 
 // What every thread needs to know about one round's centres.
 pub type Round {
   pub readonly centres: List<Point>,
   drifts: List<Drift>,
+  moving: LabelBits,
   scorers: Scorers,
   surveyor: Surveyor,
 }
 
-pub fn Round.new(before: [Point], centres: [Point]) -> Round {
-  Round {
-    centres,
-    drifts: List.filled_by(centres.size, label => drift_of(label, before, centres)),
-    scorers: Scorers.of(centres),
-    surveyor: Surveyor.of(centres),
-  }
+// A set of labels. Those that are 32 apart share a bit, so it may seem to have more than it does.
+type LabelBits = u32
+
+fn bit_of(label: Size) -> LabelBits { u32(1) << (label % 32) }
+
+// No margin lasts through the first round, whose centres come from nowhere.
+pub fn Round.first(centres: [Point]) -> Round {
+  Round.new(centres, List.filled(centres.size, Drift { own: 65_535, rival: 65_535 }))
 }
 
-// One thread's scratch space.
-pub type Scratch { contest: Contest, surveyed: List<u8> }
+pub fn Round.next(self, centres: [Point]) -> Round {
+  Round.new(centres, List.filled_by(centres.size, label => drift_of(label, @centres, centres)))
+}
 
-pub fn Scratch.new() -> Scratch { Scratch { contest: Contest.new(), surveyed: [] } }
+fn Round.new(centres: [Point], take drifts: List<Drift>) -> Round {
+  var moving: LabelBits = 0
+  for label, drift in drifts {
+    if drift.own > 0 { moving |= bit_of(label) }
+  }
+
+  Round { centres, drifts, moving, scorers: Scorers.of(centres), surveyor: Surveyor.of(centres) }
+}
+
+// All that's needed to tell whether a round could change a territory. Most rounds leave most of
+// them alone, so these are kept together, apart from the territories.
+pub type Lookout {
+  survey: Survey = Survey { anchor: 0, margin: 0 },
+  contending: LabelBits = 0,  // This is empty if one centre has the whole patch.
+}
+
+pub fn Lookout.new() -> Lookout { Lookout {} }
+
+// Loosens the margin that the syllables share, and returns whether the territory has to follow.
+pub inline fn Lookout.notice(edit self, round: Round) -> Bool {
+  @survey.margin = loosened(@survey.margin, round.drifts[@survey.anchor])
+  is_in_doubt(@survey.margin) | ((@contending & round.moving) != 0)
+}
+
+// One thread's sums for each cluster, and its scratch space.
+pub type Worker { pub readonly totals: List<Tally>, contest: Contest, surveyed: List<u8> }
+
+pub fn Worker.new(clusters: Size) -> Worker {
+  Worker { totals: List.filled(clusters, Tally.empty()), contest: Contest.new(), surveyed: [] }
+}
 
 // A centre that may have some of the patch's syllables.
 type Contender {
   label: u8,
   origin: Point,   // Where it was when the whole patch was last measured.
   scorer: Scorer,  // Its scorer at that time.
-  settled: Tally,  // Its syllables whose margins still hold.
-  watched: Tally,  // Its syllables among the watched ones.
+  won: Tally,
+  watched: Tally,  // The part of `won` that's on the watch list.
 }
 
 pub type Territory {
   patch: Patch,
-
-  // The syllables share one margin against the centres that don't contend.
-  anchor: u8 = 0,
-  shared_margin: u16 = 0,
   contenders: List<Contender> = [],
-
-  // If there are several contenders, each syllable has its own margin against those.
-  margins: List<u8> = [],
-  reach: u16 = 0,  // No syllable's distances from two origins add up to more than this.
-
-  // A copy of the syllables whose margins are below `watch_limit`, which are measured each round.
-  watched: List<u16> = [],
-  watched_size: PatchSize = 0,
-  watch_limit: Size = 0,
-  watch_cost: Size = 0,
+  margins: Margins,
+  watch_cost: Size = 0,  // How many watched syllables were measured since the margins were renewed.
 }
 
-pub fn Territory.new(take patch: Patch) -> Territory { Territory { patch } }
-
-pub inline fn Territory.add_to(self, edit totals: [Tally]) {
-  for each in @contenders {
-    totals[each.label] = totals[each.label].plus(each.settled).plus(each.watched)
-  }
+pub fn Territory.new(take patch: Patch) -> Territory {
+  Territory { patch, margins: Margins.empty() }
 }
 
-const look_ahead = 3
-const watch_percent = 33
-const stale = 3
-
-// Brings the tallies up to date, and returns how many syllables it measured.
-pub fn Territory.follow(edit self, round: Round, offsets: [u16], edit scratch: Scratch) -> Size {
-  @shared_margin = loosened(@shared_margin, round.drifts[@anchor])
-  is_surveyed = is_in_doubt(@shared_margin)
-  if is_surveyed {
-    @survey(round, edit scratch)
-    has_newcomer = scratch.surveyed.any(label => @contenders.all(each => each.label != label))
-    if has_newcomer or scratch.surveyed.size == 1 { return @divide(round, offsets, edit scratch) }
-  }
-
-  if @contenders.size == 1 { return 0 }
-  pace = @two_largest(each => round.drifts[each.label].own)
-  if pace == 0 { return 0 }
-
-  if @watch_cost <= stale * @patch.size
-      and @widen_watch(round, pace, offsets, edit scratch.contest) {
-    return @measure_watched(round, edit scratch.contest)
-  }
-
-  if not is_surveyed { @survey(round, edit scratch) }
-  @divide(round, offsets, edit scratch)
-}
-
-fn Territory.survey(edit self, round: Round, edit scratch: Scratch) {
-  found = round.surveyor.survey(@patch.corner, edit scratch.surveyed)
-  (@anchor, @shared_margin) = (found.anchor, found.margin)
-}
-
-// Divides the whole patch among the centres that were just surveyed, and renews its margins.
-fn Territory.divide(edit self, round: Round, offsets: [u16], edit scratch: Scratch) -> Size {
-  var whole = Tally.empty()
-  for each in @contenders { whole = whole.plus(each.settled).plus(each.watched) }
-
-  edit contest = scratch.contest
-  contest.start(@patch.corner)
-  @contenders.clear()
-  @contenders.reserve_exact(scratch.surveyed.size)
-  for label in scratch.surveyed {
-    scorer = round.scorers.from_corner(@patch.corner, label)
-    origin = round.centres[label]
-    contest.enter(scorer)
-    @contenders.push(Contender { label, origin, scorer, settled: whole, watched: Tally.empty() })
-  }
-
-  (@watched, @watched_size, @watch_limit, @watch_cost) = ([], 0, 0, 0)
-  if @contenders.size == 1 {
-    @margins = []
-    if whole.count == 0 {
-      contest.measure(offsets, @patch.runs)
-      @contenders[0].settled = contest.won_by(0)
+// Asks for what `follow` reads first.
+pub inline fn Territory.prefetch(self) {
+  for c in 0..3 { @contenders.prefetch(c) }
+  if @contenders.size == 1 { return }
+  for line in 0..4 {
+    if @margins.is_empty() {
+      @patch.runs.prefetch(4 * line)
+    } else {
+      @margins.watched.prefetch(32 * line)
     }
+  }
+}
 
-    return 0
+// Brings the patch's part of the totals up to date, and returns how many syllables it measured.
+pub fn Territory.follow(
+  edit self,
+  edit lookout: Lookout,
+  round: Round,
+  offsets: [u16],
+  edit worker: Worker,
+) -> Size {
+  needs_survey = is_in_doubt(lookout.survey.margin)
+  if needs_survey {
+    lookout.survey = round.surveyor.survey(@patch.corner, edit worker.surveyed)
   }
 
-  @reach = u16(@two_largest(each => upper_bound(squared_reach(@patch.corner, each.origin))))
-  if @margins.is_empty() { @margins = List.filled(@patch.size + padding, 0) }
-  contest.measure_margins(offsets, @patch.runs, @margin_shift(), edit @margins)
-  for c, edit each in @contenders { each.settled = contest.won_by(c) }
+  if not needs_survey or @has_same_contest(worker.surveyed) {
+    if @contenders.size == 1 or @pace(round) == 0 { return 0 }
+    if @watch_doubtful(round, offsets, edit worker.contest) {
+      return @measure_watched(round, edit worker)
+    }
+  }
+
+  if not needs_survey {
+    lookout.survey = round.surveyor.survey(@patch.corner, edit worker.surveyed)
+  }
+
+  @divide(round, offsets, edit worker)
+  lookout.contending = 0
+  if @contenders.size == 1 { return 0 }
+  for each in @contenders { lookout.contending |= bit_of(each.label) }
   @patch.size
 }
 
-// This makes one unit of a syllable's margin worth two to four steps.
-fn Territory.margin_shift(self) -> MarginShift { @reach.bit_width() + 2 }
+// A contender that has dropped out does no harm, but it's not worth watching a patch that's won.
+fn Territory.has_same_contest(self, labels: [u8]) -> Bool {
+  (labels.size > 1 or @contenders.size == 1)
+    and labels.all(label => @contenders.any(each => each.label == label))
+}
 
-// Sees that every doubtful syllable is watched. It returns false if that would be too many.
-fn Territory.widen_watch(
+// The most that this round has taken from any syllable's own margin.
+fn Territory.pace(self, round: Round) -> Size { @two_largest(each => round.drifts[each.label].own) }
+
+// At a faster pace, most margins would run out before they saved anything, so they aren't written.
+const max_pace = 3 * steps_per_unit / 2
+
+// Divides the whole patch among the centres that were just surveyed.
+fn Territory.divide(edit self, round: Round, offsets: [u16], edit worker: Worker) {
+  var whole = Tally.empty()
+  for each in @contenders {
+    whole = whole.plus(each.won)
+    worker.totals[each.label] = worker.totals[each.label].minus(each.won)
+  }
+
+  edit contest = worker.contest
+  contest.start(@patch.corner)
+  @contenders.clear()
+  @contenders.reserve_exact(worker.surveyed.size)
+  for label in worker.surveyed {
+    (origin, scorer) = (round.centres[label], round.scorers.from_corner(@patch.corner, label))
+    contest.enter(scorer)
+    @contenders.push(Contender { label, origin, scorer, won: whole, watched: Tally.empty() })
+  }
+
+  is_contested = @contenders.size > 1
+  if is_contested and @pace(round) <= max_pace {
+    reach = @two_largest(each => upper_bound(squared_reach(@patch.corner, each.origin)))
+    @margins.renew(@patch, offsets, u16(reach), edit contest)
+    @watch_cost = 0
+    for c, edit each in @contenders { each.won = contest.won_by(c) }
+
+    // The next round will need a watch list, and the patch is in the cache now.
+    _ = @watch_doubtful(round, offsets, edit contest)
+  } else {
+    @margins = Margins.empty()
+    if is_contested or whole.count == 0 {
+      contest.measure(offsets, @patch.runs)
+      for c, edit each in @contenders { each.won = contest.won_by(c) }
+    }
+  }
+
+  for each in @contenders {
+    worker.totals[each.label] = worker.totals[each.label].plus(each.won)
+  }
+}
+
+// Sees that every doubtful syllable is watched, or returns false if it's better to measure them
+// all.
+fn Territory.watch_doubtful(
   edit self,
   round: Round,
-  pace: Size,
   offsets: [u16],
   edit contest: Contest,
 ) -> Bool {
+  // A watch list never shrinks as the centres slow down, so it's dropped once it has cost a few
+  // times as much as renewing the margins would.
+  if @margins.is_empty() or @watch_cost > 3 * (@patch.size + 1024) { return false }
+
+  start = @margins.watched_size
   moved = @two_largest(each => distance_moved(each.origin, round.centres[each.label]))
-  if last_in_doubt(moved, @reach, @margin_shift()) < @watch_limit { return true }
+  if not @margins.watch(@patch, offsets, moved, @pace(round)) { return false }
 
-  last = last_in_doubt(moved + look_ahead * pace, @reach, @margin_shift())
-  size = count_up_to(last, @margins[..@patch.size])
-  if size * 100 > @patch.size * watch_percent { return false }
-
-  if size > @watched_size {
-    @watched.reserve_exact(size + padding - @watched.size)
-    @watched.grow_to(size + padding, 0)
-    pick(offsets, @patch.runs, @margins, u8(@watch_limit), last, edit @watched[@watched_size..])
-
+  // The newly watched syllables still count for whoever won them when their margins were written.
+  if @margins.watched_size > start {
     contest.start(@patch.corner)
     for each in @contenders { contest.enter(each.scorer) }
-    contest.measure(@watched, [Run { start: @watched_size, size: size - @watched_size }])
-    for c, edit each in @contenders { each.settled = each.settled.minus(contest.won_by(c)) }
+    contest.measure(@margins.watched, [Run { start, size: @margins.watched_size - start }])
+    for c, edit each in @contenders { each.watched = each.watched.plus(contest.won_by(c)) }
   }
 
-  (@watched_size, @watch_limit) = (size, Int(last) + 1)
   true
 }
 
-fn Territory.measure_watched(edit self, round: Round, edit contest: Contest) -> Size {
-  if @watched_size == 0 { return 0 }
+fn Territory.measure_watched(edit self, round: Round, edit worker: Worker) -> Size {
+  size = @margins.watched_size
+  if size == 0 { return 0 }
 
+  edit contest = worker.contest
   contest.start(@patch.corner)
   for each in @contenders {
     contest.enter(round.scorers.from_corner(@patch.corner, each.label))
   }
 
-  contest.measure(@watched, [Run { start: 0, size: @watched_size }])
-  for c, edit each in @contenders { each.watched = contest.won_by(c) }
-  @watch_cost += @watched_size
-  @watched_size
+  contest.measure(@margins.watched, [Run { start: 0, size }])
+  for c, edit each in @contenders {
+    watched = contest.won_by(c)
+    worker.totals[each.label] = worker.totals[each.label].minus(each.watched).plus(watched)
+    each.won = each.won.minus(each.watched).plus(watched)
+    each.watched = watched
+  }
+
+  @watch_cost += size
+  size
 }
 
-// The most that a distance can add up to for two different contenders.
+// The most that a distance adds up to for two different contenders.
 inline fn Territory.two_largest(self, distance: fn(Contender) -> u16) -> Size {
   var largest: u16 = 0, second: u16 = 0
   for each in @contenders {
@@ -193,37 +238,4 @@ inline fn Territory.two_largest(self, distance: fn(Contender) -> u16) -> Size {
   }
 
   Int(largest) + second
-}
-
-simd fn count_up_to(last: u8, margins: [u8]) -> Size {
-  var count: Size = 0, at: Size = 0
-  while at + 64 <= margins.size {
-    count += masks.bitmask_x64(k => margins[at + k] <= last).count_ones()
-    at += 64
-  }
-
-  count + margins[at..].count(margin => margin <= last)
-}
-
-// Copies out the offsets whose margins are from `first` to `last`.
-simd fn pick(offsets: [u16], runs: [Run], margins: [u8], first: u8, last: u8, edit picked: [u16]) {
-  var done: Size = 0, end = 0
-  for r, run in runs {
-    next = runs[min(r + 1, runs.size - 1)].start
-    own = offsets[run.start..run.start + run.size + padding]
-    own_margins = margins[done..done + run.size + padding]
-    for at in 0..run.size by 32 {
-      offsets.prefetch(
-        if at + 512 < run.size { run.start + at + 512 } else { next + min(at, at + 512 - run.size) }
-      )
-      var row = [u16(0); 32]
-      for k in 0..32 { row[k] = own[at + k] }
-      wanted =
-        masks.bitmask_x32(k => (own_margins[at + k] >= first) & (own_margins[at + k] <= last))
-      real = (u64(1) << min(run.size - at, 32)) - 1
-      end = filters.append_selected_u16(row, u64(wanted) & real, edit picked, end)
-    }
-
-    done += run.size
-  }
 }

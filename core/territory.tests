@@ -1,16 +1,17 @@
 import ./geometry { Syllable }
 import ./grid
 
-test "a patch keeps less than two more bytes for each syllable, however many rounds there are" {
+test "at most half of a patch is copied to its watch list, however many rounds there are" {
   syllables: List<Syllable> = List.filled_by(960, i => [u8(i % 16), u8(i / 16 % 16), 0, 0])
   sorted = grid.sort(syllables, 1)
-  var territory = Territory.new(sorted.patches[0]), scratch = Scratch.new()
-  var centres: List<Point> = [[0, 0, 0, 0], [700, 300, 0, 0]]
+  var territory = Territory.new(sorted.patches[0]), lookout = Lookout.new(), worker = Worker.new(2)
+  var centres: List<Point> = [[0, 0, 0, 0], [700, 300, 0, 0]], round = Round.first(centres)
   pace = each(1, 10, 40)
   for _ in 0..40 {
-    before = copy centres
+    expect lookout.notice(round)
+    _ = territory.follow(edit lookout, round, sorted.offsets, edit worker)
+    expect territory.margins.watched.size <= syllables.size / 2 + grid.padding
     centres[1][1] += i16(pace)
-    _ = territory.follow(Round.new(before, centres), sorted.offsets, edit scratch)
-    expect territory.margins.size + 2 * territory.watched.size < 2 * syllables.size
+    round = round.next(centres)
   }
 }

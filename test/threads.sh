@@ -8,7 +8,7 @@ stet build demo/main.stet --no-avx512 -o tmp/threads_demo_narrow
 
 STET_CORES=1 tmp/threads_demo --seed 2 > tmp/threads_expected
 grep "SHA-256: c7399361eed6bcf8aff30f6228a3236b1dd6f987566046918f533ea5dcf1d9dc" tmp/threads_expected
-grep "^93.6% of the distances were skipped" tmp/threads_expected
+grep "^93.1% of the distances were skipped" tmp/threads_expected
 
 expect_same() {
   "$@" --seed 2 > tmp/threads_found
