@@ -40,7 +40,9 @@ fn sort_few(syllables: [Syllable]) -> Grid {
   var words = syllables.map(word_of), patches = List<Patch>(), start: Size = 0
   words.sort_by_int(word => cell_of(word))
   for neighbours in words.chunks_by(cell_of) {
-    add_run(cell_of(neighbours[0]), start, start + neighbours.size, edit patches)
+    var patch = Patch.empty(cell_of(neighbours[0]))
+    patch.add_run(start, start + neighbours.size, edit patches)
+    patches.push(patch)
     start += neighbours.size
   }
 
@@ -77,41 +79,57 @@ fn sort_in_sections(syllables: [Syllable], sections: Size, threads: Size) -> Gri
 
   for more in take found { ends.append(more) }
   patches = parallel.fold(
-    cell_count,
+    cell_count / group_size,
     min(sections, threads),
     List<Patch>(),
-    (edit so_far, cell) => add_cell(u16(cell), ends, size, edit so_far),
+    (edit so_far, group) => add_group(group * group_size, ends, size, edit so_far),
     (edit so_far, take later) => so_far.append(later),
   )
 
   Grid { offsets, patches }
 }
 
-inline fn add_cell(
-  cell: u16,
-  all_ends: [List<u32>],
-  section_size: Size,
-  edit patches: List<Patch>,
-) {
-  for section, ends in all_ends {
-    (start, end) = (if cell == 0 { 0 } else { ends[cell - 1] }, ends[cell])
-    if start < end {
-      add_run(cell, section * section_size + start, section * section_size + end, edit patches)
+// Most cells are usually empty, so they're passed over this many at a time.
+const group_size = 16
+
+fn add_group(first: Size, all_ends: [List<u32>], section_size: Size, edit patches: List<Patch>) {
+  if all_ends.all(ends => start_of(first, ends) == ends[first + group_size - 1]) { return }
+
+  for cell in first..first + group_size {
+    runs = all_ends.count(ends => start_of(cell, ends) < ends[cell])
+    if runs == 0 { continue }
+
+    var patch = Patch.empty(u16(cell))
+    patch.runs.reserve_exact(runs)
+    for section, ends in all_ends {
+      base = section * section_size
+      patch.add_run(base + start_of(cell, ends), base + ends[cell], edit patches)
     }
+
+    patches.push(patch)
   }
 }
 
-fn add_run(cell: u16, start: Size, end: Size, edit patches: List<Patch>) {
-  corner = (word_at(cell) << 4).le_bytes()
+inline fn start_of(cell: Size, ends: [u32]) -> u32 {
+  if cell == 0 { 0 } else { ends[cell - 1] }
+}
+
+fn Patch.empty(cell: u16) -> Patch {
+  Patch { corner: (word_at(transposed(cell)) << 4).le_bytes(), size: 0, runs: [] }
+}
+
+// Whenever the patch has no more room, it's moved to `full` and starts again.
+inline fn Patch.add_run(edit self, start: Size, end: Size, edit full: List<Patch>) {
   var at = start
   while at < end {
-    has_room = patches.last() is some(last) and last.corner == corner and last.size < max_patch_size
-    if not has_room { patches.push(Patch { corner, size: 0, runs: [] }) }
+    if @size == max_patch_size {
+      full.push(Patch { corner: @corner, size: @size, runs: @runs.take() })
+      @size = 0
+    }
 
-    edit patch = patches[patches.size - 1]
-    size = min(end - at, max_patch_size - patch.size)
-    patch.runs.push(Run { start: at, size })
-    patch.size += size
+    size = min(end - at, max_patch_size - @size)
+    @runs.push(Run { start: at, size })
+    @size += size
     at += size
   }
 }
@@ -179,7 +197,16 @@ inline fn put(offset: u16, edit place: u32, edit offsets: [u16]) {
   place = at + 1
 }
 
-inline fn cell_of(word: u32) -> u16 { offset_of(word >> 4) }
+// The features' bits are interleaved, so that neighbouring cells' counts share a cache line.
+inline fn cell_of(word: u32) -> u16 { transposed(offset_of(word >> 4)) }
+
+// Swaps the rows and columns of four bits by four.
+inline fn transposed(bits: u16) -> u16 {
+  ones = (bits ^ (bits >> 3)) & 0x0a0a
+  halfway = bits ^ ones ^ (ones << 3)
+  twos = (halfway ^ (halfway >> 6)) & 0x00cc
+  halfway ^ twos ^ (twos << 6)
+}
 
 inline fn offset_of(word: u32) -> u16 {
   low = word & 0x0f0f_0f0f

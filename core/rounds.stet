@@ -27,7 +27,7 @@ pub fn run(
 
   // The grid is freed before the labels are made, so the two never take memory together.
   var found = settle(syllables, start, max_rounds, max(syllables.size.ceil_div(share_size), 1))
-  var labels = List.filled(syllables.size, u8(0))
+  var labels = blank_labels(syllables.size, share_size)
   labels.parallel_chunks(share_size, (at, edit own) => {
     scoring.label_all(syllables[at..at + own.size], found.centres, edit own)
   })
@@ -37,11 +37,23 @@ pub fn run(
   found
 }
 
+const huge_page_size = 1 << 21
+
+// The system clears memory a huge page at a time, when it's first written. Threads that reach a
+// page together each clear one, so it's faster to have one thread touch each page first.
+fn blank_labels(count: Size, share_size: Size) -> List<u8> {
+  var labels = List.filled(count, u8(0))
+  labels.parallel_chunks(max(share_size, huge_page_size), (_, edit own) => { own[0] = 0 })
+  labels
+}
+
 // Returns everything but the labels, and the last round's part of `measured`.
 fn settle(syllables: [Syllable], start: [Point], max_rounds: Size, threads: Size) -> Repertoire {
   Grid { offsets, patches } = take grid.sort(syllables, threads)
-  count = min(threads, patches.size / 256 + 1)
-  var shares = share.deal(patches, count, start.size)
+
+  // More shares than this would cost more to merge than they'd gain by evening out the work.
+  enough = min(max(64, syllables.size >> 20), patches.size / share.hand_size + 1)
+  var shares = share.deal(patches, min(threads, enough), start.size)
   var round = Round.first(start), rounds: Size = 0, measured: Size = 0
   loop {
     shares.parallel_each((_, edit own) => own.follow(round, offsets))
@@ -56,6 +68,7 @@ fn settle(syllables: [Syllable], start: [Point], max_rounds: Size, threads: Size
     means = List.filled_by(centres.size, label => totals[label].mean() else centres[label])
     is_settled = means == centres
     if is_settled or rounds == max_rounds {
+      shares.parallel_each((_, edit own) => own.clear())
       sizes: List<Size> = totals.map(total => total.count)
       return Repertoire { labels: [], centres, sizes, rounds, is_settled, measured }
     }

@@ -11,24 +11,31 @@ pub type Share {
   pub readonly measured: Size = 0,  // In the latest round.
 }
 
-// Neighbouring patches are busy in the same rounds, so they go to different shares.
+// Neighbouring patches share cache lines, but are busy in the same rounds. So each share gets this
+// many in its turn.
+pub const hand_size = 16
+
 pub fn deal(take patches: List<Patch>, count: Size, clusters: Size) -> List<Share> {
   require count >= 1
 
   var shares = List.filled_by(count, _ => Share { worker: Worker.new(clusters) })
-  for edit share in shares {
-    share.territories.reserve_exact(patches.size.ceil_div(count))
+  most = min(patches.size.ceil_div(count).round_up(hand_size), patches.size)
+  for edit share in shares { share.territories.reserve_exact(most) }
+  for at, patch in take patches {
+    shares[at / hand_size % count].territories.push(Territory.new(patch))
   }
 
-  for at, patch in take patches {
-    shares[at % count].territories.push(Territory.new(patch))
-    shares[at % count].lookouts.push(Lookout.new())
+  for edit share in shares {
+    share.lookouts = List.filled(share.territories.size, Lookout.new())
   }
 
   shares
 }
 
 pub fn Share.totals(self) -> [Tally] { @worker.totals }
+
+// Frees the territories, so that this can be done on the share's own thread.
+pub fn Share.clear(edit self) { (@territories, @lookouts) = ([], []) }
 
 // Brings the totals up to date with a round's centres.
 pub fn Share.follow(edit self, round: Round, offsets: [u16]) {

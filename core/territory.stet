@@ -138,7 +138,7 @@ fn Territory.has_same_contest(self, labels: [u8]) -> Bool {
 fn Territory.pace(self, round: Round) -> Size { @two_largest(each => round.drifts[each.label].own) }
 
 // At a faster pace, most margins would run out before they saved anything, so they aren't written.
-const max_pace = 3 * steps_per_unit / 2
+const max_pace = steps_per_unit
 
 // Divides the whole patch among the centres that were just surveyed.
 fn Territory.divide(edit self, round: Round, offsets: [u16], edit worker: Worker) {
