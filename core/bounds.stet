@@ -31,6 +31,11 @@ inline fn guess_root(squared: i32) -> i32 {
   i32(F32(squared).sqrt().to_int_clamped(0, max_distance))
 }
 
+// The margin between two squared distances: to a syllable's own centre, and to its nearest rival.
+pub inline fn margin_between(own: i32, rival: i32) -> u16 {
+  lower_bound(rival).saturating_sub(upper_bound(own))
+}
+
 // What one move of the centres means for the syllables that have a given label.
 pub data Drift {
   own: u16,    // Their centre moved at most this far.

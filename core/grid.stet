@@ -25,30 +25,35 @@ pub data Patch { corner: Syllable, size: PatchSize, runs: List<Run> }
 
 pub data Grid { offsets: List<u16>, patches: List<Patch> }
 
+// In each round, a patch costs about as much as this many unsorted syllables.
+const patch_cost = 256
+
+// A shorter list isn't worth a table of every cell.
+const min_sorted = 1 << 16
+
+// Sorting pays if the cells are crowded, and there are enough of them to tell the clusters apart.
+// This judges by a sample.
+pub fn is_worth_sorting(syllables: [Syllable], clusters: Size) -> Bool {
+  if syllables.size < min_sorted { return false }
+
+  most = syllables.size / patch_cost
+  var is_used = List.filled(cell_count, false), used: Size = 0
+  for at in 0..syllables.size by 61 {
+    cell = cell_of(word_of(syllables[at]))
+    used += Int(not is_used[cell])
+    is_used[cell] = true
+    if used > most { return false }
+    if used >= clusters and most >= cell_count { return true }
+  }
+
+  used >= clusters
+}
+
 // Each patch has the same syllables in the same order, however many threads there are.
 pub fn sort(syllables: [Syllable], threads: Size) -> Grid {
   require threads >= 1
 
-  if syllables.size < min_counted { return sort_few(syllables) }
   sort_in_sections(syllables, section_count(syllables.size, threads), threads)
-}
-
-// A shorter list isn't worth a table of every cell.
-const min_counted = 1 << 13
-
-fn sort_few(syllables: [Syllable]) -> Grid {
-  var words = syllables.map(word_of), patches = List<Patch>(), start: Size = 0
-  words.sort_by_int(word => cell_of(word))
-  for neighbours in words.chunks_by(cell_of) {
-    var patch = Patch.empty(cell_of(neighbours[0]))
-    patch.add_run(start, start + neighbours.size, edit patches)
-    patches.push(patch)
-    start += neighbours.size
-  }
-
-  var offsets = words.map(offset_of)
-  offsets.grow_by(padding, 0)
-  Grid { offsets, patches }
 }
 
 // Each section is sorted by one thread, but adds a run to every cell, which slows the rounds. The

@@ -17,7 +17,10 @@ test "the patches are the same for any number of sections and threads" {
   song = simulated.song(3 * (batch_size + write_ahead) + 1, kinds: 2)
   (sections, threads) = each((1, 1), (3, 3), (3, 2), (4, 1))
   expect sort_in_sections(song, sections, threads).syllables_by_patch()
-    == sort_few(song).syllables_by_patch()
+    == song
+      .sorted_by(syllable => cell_of(word_of(syllable)))
+      .chunks_by(syllable => word_of(syllable) & 0xf0f0_f0f0)
+      .map(cell => cell.list())
 }
 
 test "the first and last cells are sorted too" {
@@ -36,4 +39,12 @@ test "a crowded cell is cut into patches" {
 test "a section's places fit in 32 bits, even on one thread" {
   count = each(1 << 32, 1 << 48)
   expect count.ceil_div(section_count(count, each(1, 1 << 30))) <= u32.max_value()
+}
+
+test "only syllables that crowd into enough cells are worth sorting" {
+  spread = List.filled_by(min_sorted, i => u32.wrap(i * 0x9e37_79b1))
+  crowded = spread.map(word => (word & 0x1f1f_1f1f).le_bytes())
+  expect is_worth_sorting(crowded, 16) and not is_worth_sorting(crowded, 17)
+  expect not is_worth_sorting(crowded[1..], 16)
+  expect not is_worth_sorting(spread.map(word => word.le_bytes()), 16)
 }

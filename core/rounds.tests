@@ -7,7 +7,8 @@ import ../tests/plain
 
 fn expect_plain_answer(syllables: [Syllable], start: [Point], max_rounds: Size, share_size: Size) {
   expected = plain.k_means(syllables, plain_centres(start), max_rounds)
-  expect answer_of(run(syllables, start, max_rounds, share_size)) == expected
+  expect answer_of(run_sorted(syllables, start, max_rounds, share_size)) == expected
+  expect answer_of(run_unsorted(syllables, start, max_rounds, share_size)) == expected
 }
 
 // Each feature is one of `levels` evenly spaced values from 0 to 255, so few levels give many ties.
@@ -60,16 +61,17 @@ test "an empty cluster keeps its centre, and can win syllables later" {
   expect found.centres[2] == start[2]
 }
 
-test "a song that's long enough to be sorted by counting gets the plain answer" {
-  syllables = simulated.song(8200, kinds: 5, seed: 2)
+test "shares of several batches get the plain answer" {
+  syllables = simulated.song(5000, kinds: 5, seed: 2)
   expect_plain_answer(syllables, syllables[..each(5, 17)].map(point_of), 6, each(2048, 4200))
 }
 
 test "most distances are skipped once the centres settle" {
   syllables = simulated.song(2000, kinds: 4, seed: 2)
   start = syllables[..4].map(point_of)
-  (early, late) = (run(syllables, start, 3, 2000), run(syllables, start, 50, 2000))
-  expect run(syllables, start, 0, 2000).measured == 2000
+  method = each(run_sorted, run_unsorted)
+  (early, late) = (method(syllables, start, 3, 2000), method(syllables, start, 50, 2000))
+  expect method(syllables, start, 0, 2000).measured == 2000
   expect late.is_settled and late.rounds > early.rounds
   expect late.measured - early.measured < 2000 * (late.rounds - early.rounds) / 2
 }
@@ -78,7 +80,16 @@ test "sorting and labelling take three bytes for each syllable" {
   syllables: List<Syllable> = List.filled_by(8192, i => [u8(i % 16), 0, 0, 0])
   start = syllables[..2].map(point_of)
   twice = syllables + syllables
-  small = sim.bytes_allocated(() => { _ = run(syllables, start, 0, twice.size) })
-  large = sim.bytes_allocated(() => { _ = run(twice, start, 0, twice.size) })
+  small = sim.bytes_allocated(() => { _ = run_sorted(syllables, start, 0, twice.size) })
+  large = sim.bytes_allocated(() => { _ = run_sorted(twice, start, 0, twice.size) })
   expect large - small == 3 * syllables.size
+}
+
+test "each unsorted syllable takes three bytes, however many rounds there are" {
+  syllables = simulated.song(2000, kinds: 4, seed: 2)
+  start = syllables[..4].map(point_of)
+  twice = syllables + syllables
+  small = sim.bytes_allocated(() => { _ = run_unsorted(syllables, start, 5, 4000) })
+  large = sim.bytes_allocated(() => { _ = run_unsorted(twice, start, 5, 4000) })
+  expect large - small == 3 * 2000
 }

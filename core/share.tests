@@ -6,9 +6,9 @@ import ./grid
 fn expect_true_totals(syllables: [Syllable], path: [List<Point>]) -> Size {
   sorted = grid.sort(syllables, 1)
   var share = copy deal(sorted.patches, 1, path[0].size)[0], measured: Size = 0
-  var round = Round.first(path[0])
+  var round = Round.new([], path[0])
   for at, centres in path {
-    if at > 0 { round = round.next(centres) }
+    if at > 0 { round = Round.new(path[at - 1], centres) }
     share.follow(round, sorted.offsets)
     measured += share.measured
     var totals = List.filled(centres.size, Tally.empty())

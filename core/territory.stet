@@ -12,7 +12,7 @@ import ./tally { Tally }
 
 // What every thread needs to know about one round's centres.
 pub type Round {
-  pub readonly centres: List<Point>,
+  centres: List<Point>,
   drifts: List<Drift>,
   moving: LabelBits,
   scorers: Scorers,
@@ -24,16 +24,11 @@ type LabelBits = u32
 
 fn bit_of(label: Size) -> LabelBits { u32(1) << (label % 32) }
 
-// No margin lasts through the first round, whose centres come from nowhere.
-pub fn Round.first(centres: [Point]) -> Round {
-  Round.new(centres, List.filled(centres.size, Drift { own: 65_535, rival: 65_535 }))
-}
+// `before` is empty in the first round, which no margin lasts through.
+pub fn Round.new(before: [Point], centres: [Point]) -> Round {
+  var drifts = List.filled_by(before.size, label => drift_of(label, before, centres))
+  drifts.grow_to(centres.size, Drift { own: 65_535, rival: 65_535 })
 
-pub fn Round.next(self, centres: [Point]) -> Round {
-  Round.new(centres, List.filled_by(centres.size, label => drift_of(label, @centres, centres)))
-}
-
-fn Round.new(centres: [Point], take drifts: List<Drift>) -> Round {
   var moving: LabelBits = 0
   for label, drift in drifts {
     if drift.own > 0 { moving |= bit_of(label) }
