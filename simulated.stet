@@ -4,7 +4,9 @@ pub module
 
 import random
 import ./birdsong { Syllable }
-import ./core/kinds { invent_kind, max_kinds, sing_block }
+import ./core/chorus { sing_together }
+import ./core/kinds { Kind, invent_kind, max_kinds, sing_block }
+import ./core/streams { stream_count }
 
 pub type KindCount = Int where 1 <= it <= max_kinds
 
@@ -18,9 +20,18 @@ pub fn song(count: Size, kinds: KindCount = 12, seed: Int = 0) -> List<Syllable>
   all_kinds = List.filled_by(kinds, _ => invent_kind(edit kind_rng))
 
   var syllables = List<Syllable>.filled(count, [0; 4])
-  syllables.parallel_chunks(block_size, (start, edit block) => {
-    sing_block(all_kinds, random.stream(seed, 1 + start / block_size), edit block)
+  syllables.parallel_chunks(stream_count * block_size, (start, edit blocks) => {
+    rngs = List.filled_by(stream_count, k => random.stream(seed, 1 + start / block_size + k))
+    sing_blocks(all_kinds, rngs, block_size, edit blocks)
   })
 
   syllables
+}
+
+// Fills a block of this size from each generator, as far as `blocks` goes.
+fn sing_blocks(kinds: [Kind], rngs: [random.Rng], size: Size, edit blocks: [Syllable]) {
+  require size >= 1
+
+  if blocks.size == rngs.size * size and sing_together(kinds, rngs, edit blocks) { return }
+  blocks.parallel_chunks(size, (at, edit block) => sing_block(kinds, rngs[at / size], edit block))
 }

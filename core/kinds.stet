@@ -18,7 +18,8 @@ pub fn invent_kind(edit rng: random.Rng) -> Kind {
 }
 
 // Fills the block with syllables of random kinds.
-pub fn sing_block(kinds: [Kind], take rng: random.Rng, edit block: [Syllable]) {
+pub fn sing_block(kinds: [Kind], start: random.Rng, edit block: [Syllable]) {
+  var rng = copy start
   for edit syllable in block { syllable = sing(kinds[rng.below(kinds.size)], edit rng) }
 }
 
