@@ -4,11 +4,14 @@
 import birdsong { Options, Syllable }
 import random
 import birdsong/simulated
+import ../core/grid
 import ./compare { answer_of, plain_centres }
 import ./plain
 import ./plain_seeding
 
 data Mismatch { name: Text, threads: Int }
+data NotSorted { name: Text }
+data DifferentSong { kinds: Int }
 
 fn check(name: Str, syllables: [Syllable], options: Options) {
   start = plain_seeding.starting_centres(syllables, options.clusters, options.seed)
@@ -21,10 +24,21 @@ fn check(name: Str, syllables: [Syllable], options: Options) {
   Console.print("{name}: the same after {expected.rounds.with_noun("round", "rounds")}")
 }
 
+fn check_sorted(name: Str, syllables: [Syllable], options: Options) {
+  if not grid.is_worth_sorting(syllables, options.clusters) { fail NotSorted { name } }
+  check(name, syllables, options)
+}
+
 // Each feature is 0, 85, 170 or 255, so many syllables are equally far from two centres.
 fn coarse_song(count: Size) -> List<Syllable> {
   var rng = random.new(1)
   List.filled_by(count, _ => ((u32.wrap(rng.next()) & 0x0303_0303) * 85).le_bytes())
+}
+
+// These fill 256 cells of the grid, so they're worth sorting.
+fn crowded_song(count: Size) -> List<Syllable> {
+  var rng = random.new(2)
+  List.filled_by(count, _ => (u32.wrap(rng.next()) & 0x3f3f_3f3f).le_bytes())
 }
 
 fn main() {
@@ -33,9 +47,23 @@ fn main() {
   // These sums don't fit in 32 bits.
   check("the loudest", List.filled(50_000_000, [255; 4]), Options { clusters: 1 })
 
-  for clusters in [2, 12, 16, 17, 256] {
+  crowded = crowded_song(300_007)
+  for clusters in [2, 12, 16, 17, 33, 256] {
     options = Options { clusters, seed: clusters, max_rounds: if clusters < 256 { 100 } else { 6 } }
     check("{clusters} clusters of a song", simulated.song(300_007, seed: clusters), options)
     check("{clusters} clusters with ties", coarse_song(300_007), options)
+    check_sorted("{clusters} clusters of crowded cells", crowded, options)
+  }
+
+  // The spare clusters keep moving, and the song is long enough to be sorted in several sections.
+  long = simulated.song(2_100_003, seed: 1)
+  check_sorted("too many clusters", long, Options { clusters: 20, seed: 1, max_rounds: 30 })
+
+  // The shorter song is made up a syllable at a time, and the longer one in vector lanes.
+  for kinds in [1, 12, 255, 256] {
+    short = simulated.song((1 << 17) - 1, kinds, seed: kinds)
+    if short != simulated.song(1 << 17, kinds, seed: kinds)[..short.size] {
+      fail DifferentSong { kinds }
+    }
   }
 }
