@@ -1,5 +1,6 @@
 // Why a syllable can be skipped. This file is only here for its proofs, which follow one syllable
-// through the same functions that the vector loops call in each lane.
+// through the same functions that an unsorted syllable's margin, or a cell's, goes through. They
+// don't cover the one-byte margins of a contested cell.
 
 import ./core/bounds { drift_of, is_in_doubt, loosened }
 import ./core/geometry { Point, max_clusters, nearest }

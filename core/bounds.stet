@@ -33,6 +33,10 @@ inline fn guess_root(squared: i32) -> i32 {
 
 // The margin between two squared distances: to a syllable's own centre, and to its nearest rival.
 pub inline fn margin_between(own: i32, rival: i32) -> u16 {
+  claim if rival >= 0 and result > 0 {
+    (Int(upper_bound(own)) + result) * (Int(upper_bound(own)) + result) <= rival
+  }
+
   lower_bound(rival).saturating_sub(upper_bound(own))
 }
 
