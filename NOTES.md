@@ -1,7 +1,7 @@
 # Notes
 
 ## Open questions
-None. SPEC.md leaves the seeding, the features, the precision and empty clusters to the builder.
+SPEC.md says that each syllable keeps bounds on its distance to its own centre and the nearest rival. May it share them? I took it that it may, since the triangle inequality still decides what's skipped and the answers are the same. The two bounds are kept as their difference. In a long song, neighbouring syllables share one, and only those near a boundary between clusters have their own. That's what makes the clustering about six times faster.
 
 ## What must always hold
 1. The same syllables and seed give me the same labels and centres, however many threads I use.
@@ -16,4 +16,5 @@ None. SPEC.md leaves the seeding, the features, the precision and empty clusters
 - A run has settled when another round would move no centre. With `max_rounds: 0` it returns the starting centres and their labels.
 - An empty cluster keeps its centre, has a size of 0, and may win syllables in a later round.
 - The starting centres are syllables, chosen from a sample of 16,384, so the syllables' order matters as well as the seed. They repeat only if there are fewer different syllables than clusters, and the spare clusters then stay empty.
-- A thread takes at least 65,536 syllables, so a short list uses fewer threads than it's allowed.
+- There's at most one thread for every 65,536 syllables, rounded up, so a short list uses fewer threads than it's allowed.
+- `measured` counts work, and isn't part of the repertoire. It's the same at any thread count, but a new version of the package may change it. A syllable counts at most once a round, and sorted syllables all count in the last, when they're labelled.

@@ -87,6 +87,7 @@ simd fn total_cost_with(centre: Syllable, sample: [Syllable], costs: [Cost]) -> 
 
   var totals = [i32(0); lanes], at: Size = 0
   while at + lanes <= sample.size {
+    // This is why a lane's total fits in an i32.
     invariant every k in 0..lanes { 0 <= totals[k] <= at / lanes * max_cost }
 
     squares = squared_distances(row_at(sample, at), centre)
