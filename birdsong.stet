@@ -40,6 +40,15 @@ const min_share_size = 1 << 16
 
 pub fn cluster(syllables: [Syllable], options: Options = Options {}) -> Repertoire
     fails NoSyllables {
+  // The shares are as small as they can be, without being tiny or outnumbering the threads.
+  claim before rounds.run(_, _, _, size) {
+    if options.threads is some(limit) {
+      size * limit >= syllables.size and (size == 65_536 or (size - 1) * limit < syllables.size)
+    } else {
+      size == 65_536
+    }
+  }
+
   if syllables.is_empty() { fail NoSyllables {} }
   start = seeding.starting_centres(syllables, options.clusters, options.seed)
   rounds.run(syllables, start, options.max_rounds, share_size(syllables.size, options.threads))
