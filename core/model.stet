@@ -1,0 +1,65 @@
+// What k-means gives, in the plainest terms. The package's claims are stated in these, and nothing
+// here calls its code. Numbers are exact, so nothing here can overflow.
+
+import ./geometry { Point, Syllable }
+
+// The squared distance from a syllable to a centre, in 64ths of a unit.
+pub spec fn squared(syllable: Syllable, centre: Point) -> Int {
+  opaque
+
+  claim 0 <= result <= 32_640 * 32_640
+
+  square(64 * syllable[0] - centre[0])
+    + square(64 * syllable[1] - centre[1])
+    + square(64 * syllable[2] - centre[2])
+    + square(64 * syllable[3] - centre[3])
+}
+
+pub spec fn square(x: Int) -> Int {
+  claim result >= 0
+  claim if -16_320 <= x <= 16_320 { result <= 16_320 * 16_320 }
+
+  x * x
+}
+
+// One centre beats another if it's nearer, or if it's as near and has the lower label.
+pub spec fn beats(syllable: Syllable, centres: [Point], label: Int, other: Int) -> Bool {
+  0 <= label < centres.size
+    and 0 <= other < centres.size
+    and squared(syllable, centres[label]) + Int(other < label) <= squared(syllable, centres[other])
+}
+
+pub spec fn is_nearest(syllable: Syllable, centres: [Point], label: Int) -> Bool {
+  0 <= label < centres.size
+    and every other in 0..centres.size { other == label or beats(syllable, centres, label, other) }
+}
+
+// The label of the centre that beats all the others.
+pub spec fn label_of(syllable: Syllable, centres: [Point]) -> Int {
+  opaque
+
+  claim centres.size == 0 or is_nearest(syllable, centres, result)
+
+  var best = 0
+  for label in 0..centres.size {
+    invariant 0 <= best and (best == 0 or best < label)
+    invariant every other in 0..label { other == best or beats(syllable, centres, best, other) }
+
+    if beats(syllable, centres, label, best) { best = label }
+  }
+
+  best
+}
+
+pub proof fn only_one_is_nearest(syllable: Syllable, centres: [Point], label: Int) {
+  require is_nearest(syllable, centres, label)
+  claim label_of(syllable, centres) == label
+
+  prove label_of(syllable, centres) == label
+    or beats(syllable, centres, label, label_of(syllable, centres))
+}
+
+pub spec fn are_labelled(syllables: [Syllable], centres: [Point], labels: [u8]) -> Bool {
+  labels.size == syllables.size
+    and every at in 0..syllables.size { labels[at] == label_of(syllables[at], centres) }
+}
