@@ -46,12 +46,24 @@ pub data Drift {
   rival: u16,  // No other centre moved further than this.
 }
 
+pub spec fn is_drift(drift: Drift, label: Int, before: [Point], after: [Point]) -> Bool {
+  0 <= label < before.size
+    and after.size == before.size
+    and is_within(before[label], after[label], drift.own)
+    and every other in 0..before.size {
+      other == label or is_within(before[other], after[other], drift.rival)
+    }
+}
+
+pub spec fn are_drifts(drifts: [Drift], before: [Point], after: [Point]) -> Bool {
+  drifts.size == after.size
+    and after.size == before.size
+    and every label in 0..after.size { is_drift(drifts[label], label, before, after) }
+}
+
 pub fn drift_of(label: Size, before: [Point], after: [Point]) -> Drift {
   require label < before.size, after.size == before.size
-  claim is_within(before[label], after[label], result.own)
-  claim every other in 0..before.size {
-    other == label or is_within(before[other], after[other], result.rival)
-  }
+  claim is_drift(result, label, before, after)
 
   var rival: u16 = 0
   for other in 0..before.size {

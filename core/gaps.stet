@@ -71,3 +71,28 @@ pub proof fn is_pythagoras(syllable: Syllable, centre: Point) {
 
   unfold squared(syllable, centre)
 }
+
+// The triangle inequality: a gap narrows by no more than its two centres moved.
+pub proof fn gap_narrows(
+  syllable: Syllable,
+  own: Point,
+  rival: Point,
+  new_own: Point,
+  new_rival: Point,
+  own_moved: Int,
+  rival_moved: Int,
+) {
+  require is_within(own, new_own, own_moved), is_within(rival, new_rival, rival_moved)
+  claim gap(syllable, new_own, new_rival) >= gap(syllable, own, rival) - own_moved - rival_moved
+
+  (upper, lower) = (root_up(squared(syllable, own)), root_down(squared(syllable, rival)))
+  is_pythagoras(syllable, own)
+  is_pythagoras(syllable, new_own)
+  no_further(point_of(syllable), own, new_own, upper, own_moved)
+  root_is_at_most(squared(syllable, new_own), upper + own_moved)
+
+  is_pythagoras(syllable, rival)
+  is_pythagoras(syllable, new_rival)
+  no_nearer(point_of(syllable), rival, new_rival, lower, rival_moved)
+  root_is_at_least(squared(syllable, new_rival), max(lower - rival_moved, 0))
+}

@@ -18,6 +18,17 @@ pub spec fn is_marked(syllable: Syllable, centres: [Point], label: Int, margin: 
   label == label_of(syllable, centres) and margin_holds(syllable, centres, label, margin)
 }
 
+pub spec fn are_marked(
+  syllables: [Syllable],
+  centres: [Point],
+  labels: [u8],
+  margins: [u16],
+) -> Bool {
+  labels.size == syllables.size
+    and margins.size == syllables.size
+    and every at in 0..syllables.size { is_marked(syllables[at], centres, labels[at], margins[at]) }
+}
+
 // Sets each syllable's label to that of its nearest centre, and gives it a fresh margin.
 pub simd fn measure(
   syllables: [Syllable],
@@ -27,7 +38,7 @@ pub simd fn measure(
 ) {
   require 1 <= centres.size <= max_clusters
   require labels.size == syllables.size, margins.size == labels.size
-  claim every at in 0..syllables.size { is_marked(syllables[at], centres, labels[at], margins[at]) }
+  claim are_marked(syllables, centres, labels, margins)
 
   var at: Size = 0
   while at + lanes <= syllables.size {

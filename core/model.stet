@@ -63,3 +63,31 @@ pub spec fn are_labelled(syllables: [Syllable], centres: [Point], labels: [u8]) 
   labels.size == syllables.size
     and every at in 0..syllables.size { labels[at] == label_of(syllables[at], centres) }
 }
+
+// A cluster has five totals: the sum of each feature, and then a count of its syllables.
+pub const part_count = 5
+pub const count_part = 4
+
+pub spec fn part(syllable: Syllable, p: Int) -> Int {
+  if 0 <= p < count_part { syllable[p] } else { 1 }
+}
+
+// What a syllable adds to one of a cluster's totals.
+pub spec fn credit(syllable: Syllable, centres: [Point], label: Int, p: Int) -> Int {
+  if label_of(syllable, centres) == label { part(syllable, p) } else { 0 }
+}
+
+pub spec fn total(syllables: [Syllable], centres: [Point], label: Int, p: Int) -> Int {
+  syllables.sum(syllable => credit(syllable, centres, label, p))
+}
+
+pub proof fn totals_add_up(syllables: [Syllable], centres: [Point], start: Int, end: Int) {
+  require 0 <= start <= end <= syllables.size
+  claim every label in 0..centres.size {
+    every p in 0..part_count {
+      total(syllables[..end], centres, label, p)
+        == total(syllables[..start], centres, label, p)
+          + total(syllables[start..end], centres, label, p)
+    }
+  }
+}

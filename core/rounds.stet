@@ -143,7 +143,14 @@ fn run_unsorted(
       all_moves[k] = if before.is_empty() {
         unsorted.label(own, centres, edit own_labels, edit own_margins)
       } else {
-        unsorted.relabel(own, centres, drifts, edit own_labels, edit own_margins)
+        unsorted.relabel(
+          own,
+          for_proofs(before),
+          centres,
+          drifts,
+          edit own_labels,
+          edit own_margins,
+        )
       }
     })
 
@@ -154,3 +161,5 @@ fn run_unsorted(
   found.labels = labels
   found
 }
+
+fn for_proofs(centres: [Point]) -> ProofOnly<List<Point>> { proof_only(centres) }

@@ -3,6 +3,7 @@
 must only panic explicitly
 
 import ./geometry { Coordinate, Point, Syllable, feature_count, steps_per_unit }
+import ./model { count_part, part, part_count }
 
 // No list can be longer than this.
 pub const max_syllables = 1 << 48
@@ -19,7 +20,15 @@ pub type Tally {
     sums[2] <= 255 * count,
     sums[3] <= 255 * count
 
-pub fn Tally.empty() -> Tally { Tally {} }
+pub spec fn Tally.part(self, p: Int) -> Int {
+  if 0 <= p < count_part { @sums[p] } else { @count }
+}
+
+pub fn Tally.empty() -> Tally {
+  claim every p in 0..part_count { result.part(p) == 0 }
+
+  Tally {}
+}
 
 pub inline fn Tally.of(syllable: Syllable) -> Tally {
   claim result.count == 1

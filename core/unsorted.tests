@@ -15,8 +15,8 @@ test "labels and margins stay true however the centres move" (seed: Int, cluster
   for _ in 0..6 {
     moved = centres.map(centre => nudged(centre, [0, 1, 60, 900, 9000][rng.below(5)], edit rng))
     drifts = List.filled_by(clusters, each => drift_of(each, centres, moved))
-    centres = moved
-    _ = relabel(syllables, centres, drifts, edit labels, edit margins)
+    before = replace(edit centres, moved)
+    _ = relabel(syllables, proof_only(before), centres, drifts, edit labels, edit margins)
     for at, syllable in syllables {
       point = point_of(syllable)
       expect labels[at] == nearest(point, centres)
@@ -46,6 +46,6 @@ test "a rival with a lower label wins when it draws level" {
   var labels = List.filled(syllables.size, u8(1))
   var margins = List.filled(syllables.size, u16(10))
   drifts = [Drift { own: 6, rival: 4 }, Drift { own: 4, rival: 6 }]
-  _ = relabel(syllables, after, drifts, edit labels, edit margins)
+  _ = relabel(syllables, proof_only([]), after, drifts, edit labels, edit margins)
   expect labels.all(label => label == 0)
 }
