@@ -5,6 +5,7 @@ pub module
 
 import ./core/geometry
 import ./core/rounds
+import ./core/search
 import ./core/seeding
 
 // Four features, each from 0 to 255, such as duration, pitch, sweep and noisiness. They have equal
@@ -17,7 +18,7 @@ pub type Coordinate = geometry.Coordinate
 
 pub const steps_per_unit = geometry.steps_per_unit
 
-pub type Repertoire = rounds.Repertoire
+pub type Repertoire = search.Repertoire
 
 pub type ClusterCount = Int where 1 <= it <= geometry.max_clusters
 pub type ThreadCount = Int where it >= 1

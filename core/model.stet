@@ -1,7 +1,7 @@
 // What k-means gives, in the plainest terms. The package's claims are stated in these, and nothing
 // here calls its code. Numbers are exact, so nothing here can overflow.
 
-import ./geometry { Point, Syllable }
+import ./geometry { Coordinate, Point, Syllable }
 
 // The squared distance from a syllable to a centre, in 64ths of a unit.
 pub spec fn squared(syllable: Syllable, centre: Point) -> Int {
@@ -90,4 +90,65 @@ pub proof fn totals_add_up(syllables: [Syllable], centres: [Point], start: Int, 
           + total(syllables[start..end], centres, label, p)
     }
   }
+}
+
+proof fn totals_are_limited(syllables: [Syllable], centres: [Point], label: Int, p: Int) {
+  claim 0
+    <= total(syllables, centres, label, p)
+    <= 255 * total(syllables, centres, label, count_part)
+}
+
+// The mean of one feature of a cluster's syllables, to the nearest 64th, with halves going up.
+pub spec fn mean(syllables: [Syllable], centres: [Point], label: Int, f: Int) -> Coordinate {
+  count = total(syllables, centres, label, count_part)
+  if count <= 0 { return 0 }
+  proof totals_are_limited(syllables, centres, label, f)
+  i16((128 * total(syllables, centres, label, f) + count) / (2 * count))
+}
+
+// A centre moves to the mean of its syllables, or stays put if it has none.
+pub spec fn next_centre(syllables: [Syllable], centres: [Point], label: Int) -> Point {
+  opaque
+
+  if total(syllables, centres, label, count_part) == 0 {
+    return centres.get(label) else [0, 0, 0, 0]
+  }
+
+  [
+    mean(syllables, centres, label, 0),
+    mean(syllables, centres, label, 1),
+    mean(syllables, centres, label, 2),
+    mean(syllables, centres, label, 3),
+  ]
+}
+
+pub spec fn next_centres(syllables: [Syllable], centres: [Point]) -> [Point] {
+  opaque
+
+  claim result.size == centres.size
+  claim every label in 0..centres.size { result[label] == next_centre(syllables, centres, label) }
+
+  var next: List<Point> = []
+  for label in 0..centres.size {
+    invariant next.size == label
+    invariant every c in 0..label { next[c] == next_centre(syllables, centres, c) }
+
+    next = next + [next_centre(syllables, centres, label)]
+  }
+
+  next
+}
+
+pub spec fn centres_after(syllables: [Syllable], start: [Point], rounds: Int) -> [Point] {
+  claim result.size == start.size
+
+  if rounds <= 0 {
+    start
+  } else {
+    next_centres(syllables, centres_after(syllables, start, rounds - 1))
+  }
+}
+
+pub spec fn is_settled_after(syllables: [Syllable], start: [Point], rounds: Int) -> Bool {
+  centres_after(syllables, start, rounds + 1) == centres_after(syllables, start, rounds)
 }

@@ -1,25 +1,21 @@
 // Runs the rounds of k-means. Each thread labels its own share of the syllables and keeps its own
 // sums, which are merged when the round ends.
 
+part proofs/rounds
+
 import parallel
 import ./bounds { drift_of }
 import ./geometry { Point, Syllable }
 import ./grid { Grid }
+import ./measuring { are_marked, is_marked }
+import ./model { part_count, total, totals_add_up }
 import ./moves { Moves }
 import ./scoring
+import ./search { Repertoire, Search }
 import ./share
 import ./tally { Tally }
 import ./territory { Round }
-import ./unsorted
-
-pub data Repertoire {
-  labels: List<u8>,  // For each syllable, the index of its nearest centre.
-  centres: List<Point>,
-  sizes: List<Size>,  // For each centre, how many syllables have its label.
-  rounds: Size,       // How many times the centres moved.
-  is_settled: Bool,   // False if another round would move them again.
-  measured: Size,     // How many times a syllable's distances were measured, and not skipped.
-}
+import ./unsorted { marks_are_labels }
 
 pub fn run(
   syllables: [Syllable],
@@ -28,37 +24,12 @@ pub fn run(
   share_size: Size,
 ) -> Repertoire {
   require share_size >= 1
+  proved require start.size >= 1
 
   if grid.is_worth_sorting(syllables, start.size) {
     run_sorted(syllables, start, max_rounds, share_size)
   } else {
     run_unsorted(syllables, start, max_rounds, share_size)
-  }
-}
-
-// Moves the centres until they settle or reach the cap, and returns all but the labels. `add_up` is
-// given the last round's centres, if any, and this round's. It returns each cluster's totals, and
-// how many syllables it measured.
-fn settle(
-  start: [Point],
-  max_rounds: Size,
-  add_up: fn([Point], [Point]) -> (List<Tally>, Size),
-) -> Repertoire {
-  var before = List<Point>(), centres = copy start, rounds: Size = 0, measured: Size = 0
-  loop {
-    (totals, newly_measured) = add_up(before, centres)
-    measured += newly_measured
-
-    // A cluster with no syllables keeps its centre.
-    means = List.filled_by(centres.size, label => totals[label].mean() else centres[label])
-    is_settled = means == centres
-    if is_settled or rounds == max_rounds {
-      sizes: List<Size> = totals.map(total => total.count)
-      return Repertoire { labels: [], centres, sizes, rounds, is_settled, measured }
-    }
-
-    before = replace(edit centres, means)
-    rounds += 1
   }
 }
 
@@ -92,25 +63,25 @@ fn settle_on_grid(
 
   // More shares than this would cost more to merge than they'd gain by evening out the work.
   enough = min(max(64, syllables.size >> 20), patches.size / share.hand_size + 1)
-  var shares = share.deal(patches, min(threads, enough), start.size), measured: Size = 0
-  var found = settle(start, max_rounds, (before, centres) => {
-    round = Round.new(before, centres)
+  var shares = share.deal(patches, min(threads, enough), start.size)
+  var search = Search.new(start, max_rounds)
+  loop {
+    round = Round.new(search.before, search.centres)
     shares.parallel_each((_, edit own) => own.follow(round, offsets))
 
-    var totals = List.filled(centres.size, Tally.empty())
+    var totals = List.filled(start.size, Tally.empty())
     for each in shares {
-      for label, edit total in totals { total = total.plus(each.totals()[label]) }
+      for label, edit sum in totals { sum = sum.plus(each.totals()[label]) }
     }
 
     measured = shares.sum(each => Int(each.measured))
-    (totals, measured)
-  })
+    if search.end_round(totals, measured, proof_only(syllables), proof_only(start)) is some(found) {
+      shares.parallel_each((_, edit own) => own.clear())
 
-  shares.parallel_each((_, edit own) => own.clear())
-
-  // Those that the last round skipped are about to be measured for their labels.
-  found.measured += syllables.size - measured
-  found
+      // Those that the last round skipped are about to be measured for their labels.
+      return Repertoire { ..found, measured: found.measured + syllables.size - measured }
+    }
+  }
 }
 
 const huge_page_size = 1 << 21
@@ -130,36 +101,94 @@ fn run_unsorted(
   share_size: Size,
 ) -> Repertoire {
   require share_size >= 1
+  proved require start.size >= 1
+  claim result.is_k_means(syllables, start, max_rounds)
 
   var labels = List.filled(syllables.size, u8(0)), margins = List.filled(syllables.size, u16(0))
-  var totals = List.filled(start.size, Tally.empty())
-  var all_moves = List.filled(syllables.size.ceil_div(share_size), Moves.new(0))
-  var found = settle(start, max_rounds, (before, centres) => {
-    drifts = List.filled_by(before.size, label => drift_of(label, before, centres))
-    parallel.each_index(all_moves.size, k => {
-      own = syllables.chunk_up_to(k, share_size)
-      edit own_labels = labels.chunk_up_to(k, share_size)
-      edit own_margins = margins.chunk_up_to(k, share_size)
-      all_moves[k] = if before.is_empty() {
-        unsorted.label(own, centres, edit own_labels, edit own_margins)
-      } else {
-        unsorted.relabel(
-          own,
-          for_proofs(before),
-          centres,
-          drifts,
-          edit own_labels,
-          edit own_margins,
-        )
+  var totals = List.filled(start.size, Tally.empty()), search = Search.new(start, max_rounds)
+  loop {
+    invariant search.is_on_course(syllables, start, max_rounds), totals.size == start.size
+    invariant labels.size == syllables.size, margins.size == syllables.size
+    invariant search.before.is_empty() or are_marked(syllables, search.before, labels, margins)
+    invariant search.before.is_empty() or search.before.size == start.size
+    invariant every c in 0..start.size {
+      every p in 0..part_count {
+        totals[c].part(p) == earlier_total(syllables, search.before, c, p)
       }
-    })
+    }
 
-    for moves in all_moves { moves.apply_to(edit totals) }
-    (totals, all_moves.sum(moves => Int(moves.measured)))
+    all_moves =
+      label_shares(syllables, search.before, search.centres, share_size, edit labels, edit margins)
+    spec earlier = totals
+    for k, moves in all_moves {
+      invariant totals.size == start.size
+      invariant every c in 0..start.size {
+        every p in 0..part_count {
+          totals[c].part(p) == earlier[c].part(p) + all_moves[..k].sum(each => each.net(c, p))
+        }
+      }
+
+      moves.apply_to(edit totals)
+    }
+
+    measured = all_moves.sum(moves => Int(moves.measured))
+    if search.end_round(totals, measured, proof_only(syllables), proof_only(start)) is some(found) {
+      proof marks_are_labels(syllables, found.centres, labels, margins)
+      return Repertoire { ..found, labels }
+    }
+  }
+}
+
+// Brings each share's labels and margins up to date on a thread, and returns what moved in each.
+fn label_shares(
+  syllables: [Syllable],
+  before: [Point],
+  centres: [Point],
+  share_size: Size,
+  edit labels: [u8],
+  edit margins: [u16],
+) -> List<Moves> {
+  require share_size >= 1, labels.size == syllables.size, margins.size == syllables.size
+  proved require before.is_empty()
+    or (before.size == centres.size and are_marked(syllables, before, labels, margins))
+  claim are_marked(syllables, centres, labels, margins)
+  claim every moves in result { moves.is_for(centres.size) }
+  claim every c in 0..centres.size {
+    every p in 0..part_count {
+      result.sum(moves => moves.net(c, p))
+        == total(syllables, centres, c, p) - earlier_total(syllables, before, c, p)
+    }
+  }
+
+  drifts = List.filled_by(before.size, label => drift_of(label, before, centres))
+  earlier = for_proofs(before)
+  var all_moves = List.filled(syllables.size.ceil_div(share_size), Moves.new(0))
+  parallel.each_index(all_moves.size, k => {
+    spec done = min(k * share_size, syllables.size)
+
+    invariant every at in 0..done { is_marked(syllables[at], centres, labels[at], margins[at]) }
+    invariant every at in done..syllables.size {
+      labels[at] == (old labels)[at] and margins[at] == (old margins)[at]
+    }
+
+    invariant every j in 0..k {
+      accounts_for(all_moves[j], share_of(syllables, j, share_size), before, centres)
+    }
+
+    own = syllables.chunk_up_to(k, share_size)
+    edit own_labels = labels.chunk_up_to(k, share_size)
+    edit own_margins = margins.chunk_up_to(k, share_size)
+    all_moves[k] = if before.is_empty() {
+      unsorted.label(own, centres, edit own_labels, edit own_margins)
+    } else {
+      unsorted.relabel(own, earlier, centres, drifts, edit own_labels, edit own_margins)
+    }
+
+    prove own == share_of(syllables, k, share_size)
   })
 
-  found.labels = labels
-  found
+  proof shares_add_up(all_moves, syllables, before, centres, share_size)
+  all_moves
 }
 
 fn for_proofs(centres: [Point]) -> ProofOnly<List<Point>> { proof_only(centres) }

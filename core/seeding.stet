@@ -19,6 +19,7 @@ const block_size = 128
 // The centres are all different, unless there are fewer than `count` different syllables.
 pub fn starting_centres(syllables: [Syllable], count: Size, seed: Int) -> List<Point> {
   require syllables.size >= 1, count >= 1
+  claim result.size >= 1
 
   var rng = random.new(seed)
   sample = draw_sample(syllables, edit rng)

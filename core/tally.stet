@@ -3,7 +3,7 @@
 must only panic explicitly
 
 import ./geometry { Coordinate, Point, Syllable, feature_count, steps_per_unit }
-import ./model { count_part, part, part_count }
+import ./model { count_part, part, part_count, total }
 
 // No list can be longer than this.
 pub const max_syllables = 1 << 48
@@ -22,6 +22,15 @@ pub type Tally {
 
 pub spec fn Tally.part(self, p: Int) -> Int {
   if 0 <= p < count_part { @sums[p] } else { @count }
+}
+
+// Each cluster's tally is that of the syllables which are nearest to its centre.
+pub spec fn are_totals(tallies: [Tally], syllables: [Syllable], centres: [Point]) -> Bool {
+  tallies.size == centres.size and every label in 0..centres.size {
+    every p in 0..part_count {
+      tallies[label].part(p) == total(syllables, centres, label, p)
+    }
+  }
 }
 
 pub fn Tally.empty() -> Tally {
@@ -86,6 +95,10 @@ pub fn Tally.mean(self) -> Point? {
   claim (result is none) == (@count == 0)
   claim if result is some(centre) {
     every f in 0..feature_count { -@count < 2 * (centre[f] * @count - 64 * @sums[f]) <= @count }
+  }
+
+  claim if result is some(centre) {
+    every f in 0..feature_count { centre[f] == (128 * @sums[f] + @count) / (2 * @count) }
   }
 
   if @count == 0 { return none }

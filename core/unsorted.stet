@@ -9,7 +9,7 @@ import ./gaps { gap, gap_decides, gap_narrows, margin_holds }
 import ./geometry { Point, Syllable, max_clusters }
 import ./measuring { are_marked, is_marked, measure }
 import ./model {
-  beats, credit, label_of, only_one_is_nearest, part, part_count, total, totals_add_up,
+  are_labelled, beats, label_of, only_one_is_nearest, part, part_count, total, totals_add_up,
 }
 import ./moves { Moves }
 

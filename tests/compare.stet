@@ -1,7 +1,7 @@
 // Puts the package's values in the plain version's terms.
 
 import ../core/geometry { Point }
-import ../core/rounds { Repertoire }
+import ../core/search { Repertoire }
 import ./plain
 
 pub fn plain_centres(centres: [Point]) -> List<[Int; 4]> {

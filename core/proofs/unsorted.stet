@@ -76,9 +76,15 @@ proof fn relabelling_moves_one(
   }
 }
 
-proof fn marks_are_labels(syllables: [Syllable], centres: [Point], labels: [u8], margins: [u16]) {
+pub proof fn marks_are_labels(
+  syllables: [Syllable],
+  centres: [Point],
+  labels: [u8],
+  margins: [u16],
+) {
   require are_marked(syllables, centres, labels, margins)
   decreases labels.size
+  claim are_labelled(syllables, centres, labels)
   claim every at in 0..labels.size { labels[at] < centres.size }
   claim every c in 0..centres.size {
     every p in 0..part_count {

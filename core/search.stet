@@ -1,0 +1,132 @@
+// Moves the centres from round to round, until they settle or reach the cap.
+
+import ./geometry { Point, Syllable }
+import ./model {
+  are_labelled, centres_after, count_part, is_settled_after, next_centre, next_centres, total,
+}
+import ./tally { Tally, are_totals }
+
+pub data Repertoire {
+  labels: List<u8>,  // For each syllable, the index of its nearest centre.
+  centres: List<Point>,
+  sizes: List<Size>,  // For each centre, how many syllables have its label.
+  rounds: Size,       // How many times the centres moved.
+  is_settled: Bool,   // False if another round would move them again.
+  measured: Size,     // How many times a syllable's distances were measured, and not skipped.
+}
+
+// This is the answer that measuring every distance in every round gives.
+pub spec fn Repertoire.is_k_means(
+  self,
+  syllables: [Syllable],
+  start: [Point],
+  max_rounds: Int,
+) -> Bool {
+  @has_true_centres(syllables, start, max_rounds) and are_labelled(syllables, @centres, @labels)
+}
+
+pub spec fn Repertoire.has_true_centres(
+  self,
+  syllables: [Syllable],
+  start: [Point],
+  max_rounds: Int,
+) -> Bool {
+  @centres == centres_after(syllables, start, @rounds)
+    and @is_settled == is_settled_after(syllables, start, @rounds)
+    and (if @is_settled { @rounds <= max_rounds } else { @rounds == max_rounds })
+    and (every earlier in 0..@rounds { not is_settled_after(syllables, start, earlier) })
+    and @sizes.size == @centres.size
+    and every label in 0..@sizes.size {
+      @sizes[label] == total(syllables, @centres, label, count_part)
+    }
+}
+
+pub type Search {
+  pub readonly before: List<Point> = [],  // The last round's centres, if there was one.
+  pub readonly centres: List<Point>,
+  max_rounds: Size,
+  rounds: Size = 0,
+  measured: Size = 0,
+}
+
+pub spec fn Search.is_on_course(
+  self,
+  syllables: [Syllable],
+  start: [Point],
+  max_rounds: Int,
+) -> Bool {
+  @centres == centres_after(syllables, start, @rounds)
+    and @rounds <= @max_rounds
+    and @max_rounds == max_rounds
+    and every earlier in 0..@rounds { not is_settled_after(syllables, start, earlier) }
+}
+
+pub fn Search.new(start: [Point], max_rounds: Size) -> Search {
+  Search { centres: start, max_rounds }
+}
+
+// Moves the centres to the means of their totals. If the search is over, it instead returns all but
+// the labels.
+pub fn Search.end_round(
+  edit self,
+  totals: [Tally],
+  measured: Size,
+  syllables: ProofOnly<List<Syllable>>,
+  start: ProofOnly<List<Point>>,
+) -> Repertoire? {
+  spec is_true = (old self).is_on_course(syllables, start, old @max_rounds)
+    and are_totals(totals, syllables, old @centres)
+
+  claim @max_rounds == old @max_rounds
+  claim if is_true {
+    if result is some(found) {
+      found.has_true_centres(syllables, start, @max_rounds) and found.centres == old @centres
+    } else {
+      @is_on_course(syllables, start, @max_rounds) and @before == old @centres
+    }
+  }
+
+  @measured += measured
+
+  // A cluster with no syllables keeps its centre.
+  means = List.filled_by(@centres.size, label => totals[label].mean() else @centres[label])
+  proof if @is_on_course(syllables, start, @max_rounds)
+      and are_totals(totals, syllables, @centres) {
+    prove every label in 0..means.size {
+      means[label] == next_centre(syllables, @centres, label)
+    } by {
+      mean_is_next_centre(totals, syllables, @centres, label)
+    }
+
+    prove means == next_centres(syllables, @centres)
+    prove means == centres_after(syllables, start, @rounds + 1)
+  }
+
+  is_settled = means == @centres
+  if is_settled or @rounds == @max_rounds {
+    sizes: List<Size> = totals.map(each => each.count)
+    prove every label in 0..sizes.size { sizes[label] == totals[label].part(count_part) }
+    return Repertoire {
+      labels: [],
+      centres: @centres,
+      sizes,
+      rounds: @rounds,
+      is_settled,
+      measured: @measured,
+    }
+  }
+
+  @before = replace(edit @centres, means)
+  @rounds += 1
+  none
+}
+
+proof fn mean_is_next_centre(totals: [Tally], syllables: [Syllable], centres: [Point], label: Int) {
+  require are_totals(totals, syllables, centres), 0 <= label < centres.size
+  claim (totals[label].mean() else centres[label]) == next_centre(syllables, centres, label)
+
+  prove totals[label].part(count_part) == total(syllables, centres, label, count_part)
+  prove every f in 0..4 { totals[label].part(f) == total(syllables, centres, label, f) }
+
+  unfold next_centre(syllables, centres, label)
+}
