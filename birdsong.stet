@@ -4,6 +4,7 @@
 pub module
 
 import ./core/geometry
+import ./core/model
 import ./core/rounds
 import ./core/search
 import ./core/seeding
@@ -41,6 +42,9 @@ const min_share_size = 1 << 16
 
 pub fn cluster(syllables: [Syllable], options: Options = Options {}) -> Repertoire
     fails NoSyllables {
+  claim fails == syllables.is_empty()
+  claim if succeeds { model.are_labelled(syllables, result.centres, result.labels) }
+
   // The shares are as small as they can be, without being tiny or outnumbering the threads.
   claim before rounds.run(_, _, _, size) {
     if options.threads is some(limit) {

@@ -8,7 +8,7 @@ import ./bounds { drift_of }
 import ./geometry { Point, Syllable }
 import ./grid { Grid }
 import ./measuring { are_marked, is_marked }
-import ./model { part_count, total, totals_add_up }
+import ./model { are_labelled, label_of, part_count, total, totals_add_up }
 import ./moves { Moves }
 import ./scoring
 import ./search { Repertoire, Search }
@@ -25,6 +25,7 @@ pub fn run(
 ) -> Repertoire {
   require share_size >= 1
   proved require start.size >= 1
+  claim are_labelled(syllables, result.centres, result.labels)
 
   if grid.is_worth_sorting(syllables, start.size) {
     run_sorted(syllables, start, max_rounds, share_size)
@@ -40,12 +41,17 @@ fn run_sorted(
   share_size: Size,
 ) -> Repertoire {
   require share_size >= 1
+  claim are_labelled(syllables, result.centres, result.labels)
 
   // The grid is freed before the labels are made, so the two never take memory together.
   var found =
     settle_on_grid(syllables, start, max_rounds, max(syllables.size.ceil_div(share_size), 1))
   var labels = blank_labels(syllables.size, share_size)
   labels.parallel_chunks(share_size, (at, edit own) => {
+    invariant every i in 0..min(at, syllables.size) {
+      labels[i] == label_of(syllables[i], found.centres)
+    }
+
     scoring.label_all(syllables[at..at + own.size], found.centres, edit own)
   })
 
@@ -89,6 +95,8 @@ const huge_page_size = 1 << 21
 // The system clears memory a huge page at a time, when it's first written. Threads that reach a
 // page together each clear one, so it's faster to have one thread touch each page first.
 fn blank_labels(count: Size, share_size: Size) -> List<u8> {
+  claim result.size == count
+
   var labels = List.filled(count, u8(0))
   labels.parallel_chunks(max(share_size, huge_page_size), (_, edit own) => { own[0] = 0 })
   labels

@@ -7,7 +7,15 @@ pub const lanes = 16
 // Each byte of a lane is a feature, lowest first.
 pub type Row = [u32; lanes]
 
+pub spec fn byte(word: u32, f: Int) -> Int {
+  require 0 <= f < 4
+
+  (word >> (8 * f)) & 255
+}
+
 pub inline fn word_of(syllable: Syllable) -> u32 {
+  claim every f in 0..4 { byte(result, f) == syllable[f] }
+
   u32(syllable[0]) | (u32(syllable[1]) << 8) | (u32(syllable[2]) << 16) | (u32(syllable[3]) << 24)
 }
 

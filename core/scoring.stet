@@ -5,8 +5,12 @@
 // replaced by the centre's rank, in order of that byte and then of label. So no two centres score
 // the same, and the lowest score is exactly the nearest centre's, ties included.
 
+part proofs/scoring
+
+import ./gaps { is_pythagoras }
 import ./geometry { Point, Syllable, max_clusters, max_coordinate, nearest, point_of }
-import ./rows { Row, halves_of, lanes, row_at }
+import ./model { are_labelled, beats, label_of, square, squared }
+import ./rows { Row, byte, halves_of, lanes, row_at, word_of }
 
 // Coordinates are taken from the middle of their range, so that a score fits in an i32.
 const middle = 8192
@@ -16,25 +20,80 @@ type Base = i32 where -(1 << 30) <= it <= 1 << 30
 // One centre's score for some origin, and its weights for features 0 and 2, and 1 and 3.
 pub type Scorer { pub readonly base: Base, even: [Weight; 2], odd: [Weight; 2] }
 
+// The score of a syllable that's this far from the origin in each feature.
+spec fn Scorer.score_at(self, a: Int, b: Int, c: Int, d: Int) -> Int {
+  @base + 256 * (a * @even[0] + b * @odd[0] + c * @even[1] + d * @odd[1])
+}
+
+// The same, for a word that has those four numbers as signed bytes.
+pub spec fn Scorer.score(self, word: u32) -> Int {
+  opaque
+
+  claim result.floor_mod(256) == @rank()
+
+  @score_at(signed(word, 0), signed(word, 1), signed(word, 2), signed(word, 3))
+}
+
+pub spec fn Scorer.rank(self) -> Int { Int(@base).floor_mod(256) }
+
+spec fn signed(word: u32, f: Int) -> Int {
+  require 0 <= f < 4
+
+  if byte(word, f) < 128 { byte(word, f) } else { byte(word, f) - 256 }
+}
+
 // Every centre's scorer, with 128 in each feature as the origin.
 pub type Scorers { by_label: List<Scorer>, labels_by_rank: List<u8> }
 
+pub spec fn Scorers.score(self, label: Int, syllable: Syllable) -> Int {
+  opaque
+
+  scorer = @by_label.get(label) else return 0
+  scorer.score_at(syllable[0] - 128, syllable[1] - 128, syllable[2] - 128, syllable[3] - 128)
+}
+
 pub fn Scorers.of(centres: [Point]) -> Scorers {
   require centres.size <= max_clusters
+  claim result.are_for(centres)
 
-  var by_label = centres.map(centre => Scorer {
-    base: i32(2 * centre.sum(steps => (Int(steps) - middle).pow(2)) - (1 << 29)),
-    even: [middle - centre[0], middle - centre[2]],
-    odd: [middle - centre[1], middle - centre[3]],
-  })
-
+  var by_label = centres.map(exact_scorer)
+  spec exact = by_label
   var labels_by_rank = List.filled_by(centres.size, label => u8(label))
+  spec in_order = labels_by_rank
   labels_by_rank.sort_by(label => by_label[label].base & 255)
+  prove every label in labels_by_rank { label < centres.size }
+  prove every label in 0..centres.size {
+    in_order[label] == label and labels_by_rank.has(u8(label))
+  }
+
+  prove every j in 0..centres.size {
+    every i in 0..j { precedes(exact, labels_by_rank[i], labels_by_rank[j]) }
+  }
+
   for rank, label in labels_by_rank {
+    invariant by_label.size == centres.size
+    invariant every r in 0..rank {
+      by_label[labels_by_rank[r]].is_ranked(exact[labels_by_rank[r]], r)
+    }
+
+    invariant every r in rank..centres.size {
+      by_label[labels_by_rank[r]] == exact[labels_by_rank[r]]
+    }
+
     by_label[label].base = (by_label[label].base & ~255) + i32(rank)
   }
 
+  proof ranks_are_in_order(Scorers { by_label, labels_by_rank }, exact, centres)
   Scorers { by_label, labels_by_rank }
+}
+
+// A centre's scorer before its low byte is replaced.
+fn exact_scorer(centre: Point) -> Scorer {
+  claim result.is_exact(centre)
+
+  (a, b, c, d) = (middle - centre[0], middle - centre[1], middle - centre[2], middle - centre[3])
+  squares = Int(a) * a + Int(b) * b + Int(c) * c + Int(d) * d
+  Scorer { base: i32(2 * squares - (1 << 29)), even: [a, c], odd: [b, d] }
 }
 
 // Returns a centre's scorer for the offsets from a cell's corner.
@@ -49,18 +108,32 @@ pub fn Scorers.from_corner(self, corner: Syllable, label: u8) -> Scorer {
 }
 
 // A row's features, multiplied by 256, in the pairs that a scorer weighs.
-pub type Features { even: [i16; 2 * lanes], odd: [i16; 2 * lanes] }
+pub type Features {
+  even: [i16; 2 * lanes],
+  odd: [i16; 2 * lanes],
+  pub readonly row: ProofOnly<Row>,
+}
+  claim every k in 0..lanes {
+    @even[2 * k] == 256 * signed(@row[k], 0)
+      and @odd[2 * k] == 256 * signed(@row[k], 1)
+      and @even[2 * k + 1] == 256 * signed(@row[k], 2)
+      and @odd[2 * k + 1] == 256 * signed(@row[k], 3)
+  }
 
 // Each byte of the row is a feature less the origin's, in two's complement.
 pub inline fn Features.of(row: Row) -> Features {
+  claim result.row == row
+
   halves = halves_of(row)
   var even = [i16(0); 2 * lanes], odd = [i16(0); 2 * lanes]
   for k in 0..2 * lanes { even[k] = i16.wrap(halves[k] <<% 8) }
   for k in 0..2 * lanes { odd[k] = i16.wrap(halves[k] & 0xff00) }
-  Features { even, odd }
+  Features { even, odd, row: proof_only(row) }
 }
 
 pub inline fn Scorer.scores(self, features: Features) -> [i32; lanes] {
+  claim every k in 0..lanes { result[k] == @score(features.row[k]) }
+
   var even: [Weight; 2 * lanes] = [0; 2 * lanes], odd: [Weight; 2 * lanes] = [0; 2 * lanes]
   for k in 0..2 * lanes { (even[k], odd[k]) = (@even[k % 2], @odd[k % 2]) }
 
@@ -130,9 +203,7 @@ const read_ahead = 1024
 // Sets each syllable's label to that of its nearest centre.
 pub fn label_all(syllables: [Syllable], centres: [Point], edit labels: [u8]) {
   require 1 <= centres.size <= max_clusters, labels.size == syllables.size
-  tested claim every at, syllable in syllables {
-    labels[at] == nearest(point_of(syllable), centres)
-  }
+  claim are_labelled(syllables, centres, labels)
 
   scorers = Scorers.of(centres)
   done = if centres.size <= few_clusters {
@@ -141,35 +212,53 @@ pub fn label_all(syllables: [Syllable], centres: [Point], edit labels: [u8]) {
     label_blocks<max_clusters>(syllables, scorers, edit labels)
   }
 
-  for at in done..syllables.size { labels[at] = nearest(point_of(syllables[at]), centres) }
+  prove every at in 0..done { labels[at] == label_of(syllables[at], centres) } by {
+    lowest_is_nearest(scorers, centres, syllables[at], labels[at])
+  }
+
+  for at in done..syllables.size {
+    invariant every i in 0..at { labels[i] == label_of(syllables[i], centres) }
+
+    proof nearest_is_label(syllables[at], centres)
+    labels[at] = nearest(point_of(syllables[at]), centres)
+  }
 }
 
 // Labels whole blocks, and returns how many syllables those had.
 simd fn label_blocks<n>(syllables: [Syllable], scorers: Scorers, edit labels: [u8]) -> Size {
   require scorers.labels_by_rank.size <= n, labels.size == syllables.size
+  proved require n <= 256, scorers.by_label.size >= 1, scorers.can_find_labels()
+  claim result <= syllables.size
+  claim every at in 0..result { scorers.is_lowest(labels[at], syllables[at]) }
 
   var by_rank = [u8(0); n], at: Size = 0
   for rank, label in scorers.labels_by_rank { by_rank[rank] = label }
+  prove every rank, label in scorers.labels_by_rank { by_rank[rank] == label }
   while at + block_size <= syllables.size {
+    invariant at <= syllables.size
+    invariant every i in 0..at { scorers.is_lowest(labels[i], syllables[i]) }
+
     var features = [Features.of([0; lanes]); block_rows]
     for r in 0..block_rows {
+      invariant every q in 0..r {
+        every k in 0..lanes {
+          features[q].row[k] == from_middle(syllables[at + q * lanes + k])
+        }
+      }
+
       syllables.prefetch(at + r * lanes + read_ahead)
       var row = row_at(syllables, at + r * lanes)
       for k in 0..lanes { row[k] ^= 0x8080_8080 }
       features[r] = Features.of(row)
     }
 
-    var least = [[i32.max_value(); lanes]; block_rows]
-    for scorer in scorers.by_label {
-      for r in 0..block_rows {
-        scores = scorer.scores(features[r])
-        for k in 0..lanes { least[r][k] = min(least[r][k], scores[k]) }
-      }
-    }
-
-    var ranks = [u8(0); block_size]
-    for r in 0..block_rows {
-      for k in 0..lanes { ranks[r * lanes + k] = u8(least[r][k] & 255) }
+    ranks = lowest_ranks(scorers.by_label, features)
+    prove every i in 0..block_size {
+      ranks[i] < scorers.labels_by_rank.size
+        and scorers.is_lowest(scorers.labels_by_rank[ranks[i]], syllables[at + i])
+    } by {
+      prove features[i / lanes].row[i % lanes] == from_middle(syllables[at + i])
+      rank_has_label(scorers, syllables[at + i], ranks[i])
     }
 
     // Every rank is below n. The remainder shows the compiler that it's in the table.
@@ -178,4 +267,49 @@ simd fn label_blocks<n>(syllables: [Syllable], scorers: Scorers, edit labels: [u
   }
 
   at
+}
+
+// For each syllable of a block, the rank of the scorer that gives it the lowest score.
+inline fn lowest_ranks(scorers: [Scorer], features: [Features; block_rows]) -> [u8; block_size] {
+  proved require scorers.size >= 1
+  claim every i in 0..block_size {
+    is_lowest_rank(scorers, features[i / lanes].row[i % lanes], result[i])
+  }
+
+  var least = [[i32.max_value(); lanes]; block_rows]
+  for done, scorer in scorers {
+    invariant every r in 0..block_rows { are_least(scorers, done, features[r].row, least[r]) }
+
+    for r in 0..block_rows {
+      invariant every q in 0..r { are_least(scorers, done + 1, features[q].row, least[q]) }
+      invariant every q in r..block_rows { are_least(scorers, done, features[q].row, least[q]) }
+
+      scores = scorer.scores(features[r])
+      spec before = least[r]
+      least[r] = lower(least[r], scores)
+      proof least_follows(scorers, done, features[r].row, before, least[r])
+    }
+  }
+
+  var ranks = [u8(0); block_size]
+  for r in 0..block_rows {
+    for k in 0..lanes { ranks[r * lanes + k] = u8(least[r][k] & 255) }
+  }
+
+  prove every i in 0..block_size {
+    is_lowest_rank(scorers, features[i / lanes].row[i % lanes], ranks[i])
+  } by {
+    prove ranks[i] == least[i / lanes][i % lanes] & 255
+    least_has_rank(scorers, features[i / lanes].row, least[i / lanes], i % lanes)
+  }
+
+  ranks
+}
+
+inline fn lower(a: [i32; lanes], b: [i32; lanes]) -> [i32; lanes] {
+  claim every k in 0..lanes { result[k] == min(a[k], b[k]) }
+
+  var least = [i32(0); lanes]
+  for k in 0..lanes { least[k] = min(a[k], b[k]) }
+  least
 }
