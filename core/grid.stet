@@ -23,6 +23,10 @@ pub data Run { start: Size, size: PatchSize }
 // Syllables of one cell. `corner` is the cell's lowest syllable.
 pub data Patch { corner: Syllable, size: PatchSize, runs: List<Run> }
 
+pub spec fn is_in_cell(syllable: Syllable, corner: Syllable) -> Bool {
+  every f in 0..4 { corner[f] <= syllable[f] <= corner[f] + 15 }
+}
+
 pub data Grid { offsets: List<u16>, patches: List<Patch> }
 
 // In each round, a patch costs about as much as this many unsorted syllables.

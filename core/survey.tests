@@ -1,7 +1,12 @@
 import random
 import ./geometry { max_coordinate, nearest, point_of, squared_distance }
 
-fn distance(a: Point, b: Point) -> F64 { F64(squared_distance(a, b)).sqrt() }
+// How much further the rival is, with both distances rounded outward to whole steps.
+fn whole_gap(point: Point, own: Point, rival: Point) -> Int {
+  to_own = Int(squared_distance(point, own))
+  rounded_up = if to_own == 0 { 0 } else { (to_own - 1).isqrt() + 1 }
+  Int(squared_distance(point, rival)).isqrt() - rounded_up
+}
 
 fn expect_true_survey(syllable: Syllable, centres: [Point]) {
   corner: Syllable = [syllable[0] & 240, syllable[1] & 240, syllable[2] & 240, syllable[3] & 240]
@@ -17,8 +22,10 @@ fn expect_true_survey(syllable: Syllable, centres: [Point]) {
   for point in points {
     expect contenders.has(nearest(point, centres))
     for label, centre in centres {
-      further = distance(point, centre) - distance(point, centres[survey.anchor])
-      expect contenders.has(u8(label)) or further >= F64(survey.margin)
+      if contenders.has(u8(label)) { continue }
+      anchor = centres[survey.anchor]
+      expect squared_distance(point, centre) >= squared_distance(point, anchor)
+      expect survey.margin == 0 or whole_gap(point, anchor, centre) >= survey.margin
     }
   }
 }
@@ -57,4 +64,13 @@ test "a distant centre leaves a wide margin" {
   var contenders = List<u8>()
   survey = Surveyor.of([point_of([255; 4]), point_of([0; 4])]).survey([0; 4], edit contenders)
   expect contenders == [1] and survey.margin > 400 * steps_per_unit
+}
+
+// The furthest corner alone would allow a margin of 4.
+test "a margin allows for rounding the distance of a syllable beside the furthest corner" {
+  anchor: Point = [60, 0, 0, 0]
+  rival: Point = [1870, 0, 0, 0]
+  var contenders = List<u8>()
+  expect whole_gap(point_of([15, 14, 15, 15]), anchor, rival) == 3
+  expect Surveyor.of([anchor, rival]).survey([0; 4], edit contenders).margin == 3
 }
