@@ -5,6 +5,7 @@
 
 must only panic explicitly
 
+import ./gaps { root_down, root_is_at_most, root_up, squares_keep_order }
 import ./geometry { Point, max_distance, squared_distance }
 import ./triangle { is_within }
 
@@ -92,11 +93,42 @@ pub inline fn loosened(margin: u16, drift: Drift) -> u16 {
 pub inline fn is_in_doubt(margin: u16) -> Bool { margin == 0 }
 
 // A syllable's own margin is kept as a difference of scores, shifted right, which needs no root.
-// That's twice the difference of two distances times their sum, give or take 511. This returns the
-// largest that's in doubt, if that sum was at most `reach` and the two centres have since moved
-// this far between them.
+// That's twice the difference of two distances times their sum. This returns the largest that's in
+// doubt, if that sum was at most `reach` and the two centres have since moved this far between
+// them.
+//
+// The 2 pays for rounding both distances outward to whole steps. The 511 pays for the scores' low
+// bytes, which hold ranks, and for a duel's rounding.
 pub fn last_in_doubt(moved: Size, reach: u16, shift: Int) -> u8 {
   require moved < 1 << 32, 0 <= shift < 32
 
   u8(min((2 * (moved + 2) * reach + 511) >> shift, 255))
+}
+
+// A syllable's own margin is no more than its two squared distances allow, with both roundings.
+pub spec fn fits_squares(margin: Int, shift: Int, own: Int, rival: Int) -> Bool {
+  0 <= shift < 32 and margin <= (2 * (rival - own) + 510) >> shift
+}
+
+// If that margin isn't in doubt, the rival was further behind than the two centres have moved.
+pub proof fn beyond_doubt(margin: u8, own: Int, rival: Int, moved: Size, reach: u16, shift: Int) {
+  require own >= 0, rival >= 0, root_up(own) + root_up(rival) <= reach, moved < 1 << 32
+  require fits_squares(margin, shift, own, rival), margin > last_in_doubt(moved, reach, shift)
+  claim root_down(rival) - root_up(own) > moved
+
+  shifts_keep_order(2 * (rival - own) + 510, 2 * (moved + 2) * reach + 511, shift)
+  prove rival - own > (moved + 2) * reach
+
+  (near, far) = (root_down(own), root_up(rival))
+  root_is_at_most(own, near + 1)
+  root_is_at_most(rival, root_down(rival) + 1)
+  squares_keep_order(near, root_up(own))
+  prove (far - near) * (far + near) > (moved + 2) * reach
+  prove (moved + 2) * reach >= (moved + 2) * (far + near)
+  prove far - near > moved + 2
+}
+
+pub proof fn shifts_keep_order(a: Int, b: Int, shift: Int) {
+  require 0 <= shift < 32
+  claim if a <= b { a >> shift <= b >> shift }
 }
