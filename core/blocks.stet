@@ -1,7 +1,7 @@
 // A patch's runs are scattered, and mostly too short for the processor to see them coming. So
 // they're read in blocks, and each is prefetched a few blocks early.
 
-import ./grid { Run }
+import ./grid { Run, fits, gathered, piece, runs_fit }
 import ./rows { lanes }
 
 // An offset's features are at most 15, so their sums over this many rows fit in bytes.
@@ -14,13 +14,42 @@ pub data Block { start: Size, size: BlockSize }
 const blocks_ahead = 6
 const offsets_per_line = 32
 
+pub spec fn in_blocks(offsets: [u16], blocks: [Block]) -> [u16] {
+  last = blocks.last() else return []
+  in_blocks(offsets, blocks[..blocks.size - 1]) + piece(offsets, last.start, last.size)
+}
+
+pub spec fn blocks_fit(offsets: [u16], blocks: [Block]) -> Bool {
+  every block in blocks { fits(offsets, block.start, block.size) }
+}
+
+// How many lanes of its last row a run or a block leaves over.
+pub spec fn spare_lanes(size: Int) -> Int { (-size).floor_mod(lanes) }
+
 pub fn cut_into_blocks(runs: [Run], offsets: [u16], edit blocks: List<Block>) {
+  proved require runs_fit(offsets, runs)
+  claim blocks_fit(offsets, blocks), in_blocks(offsets, blocks) == gathered(offsets, runs)
+  claim blocks.sum(block => spare_lanes(block.size)) == runs.sum(run => spare_lanes(run.size))
+
   blocks.clear()
-  for run in runs {
-    for at in 0..run.size by block_size {
+  for r, run in runs {
+    invariant blocks_fit(offsets, blocks),
+      in_blocks(offsets, blocks) == gathered(offsets, runs[..r])
+    invariant blocks.sum(block => spare_lanes(block.size))
+      == runs[..r].sum(each => spare_lanes(each.size))
+
+    var at: Size = 0
+    while at < run.size {
+      invariant at <= run.size, at == run.size or at % lanes == 0, blocks_fit(offsets, blocks)
+      invariant in_blocks(offsets, blocks)
+        == gathered(offsets, runs[..r]) + piece(offsets, run.start, at)
+      invariant blocks.sum(block => spare_lanes(block.size))
+        == runs[..r].sum(each => spare_lanes(each.size)) + spare_lanes(at)
+
       block = Block { start: run.start + at, size: min(run.size - at, block_size) }
       if blocks.size < blocks_ahead { prefetch(block, offsets) }
       blocks.push(block)
+      at += block.size
     }
   }
 }

@@ -4,6 +4,7 @@
 import ./blocks { Block, BlockSize, block_rows, block_size, cut_into_blocks, read_ahead }
 import ./geometry { Syllable, feature_count }
 import ./grid { Run, max_patch_size, word_at }
+import ./packed { Lane, Sums, WideSums, Winnings, Word, group_size, max_word }
 import ./rows { Row, lanes }
 import ./scoring { Duel, Features, Scorer }
 import ./tally { Tally }
@@ -11,9 +12,6 @@ import ./tally { Tally }
 // A syllable's margin is stored as the runner-up's score less the winner's, without this many low
 // bits, and at most 255. Both of those round it down.
 pub type MarginShift = Int where 8 <= it < 32
-
-// How many syllables a contender has won, and the sums of their offsets.
-type Winnings { count: u32 = 0, offsets: [u32; feature_count] = [0; feature_count] }
 
 // One thread's scratch space.
 pub type Contest {
@@ -94,13 +92,13 @@ simd fn Contest.measure_few<n, margin_bytes>(
   for c in 0..n { scorers[c] = @scorers[c] }
   duel = Duel.of(scorers[0], scorers[n - 1])
   for group in 0..@blocks.size by group_size {
-    var wide = [WideSums {}; n]
+    var wide = [WideSums.empty(); n]
     for b in group..min(group + group_size, @blocks.size) {
       read_ahead(@blocks, b, offsets)
       Block { start, size } = @blocks[b]
       own = offsets[start..start + size + lanes]
       edit own_margins = margins[written..written + margin_bytes * (size + lanes)]
-      var sums = [Sums {}; n]
+      var sums = [Sums.empty(); n]
       for r in 0..(size + lanes - 1) / lanes {
         words = words_at(own, size, r * lanes)
         sums[0] = sums[0].plus(words, _ => true)
@@ -167,21 +165,17 @@ simd fn Contest.measure_many<margin_bytes>(
     }
 
     for c, scorer in @scorers {
-      var sums = Sums {}
+      var sums = Sums.empty()
       for r in 0..rows {
         sums = sums.plus(words[r], k => ranks[r][k] == scorer.base & 255)
       }
 
-      @winnings[c].add(WideSums {}.plus(sums))
+      @winnings[c].add(WideSums.empty().plus(sums))
     }
 
     written += margin_bytes * size
   }
 }
-
-// An offset with a byte for each feature.
-const max_word = 0x0f0f_0f0f
-type Word = u32 where it <= max_word
 
 // Read from the right place, this clears the lanes that are past the end of a block.
 const end_mask: List<Word> = List.filled_by(block_size + lanes, at => {
@@ -228,86 +222,4 @@ inline fn write_margins(margin: pure fn(Lane) -> u32, edit margins: [u8]) {
   require margins.size >= lanes
 
   for k in 0..lanes { margins[k] = u8(min(margin(k), 255)) }
-}
-
-// A block's sums in each lane, with a byte for each feature.
-type Sums { rows: u32 = 0, words: Row = [0; lanes], counts: Row = [0; lanes] }
-  where rows <= block_rows,
-    every k in 0..lanes { words[k] <= rows * max_word and counts[k] <= rows }
-
-inline fn Sums.plus(self, row: [Word; lanes], is_added: pure fn(Lane) -> Bool) -> Sums {
-  require @rows < block_rows
-
-  var words: Row = [0; lanes], counts: Row = [0; lanes], added: [Word; lanes] = [0; lanes]
-  var ones: [Bit; lanes] = [0; lanes]
-  for k in 0..lanes {
-    added[k] = if is_added(k) { row[k] } else { 0 }
-  }
-
-  for k in 0..lanes {
-    ones[k] = if is_added(k) { 1 } else { 0 }
-  }
-
-  for k in 0..lanes { words[k] = @words[k] + added[k] }
-  for k in 0..lanes { counts[k] = @counts[k] + ones[k] }
-  Sums { rows: @rows + 1, words, counts }
-}
-
-type Lane = Int where 0 <= it < lanes
-type Bit = u32 where it <= 1
-
-// Two bytes hold a feature's sum over all the lanes of this many blocks.
-const group_size = 16
-
-// A group's sums in each lane, with features 0 and 2 in `even`, and 1 and 3 in `odd`.
-type WideSums {
-  blocks: u32 = 0,
-  even: Row = [0; lanes],
-  odd: Row = [0; lanes],
-  counts: Row = [0; lanes],
-}
-  where blocks <= group_size,
-    every k in 0..lanes {
-      even[k] <= blocks * low_bytes
-        and odd[k] <= blocks * low_bytes
-        and counts[k] <= blocks * block_rows
-    }
-
-const low_bytes = 0x00ff_00ff
-
-inline fn WideSums.plus(self, sums: Sums) -> WideSums {
-  require @blocks < group_size
-
-  var even: Row = [0; lanes], odd: Row = [0; lanes], counts: Row = [0; lanes]
-  for k in 0..lanes { even[k] = @even[k] + (sums.words[k] & low_bytes) }
-  for k in 0..lanes { odd[k] = @odd[k] + ((sums.words[k] >> 8) & low_bytes) }
-  for k in 0..lanes { counts[k] = @counts[k] + sums.counts[k] }
-  WideSums { blocks: @blocks + 1, even, odd, counts }
-}
-
-inline fn Winnings.add(edit self, wide: WideSums) {
-  (even, odd) = (across_lanes(wide.even), across_lanes(wide.odd))
-  @count += across_lanes(wide.counts)
-  @offsets[0] += even & 0xffff
-  @offsets[1] += odd & 0xffff
-  @offsets[2] += even >> 16
-  @offsets[3] += odd >> 16
-}
-
-inline fn across_lanes(row: Row) -> u32 {
-  require every k in 0..lanes { row[k] < 1 << 28 }
-
-  var total: u32 = 0
-  for k in 0..lanes {
-    invariant total <= k * ((1 << 28) - 1)
-
-    total += row[k]
-  }
-
-  total
-}
-
-inline fn Winnings.take_away(edit self, other: Winnings) {
-  @count -= other.count
-  for f in 0..feature_count { @offsets[f] -= other.offsets[f] }
 }

@@ -27,6 +27,24 @@ pub spec fn is_in_cell(syllable: Syllable, corner: Syllable) -> Bool {
   every f in 0..4 { corner[f] <= syllable[f] <= corner[f] + 15 }
 }
 
+pub spec fn fits(offsets: [u16], start: Int, size: Int) -> Bool {
+  start >= 0 and size >= 0 and start + size <= offsets.size
+}
+
+pub spec fn piece(offsets: [u16], start: Int, size: Int) -> [u16] {
+  if fits(offsets, start, size) { offsets[start..start + size] } else { [] }
+}
+
+// The offsets of these runs, one after another.
+pub spec fn gathered(offsets: [u16], runs: [Run]) -> [u16] {
+  last = runs.last() else return []
+  gathered(offsets, runs[..runs.size - 1]) + piece(offsets, last.start, last.size)
+}
+
+pub spec fn runs_fit(offsets: [u16], runs: [Run]) -> Bool {
+  every run in runs { fits(offsets, run.start, run.size) }
+}
+
 pub data Grid { offsets: List<u16>, patches: List<Patch> }
 
 // In each round, a patch costs about as much as this many unsorted syllables.

@@ -158,7 +158,25 @@ pub type Duel { base: Term, even: [DuelWeight; 2], odd: [DuelWeight; 2] }
 type Term = i32 where -(1 << 23) <= it <= 1 << 23
 type DuelWeight = i16 where -max_coordinate <= it <= max_coordinate
 
+pub spec fn Duel.is_between(self, first: Scorer, second: Scorer) -> Bool {
+  @base == (Int(second.base) - first.base).floor_div(256) and every i in 0..2 {
+    @even[i] == second.even[i] - first.even[i] and @odd[i] == second.odd[i] - first.odd[i]
+  }
+}
+
+pub spec fn Duel.lead(self, word: u32) -> Int {
+  opaque
+
+  @base
+    + byte(word, 0) * @even[0]
+    + byte(word, 1) * @odd[0]
+    + byte(word, 2) * @even[1]
+    + byte(word, 3) * @odd[1]
+}
+
 pub inline fn Duel.of(first: Scorer, second: Scorer) -> Duel {
+  claim result.is_between(first, second)
+
   Duel {
     base: i32((Int(second.base) - first.base) >> 8),
     even: [second.even[0] - first.even[0], second.even[1] - first.even[1]],
@@ -169,6 +187,8 @@ pub inline fn Duel.of(first: Scorer, second: Scorer) -> Duel {
 // The second's score less the first's, divided by 256 and rounded down. So it's negative exactly
 // where the second wins. Each byte of the row is a feature less the origin's, and isn't negative.
 pub inline fn Duel.leads(self, row: Row) -> [Lead; lanes] {
+  claim every k in 0..lanes { result[k] == @lead(row[k]) }
+
   halves = halves_of(row)
   (even, odd) = (weigh<0>(halves, @even), weigh<8>(halves, @odd))
   var leads: [Lead; lanes] = [0; lanes]
@@ -180,6 +200,12 @@ pub type Lead = i32 where -(1 << 25) <= it <= 1 << 25
 type Feature = i16 where 0 <= it <= 255
 
 inline fn weigh<shift>(halves: [u16; 2 * lanes], pair: [DuelWeight; 2]) -> [Term; lanes] {
+  claim every k in 0..lanes {
+    result[k]
+      == ((halves[2 * k] >> shift) & 255) * Int(pair[0])
+        + ((halves[2 * k + 1] >> shift) & 255) * Int(pair[1])
+  }
+
   var features: [Feature; 2 * lanes] = [0; 2 * lanes]
   var weights: [DuelWeight; 2 * lanes] = [0; 2 * lanes], sums: [Term; lanes] = [0; lanes]
   for k in 0..2 * lanes { features[k] = i16((halves[k] >> shift) & 255) }

@@ -216,3 +216,18 @@ proof fn rank_has_label(scorers: Scorers, syllable: Syllable, rank: Int) {
     unfold scorers.score(label, syllable)
   }
 }
+
+pub proof fn duel_is_difference(duel: Duel, first: Scorer, second: Scorer, word: u32) {
+  require duel.is_between(first, second), every f in 0..4 { byte(word, f) < 128 }
+  claim duel.lead(word) == (second.score(word) - first.score(word)).floor_div(256)
+
+  unfold duel.lead(word)
+  unfold first.score(word)
+  unfold second.score(word)
+}
+
+pub proof fn origin_scores_base(scorer: Scorer) {
+  claim scorer.score(0) == scorer.base
+
+  unfold scorer.score(0)
+}
