@@ -45,6 +45,16 @@ pub spec fn runs_fit(offsets: [u16], runs: [Run]) -> Bool {
   every run in runs { fits(offsets, run.start, run.size) }
 }
 
+pub spec fn Patch.offsets_in(self, offsets: [u16]) -> [u16] { gathered(offsets, @runs) }
+
+pub spec fn Patch.is_in(self, offsets: [u16]) -> Bool {
+  runs_fit(offsets, @runs) and @size == gathered(offsets, @runs).size and is_corner(@corner)
+}
+
+pub spec fn is_corner(corner: Syllable) -> Bool {
+  every f in 0..4 { corner[f] <= 240 }
+}
+
 pub data Grid { offsets: List<u16>, patches: List<Patch> }
 
 // In each round, a patch costs about as much as this many unsorted syllables.

@@ -2,20 +2,42 @@
 // margins run out are copied to a watch list, so that a round can measure them without reading the
 // rest.
 
+part proofs/margins
+
 import masks
 import cpu/filters
-import ./bounds { last_in_doubt }
-import ./contest { Contest, MarginShift }
-import ./grid { Patch, PatchSize, Run, padding }
+import ./bounds { last_in_doubt, shifts_keep_order }
+import ./contest { Contest, MarginShift, are_distinct, are_margins, is_margin }
+import ./grid { Patch, PatchSize, Run, gathered, padding, piece, runs_fit, word_at }
+import ./scoring { Scorer }
 
 pub type Margins {
   by_syllable: List<u8> = [],
-  reach: u16 = 0,  // No syllable's distances from two contenders added up to more than this.
+  pub readonly shift: MarginShift = 8,
+
+  // No syllable's distances from two contenders added up to more than this.
+  pub readonly reach: u16 = 0,
 
   // The offsets of the syllables whose margins are below `watch_limit`, and then some padding.
   pub readonly watched: List<u16> = [],
   pub readonly watched_size: PatchSize = 0,
-  watch_limit: Size = 0,
+  pub readonly watch_limit: Size = 0,
+}
+
+pub spec fn Margins.watch_list(self) -> [u16] { piece(@watched, 0, @watched_size) }
+
+// These scorers wrote the margins of these offsets, and those below the limit are watched, once
+// each.
+pub spec fn Margins.are_true(self, offsets: [u16], scorers: [Scorer]) -> Bool {
+  opaque
+
+  are_margins(@by_syllable, @shift, scorers, offsets)
+    and @watched_size <= @watched.size
+    and is_permutation(@watch_list(), selected(offsets, @by_syllable, 0, @watch_limit))
+}
+
+pub spec fn Margins.may_skip(self, offset: u16, scorers: [Scorer]) -> Bool {
+  @watch_limit <= 255 and is_margin(@watch_limit, @shift, scorers, word_at(offset))
 }
 
 pub fn Margins.empty() -> Margins { Margins {} }
@@ -24,13 +46,19 @@ pub fn Margins.is_empty(self) -> Bool { @by_syllable.is_empty() }
 
 // Has the contest measure the whole patch, and keeps the margins that it finds.
 pub fn Margins.renew(edit self, patch: Patch, offsets: [u16], reach: u16, edit contest: Contest) {
+  proved require patch.is_in(offsets), are_distinct(contest.scorers)
+  claim contest.corner == old contest.corner, contest.scorers == old contest.scorers
+  claim contest.has_measured(patch.offsets_in(offsets))
+  claim @are_true(patch.offsets_in(offsets), contest.scorers), @reach == reach, @watched_size == 0
+
   if @is_empty() { @by_syllable = List.filled(patch.size + padding, 0) }
   (@reach, @watched_size, @watch_limit) = (reach, 0, 0)
-  contest.measure_margins(offsets, patch.runs, @shift(), edit @by_syllable)
-}
 
-// This makes one unit of a margin worth two to four steps.
-fn Margins.shift(self) -> MarginShift { @reach.bit_width() + 2 }
+  // This makes one unit of a margin worth two to four steps.
+  @shift = reach.bit_width() + 2
+  contest.measure_margins(offsets, patch.runs, @shift, edit @by_syllable)
+  proof none_is_selected(patch.offsets_in(offsets), @by_syllable)
+}
 
 // Widening the watch reads the whole patch, so it's made to last for about this many more rounds.
 const rounds_ahead = 4
@@ -41,11 +69,32 @@ const sample_size = 128
 
 // Sees that every doubtful syllable is watched, given how far two contenders may have moved between
 // them, in all and in the last round. It does nothing, and returns false, if that's too many.
-pub fn Margins.watch(edit self, patch: Patch, offsets: [u16], moved: Size, pace: Size) -> Bool {
-  if last_in_doubt(moved, @reach, @shift()) < @watch_limit { return true }
+pub fn Margins.watch(
+  edit self,
+  patch: Patch,
+  offsets: [u16],
+  moved: Size,
+  pace: Size,
+  scorers: ProofOnly<List<Scorer>>,
+) -> Bool {
+  proved require patch.is_in(offsets), @are_true(patch.offsets_in(offsets), scorers)
+  claim @are_true(patch.offsets_in(offsets), scorers), @reach == old @reach, @shift == old @shift
+  claim old @watched_size <= @watched_size <= @watched.size
+  claim @watch_list()[..old @watched_size] == (old self).watch_list()
+  claim if result {
+    @watch_limit > last_in_doubt(moved, @reach, @shift)
+  } else {
+    identical(self, old self)
+  }
+
+  spec own = patch.offsets_in(offsets)
+  proof unfold @are_true(own, scorers)
+  if last_in_doubt(moved, @reach, @shift) < @watch_limit { return true }
 
   ahead = moved + rounds_ahead * pace
-  last = if patch.size <= few { 255 } else { last_in_doubt(ahead, @reach, @shift()) }
+  last = if patch.size <= few { 255 } else { last_in_doubt(ahead, @reach, @shift) }
+  proof shifts_keep_order(2 * (moved + 2) * @reach + 511, 2 * (ahead + 2) * @reach + 511, @shift)
+  prove last >= last_in_doubt(moved, @reach, @shift)
   if count_up_to(last, @by_syllable, min(patch.size, sample_size)) > sample_size / 2 {
     return false
   }
@@ -53,12 +102,19 @@ pub fn Margins.watch(edit self, patch: Patch, offsets: [u16], moved: Size, pace:
   size = count_up_to(last, @by_syllable, patch.size)
   if size > max(patch.size / 2, few) { return false }
 
+  spec before = @watch_list()
+  spec more = selected(own, @by_syllable, @watch_limit, last + 1)
+  proof selections_join(own, @by_syllable, @watch_limit, last + 1)
+  proof permutation_size(before, selected(own, @by_syllable, 0, @watch_limit))
+  prove size == @watched_size + more.size
   if size > @watched_size {
     @watched.reserve_exact(max(size + padding - @watched.size, 0))
     @watched.grow_to(size + padding, 0)
     pick(offsets, patch.runs, @by_syllable, u8(@watch_limit), last, edit @watched[@watched_size..])
   }
 
+  prove @watched[..size] == before + more
+  proof watch_widens(own, @by_syllable, before, @watch_limit, last + 1)
   (@watched_size, @watch_limit) = (size, Int(last) + 1)
   true
 }
@@ -69,11 +125,17 @@ const read_ahead = 1024
 // Counts how many of the first `size` margins are at most `last`.
 simd fn count_up_to(last: u8, margins: [u8], size: PatchSize) -> Size {
   require margins.size >= size + padding
+  claim result == margins[..size].count(margin => margin <= last)
 
-  var count: Size = 0
-  for at in 0..size by lanes {
+  var count: Size = 0, at: Size = 0
+  while at < size {
+    invariant count == margins[..min(at, size)].count(margin => margin <= last)
+
     margins.prefetch(at + read_ahead)
-    count += first_lanes(masks.bitmask_x32(k => margins[at + k] <= last), size - at).count_ones()
+    mask = first_lanes(masks.bitmask_x32(k => margins[at + k] <= last), size - at)
+    proof mask_counts(mask, margins, last, at, min(size - at, lanes), 64)
+    count += mask.count_ones()
+    at += lanes
   }
 
   count
@@ -81,6 +143,9 @@ simd fn count_up_to(last: u8, margins: [u8], size: PatchSize) -> Size {
 
 // Copies out the offsets whose margins are from `first` to `last`.
 simd fn pick(offsets: [u16], runs: [Run], margins: [u8], first: u8, last: u8, edit picked: [u16]) {
+  proved require runs_fit(offsets, runs)
+  claim selected(gathered(offsets, runs), margins, first, last + 1).is_prefix_of(picked)
+
   for run in runs {
     offsets.prefetch(run.start)
     offsets.prefetch(run.start + lanes)
@@ -88,22 +153,48 @@ simd fn pick(offsets: [u16], runs: [Run], margins: [u8], first: u8, last: u8, ed
 
   var done: Size = 0, end = 0
   for r, run in runs {
+    invariant done == gathered(offsets, runs[..r]).size, 0 <= end <= picked.size
+    invariant picked[..end] == selected(gathered(offsets, runs[..r]), margins, first, last + 1)
+
+    spec earlier = gathered(offsets, runs[..r])
     next = runs[min(r + 1, runs.size - 1)].start
     own = offsets[run.start..run.start + run.size + padding]
     own_margins = margins[done..done + run.size + padding]
-    for at in 0..run.size by lanes {
+    var at: Size = 0
+    while at < run.size {
+      invariant 0 <= end <= picked.size
+      invariant picked[..end]
+        == selected(earlier + own[..min(at, run.size)], margins, first, last + 1)
+
       offsets.prefetch(next + at + 2 * lanes)
       var row = [u16(0); lanes]
       for k in 0..lanes { row[k] = own[at + k] }
-      wanted =
+      in_range =
         masks.bitmask_x32(k => (own_margins[at + k] >= first) & (own_margins[at + k] <= last))
-      end = filters.append_selected_u16(row, first_lanes(wanted, run.size - at), edit picked, end)
+      wanted = first_lanes(in_range, run.size - at)
+      spec real = min(run.size - at, lanes)
+      proof mask_selects(earlier + own[..at], row, wanted, margins, first, last + 1, real, lanes)
+      prove earlier + own[..at] + row[..real] == earlier + own[..at + real]
+      end = append(row, wanted, edit picked, end)
+      at += lanes
     }
 
+    prove gathered(offsets, runs[..r + 1]) == earlier + own[..run.size]
     done += run.size
   }
 }
 
+inline fn append(row: [u16; lanes], mask: u64, edit picked: [u16], end: Int) -> Int {
+  proved require mask < 1 << lanes, 0 <= end <= picked.size
+  claim end <= result <= picked.size,
+    picked[..result] == (old picked)[..end] + chosen(row, mask, lanes)
+
+  filters.append_selected_u16(row, mask, edit picked, end)
+}
+
 inline fn first_lanes(mask: u32, count: Size) -> u64 {
+  claim result < 1 << lanes
+  claim every k in 0..64 { has_bit(result, k) == (k < count and has_bit(mask, k)) }
+
   u64(mask) & ((u64(1) << min(count, lanes)) - 1)
 }

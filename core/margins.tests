@@ -21,11 +21,11 @@ test "syllables are watched as their margins run out, until that's more than hal
   sorted = line(160)
   var margins = margins_of(sorted)
   for (moved, count) in [(1, 10), (120, 10), (128, 30), (384, 70)] {
-    expect margins.watch(sorted.patches[0], sorted.offsets, moved, 0)
+    expect margins.watch(sorted.patches[0], sorted.offsets, moved, 0, proof_only([]))
     expect margins.watched_size == count
   }
 
-  expect not margins.watch(sorted.patches[0], sorted.offsets, 512, 0)
+  expect not margins.watch(sorted.patches[0], sorted.offsets, 512, 0, proof_only([]))
   expect margins.watched_size == 70
 }
 

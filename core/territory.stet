@@ -189,7 +189,15 @@ fn Territory.watch_doubtful(
 
   start = @margins.watched_size
   moved = @two_largest(each => distance_moved(each.origin, round.centres[each.label]))
-  if not @margins.watch(@patch, offsets, moved, @pace(round)) { return false }
+  if not @margins.watch(
+    @patch,
+    offsets,
+    moved,
+    @pace(round),
+    proof_only(@contenders.map(each => each.scorer)),
+  ) {
+    return false
+  }
 
   // The newly watched syllables still count for whoever won them when their margins were written.
   if @margins.watched_size > start {
