@@ -5,7 +5,7 @@
 
 import parallel
 import ./geometry { Syllable }
-import ./rows { lanes, word_of }
+import ./rows { byte, lanes, word_of }
 
 pub const cell_width = 16
 const cell_count = 1 << 16
@@ -53,6 +53,36 @@ pub spec fn Patch.is_in(self, offsets: [u16]) -> Bool {
 
 pub spec fn is_corner(corner: Syllable) -> Bool {
   every f in 0..4 { corner[f] <= 240 }
+}
+
+// The syllable that an offset stands for. It's only clamped if `corner` isn't one.
+pub spec fn syllable_at(corner: Syllable, offset: u16) -> Syllable {
+  opaque
+
+  claim is_in_cell(result, corner)
+  claim if is_corner(corner) {
+    every f in 0..4 { result[f] == corner[f] + byte(word_at(offset), f) }
+  }
+
+  word = word_at(offset)
+  [
+    u8(min(corner[0] + byte(word, 0), 255)),
+    u8(min(corner[1] + byte(word, 1), 255)),
+    u8(min(corner[2] + byte(word, 2), 255)),
+    u8(min(corner[3] + byte(word, 3), 255)),
+  ]
+}
+
+pub spec fn syllables_at(corner: Syllable, offsets: [u16]) -> [Syllable] {
+  claim result.size == offsets.size
+  claim every at in 0..offsets.size { result[at] == syllable_at(corner, offsets[at]) }
+
+  last = offsets.last() else return []
+  syllables_at(corner, offsets[..offsets.size - 1]) + [syllable_at(corner, last)]
+}
+
+pub spec fn Patch.syllables_in(self, offsets: [u16]) -> [Syllable] {
+  syllables_at(@corner, @offsets_in(offsets))
 }
 
 pub data Grid { offsets: List<u16>, patches: List<Patch> }

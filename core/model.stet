@@ -81,6 +81,11 @@ pub spec fn total(syllables: [Syllable], centres: [Point], label: Int, p: Int) -
   syllables.sum(syllable => credit(syllable, centres, label, p))
 }
 
+// Before the first round there are no centres, and every total is 0.
+pub spec fn earlier_total(syllables: [Syllable], before: [Point], label: Int, p: Int) -> Int {
+  if before.size == 0 { 0 } else { total(syllables, before, label, p) }
+}
+
 pub proof fn totals_add_up(syllables: [Syllable], centres: [Point], start: Int, end: Int) {
   require 0 <= start <= end <= syllables.size
   claim every label in 0..centres.size {

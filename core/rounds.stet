@@ -8,7 +8,7 @@ import ./bounds { drift_of }
 import ./geometry { Point, Syllable }
 import ./grid { Grid }
 import ./measuring { are_marked, is_marked }
-import ./model { are_labelled, label_of, part_count, total, totals_add_up }
+import ./model { are_labelled, earlier_total, label_of, part_count, total, totals_add_up }
 import ./moves { Moves }
 import ./scoring
 import ./search { Repertoire, Search }

@@ -9,6 +9,7 @@ part proofs/scoring
 
 import ./gaps { is_pythagoras }
 import ./geometry { Point, Syllable, max_clusters, max_coordinate, nearest, point_of }
+import ./grid { is_corner, syllable_at, word_at }
 import ./model { are_labelled, beats, label_of, square, squared }
 import ./rows { Row, byte, halves_of, lanes, row_at, word_of }
 
@@ -98,13 +99,26 @@ fn exact_scorer(centre: Point) -> Scorer {
 
 // Returns a centre's scorer for the offsets from a cell's corner.
 pub fn Scorers.from_corner(self, corner: Syllable, label: u8) -> Scorer {
+  claim if is_corner(corner) { @gives(result, corner, label) }
+
   scorer = @by_label[label]
   var base = Int(scorer.base)
   for f, weight in [scorer.even[0], scorer.odd[0], scorer.even[1], scorer.odd[1]] {
     base += 256 * (Int(corner[f]) - 128) * weight
   }
 
-  Scorer { ..scorer, base: i32(base) }
+  shifted = Scorer { ..scorer, base: i32(base) }
+  proof if is_corner(corner) { origin_moves(self, label, corner, shifted) }
+  shifted
+}
+
+// This scorer gives each of a cell's offsets the score that its syllable has for the label.
+pub spec fn Scorers.gives(self, scorer: Scorer, corner: Syllable, label: Int) -> Bool {
+  opaque
+
+  scorer.rank() == @rank(label) and every offset: u16 {
+    scorer.score(word_at(offset)) == @score(label, syllable_at(corner, offset))
+  }
 }
 
 // A row's features, multiplied by 256, in the pairs that a scorer weighs.

@@ -1,10 +1,5 @@
 part of rounds
 
-// Before the first round, every total is 0.
-spec fn earlier_total(syllables: [Syllable], before: [Point], label: Int, p: Int) -> Int {
-  if before.size == 0 { 0 } else { total(syllables, before, label, p) }
-}
-
 spec fn share_of(syllables: [Syllable], k: Int, size: Int) -> [Syllable] {
   require k >= 0, size >= 1
 

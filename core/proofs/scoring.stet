@@ -231,3 +231,34 @@ pub proof fn origin_scores_base(scorer: Scorer) {
 
   unfold scorer.score(0)
 }
+
+proof fn origin_moves(scorers: Scorers, label: Int, corner: Syllable, shifted: Scorer) {
+  require 0 <= label < scorers.by_label.size, is_corner(corner)
+
+  spec scorer = scorers.by_label[label]
+
+  require shifted.even == scorer.even, shifted.odd == scorer.odd
+  require shifted.base
+    == scorer.score_at(corner[0] - 128, corner[1] - 128, corner[2] - 128, corner[3] - 128)
+
+  claim scorers.gives(shifted, corner, label)
+
+  prove every offset: u16 {
+    shifted.score(word_at(offset)) == scorers.score(label, syllable_at(corner, offset))
+  } by {
+    prove every f in 0..4 {
+      signed(word_at(offset), f) == syllable_at(corner, offset)[f] - corner[f]
+    }
+
+    unfold shifted.score(word_at(offset))
+    unfold scorers.score(label, syllable_at(corner, offset))
+  }
+}
+
+pub proof fn scorers_compare_truly(scorers: Scorers, centres: [Point], a: Int, b: Int) {
+  require scorers.are_for(centres), 0 <= a < centres.size, 0 <= b < centres.size, a != b
+  claim scorers.rank(a) != scorers.rank(b)
+  claim every syllable: Syllable { scorers.compare_truly(centres, syllable, a, b) }
+
+  unfold scorers.are_for(centres)
+}
