@@ -3,6 +3,8 @@
 //
 // A cell is the high four bits of each feature. Only the low four, a syllable's offset, are stored.
 
+part proofs/grid
+
 import parallel
 import ./geometry { Syllable }
 import ./rows { byte, lanes, word_of }
@@ -101,7 +103,7 @@ pub fn is_worth_sorting(syllables: [Syllable], clusters: Size) -> Bool {
   most = syllables.size / patch_cost
   var is_used = List.filled(cell_count, false), used: Size = 0
   for at in 0..syllables.size by 61 {
-    cell = cell_of(word_of(syllables[at]))
+    cell = cell_of(syllables[at])
     used += Int(not is_used[cell])
     is_used[cell] = true
     if used > most { return false }
@@ -209,52 +211,98 @@ const write_ahead = 32
 
 // A counting sort. It returns where each cell's offsets end.
 fn sort_section(syllables: [Syllable], edit offsets: [u16]) -> List<u32> {
+  claim is_sorted(result, syllables, offsets)
+
   var places = List.filled(cell_count, u32(0)), start: u32 = 0
   count_cells(syllables, edit places)
-  for edit place in places { (place, start) = (start, start + place) }
+  for cell, edit place in places {
+    invariant every c in cell..cell_count { places[c] == bucket(syllables, c).size }
+    invariant every c in 0..cell { places[c] == before_cell(syllables, c) }
+    invariant start == before_cell(syllables, cell)
+
+    (place, start) = (start, start + place)
+  }
+
   scatter(syllables, edit places, edit offsets)
+  proof scattered_is_sorted(places, syllables, offsets)
   places
 }
 
 simd fn count_cells(syllables: [Syllable], edit counts: [u32]) {
   require counts.size == cell_count
+  proved require every count in counts { count == 0 }
+  claim are_counted(counts, syllables, syllables.size)
 
   var cells = [u16(0); batch_size], at: Size = 0
   while at + batch_size <= syllables.size {
-    for k in 0..batch_size { cells[k] = cell_of(word_of(syllables[at + k])) }
+    invariant are_counted(counts, syllables, at)
+
+    for k in 0..batch_size { cells[k] = cell_of(syllables[at + k]) }
     for row in 0..batch_size / lanes {
-      syllables.prefetch(at + lanes * row + read_ahead)
-      for k in 0..lanes { counts[cells[lanes * row + k]] += 1 }
-    }
+      invariant are_counted(counts, syllables, at + lanes * row)
 
-    at += batch_size
-  }
-
-  for syllable in syllables[at..] { counts[cell_of(word_of(syllable))] += 1 }
-}
-
-// Writes each offset at its cell's place, and moves that place on.
-simd fn scatter(syllables: [Syllable], edit places: [u32], edit offsets: [u16]) {
-  require places.size == cell_count
-
-  var cells = [u16(0); batch_size + write_ahead], batch = [u16(0); batch_size], at: Size = 0
-  while at + batch_size + write_ahead <= syllables.size {
-    for k in 0..batch_size + write_ahead { cells[k] = cell_of(word_of(syllables[at + k])) }
-    for k in 0..batch_size { batch[k] = offset_of(word_of(syllables[at + k])) }
-    for row in 0..batch_size / lanes {
       syllables.prefetch(at + lanes * row + read_ahead)
       for k in 0..lanes {
-        // The place may move on a little before it's written.
-        offsets.prefetch(Int(places[cells[lanes * row + k + write_ahead]]) + 2)
-        put(batch[lanes * row + k], edit places[cells[lanes * row + k]], edit offsets)
+        invariant are_counted(counts, syllables, at + lanes * row + k)
+
+        counts[cells[lanes * row + k]] += 1
       }
     }
 
     at += batch_size
   }
 
-  for syllable in syllables[at..] {
-    put(offset_of(word_of(syllable)), edit places[cell_of(word_of(syllable))], edit offsets)
+  for i, syllable in syllables[at..] {
+    invariant are_counted(counts, syllables, at + i)
+
+    counts[cell_of(syllable)] += 1
+  }
+}
+
+// Writes each offset at its cell's place, and moves that place on.
+simd fn scatter(syllables: [Syllable], edit places: [u32], edit offsets: [u16]) {
+  require places.size == cell_count
+  proved require every cell in 0..cell_count { places[cell] == before_cell(syllables, cell) }
+  claim are_scattered(places, offsets, syllables, syllables.size)
+
+  proof nothing_is_scattered(places, offsets, syllables)
+  var cells = [u16(0); batch_size + write_ahead], batch = [u16(0); batch_size], at: Size = 0
+  while at + batch_size + write_ahead <= syllables.size {
+    invariant at <= syllables.size, are_scattered(places, offsets, syllables, at)
+
+    for k in 0..batch_size + write_ahead { cells[k] = cell_of(syllables[at + k]) }
+    for k in 0..batch_size { batch[k] = offset_of(syllables[at + k]) }
+    for row in 0..batch_size / lanes {
+      invariant are_scattered(places, offsets, syllables, at + lanes * row)
+
+      syllables.prefetch(at + lanes * row + read_ahead)
+      for k in 0..lanes {
+        invariant are_scattered(places, offsets, syllables, at + lanes * row + k)
+
+        // The place may move on a little before it's written.
+        offsets.prefetch(Int(places[cells[lanes * row + k + write_ahead]]) + 2)
+        spec (old_places, old_offsets) = (places, offsets)
+        put(batch[lanes * row + k], edit places[cells[lanes * row + k]], edit offsets)
+        proof one_more_scattered(
+          old_places,
+          old_offsets,
+          places,
+          offsets,
+          syllables,
+          at + lanes * row + k,
+        )
+      }
+    }
+
+    at += batch_size
+  }
+
+  for i, syllable in syllables[at..] {
+    invariant are_scattered(places, offsets, syllables, at + i)
+
+    spec (old_places, old_offsets) = (places, offsets)
+    put(offset_of(syllable), edit places[cell_of(syllable)], edit offsets)
+    proof one_more_scattered(old_places, old_offsets, places, offsets, syllables, at + i)
   }
 }
 
@@ -265,7 +313,9 @@ inline fn put(offset: u16, edit place: u32, edit offsets: [u16]) {
 }
 
 // The features' bits are interleaved, so that neighbouring cells' counts share a cache line.
-inline fn cell_of(word: u32) -> u16 { transposed(offset_of(word >> 4)) }
+inline fn cell_of(syllable: Syllable) -> u16 { transposed(low_bits(word_of(syllable) >> 4)) }
+
+inline fn offset_of(syllable: Syllable) -> u16 { low_bits(word_of(syllable)) }
 
 // Swaps the rows and columns of four bits by four.
 inline fn transposed(bits: u16) -> u16 {
@@ -275,7 +325,8 @@ inline fn transposed(bits: u16) -> u16 {
   halfway ^ twos ^ (twos << 6)
 }
 
-inline fn offset_of(word: u32) -> u16 {
+// The low four bits of each byte.
+inline fn low_bits(word: u32) -> u16 {
   low = word & 0x0f0f_0f0f
   u16((low | (low >> 12)) & 0xffff)
 }

@@ -18,7 +18,7 @@ test "the patches are the same for any number of sections and threads" {
   (sections, threads) = each((1, 1), (3, 3), (3, 2), (4, 1))
   expect sort_in_sections(song, sections, threads).syllables_by_patch()
     == song
-      .sorted_by(syllable => cell_of(word_of(syllable)))
+      .sorted_by(syllable => cell_of(syllable))
       .chunks_by(syllable => word_of(syllable) & 0xf0f0_f0f0)
       .map(cell => cell.list())
 }
