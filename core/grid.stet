@@ -89,6 +89,23 @@ pub spec fn Patch.syllables_in(self, offsets: [u16]) -> [Syllable] {
 
 pub data Grid { offsets: List<u16>, patches: List<Patch> }
 
+// The syllables of these patches, one after another.
+pub spec fn in_patches(patches: [Patch], offsets: [u16]) -> [Syllable] {
+  last = patches.last() else return []
+  in_patches(patches[..patches.size - 1], offsets) + last.syllables_in(offsets)
+}
+
+pub spec fn are_in(patches: [Patch], offsets: [u16]) -> Bool {
+  every patch in patches { patch.is_in(offsets) }
+}
+
+// The patches have each of these syllables as often as the list does, and no others.
+pub spec fn Grid.has_exactly(self, syllables: [Syllable]) -> Bool {
+  are_in(@patches, @offsets) and every each: Syllable {
+    in_patches(@patches, @offsets).count_of(each) == syllables.count_of(each)
+  }
+}
+
 // In each round, a patch costs about as much as this many unsorted syllables.
 const patch_cost = 256
 
@@ -116,6 +133,7 @@ pub fn is_worth_sorting(syllables: [Syllable], clusters: Size) -> Bool {
 // Each patch has the same syllables in the same order, however many threads there are.
 pub fn sort(syllables: [Syllable], threads: Size) -> Grid {
   require threads >= 1
+  claim result.has_exactly(syllables)
 
   sort_in_sections(syllables, section_count(syllables.size, threads), threads)
 }
@@ -130,74 +148,253 @@ fn section_count(count: Size, threads: Size) -> Size {
   max(min(sections, threads), count.ceil_div(u32.max_value()))
 }
 
-fn sort_in_sections(syllables: [Syllable], sections: Size, threads: Size) -> Grid {
-  require sections >= 1, threads >= 1
+// Consecutive syllables that were sorted together. `ends` says where each cell's offsets end,
+// counting from `start`.
+type Section { start: Size, ends: List<u32> }
 
-  size = max(syllables.size.ceil_div(sections), 1)
-  stretch = size * sections.ceil_div(threads)
-  bounds =
-    List.filled_by(syllables.size.ceil_div(stretch) + 1, k => { min(k * stretch, syllables.size) })
+fn sort_in_sections(syllables: [Syllable], count: Size, threads: Size) -> Grid {
+  require count >= 1, threads >= 1
+  claim result.has_exactly(syllables)
 
-  var offsets = List.filled(syllables.size + padding, u16(0)), ends = List<List<u32>>()
-  found = parallel.map_parts(edit offsets, bounds, (k, edit own_offsets) => {
+  size = max(syllables.size.ceil_div(count), 1)
+  var offsets = List.filled(syllables.size + padding, u16(0))
+  sections =
+    sort_stretches(syllables, size, size * count.ceil_div(threads), edit offsets[..syllables.size])
+  proof sections_have_cells(sections, syllables, offsets)
+  patches = find_patches(sections, min(count, threads), proof_only(Sorted { syllables, offsets }))
+  Grid { offsets, patches }
+}
+
+// Each thread sorts a stretch of the syllables, in sections of this size.
+fn sort_stretches(
+  syllables: [Syllable],
+  size: Size,
+  stretch: Size,
+  edit offsets: [u16],
+) -> List<Section> {
+  require size >= 1, stretch >= 1, offsets.size == syllables.size
+  claim are_sections(result, 0, syllables, offsets)
+
+  var found = List.filled(syllables.size.ceil_div(stretch), List<Section>())
+  parallel.each_index(found.size, k => {
+    invariant every j in 0..k { is_stretch(found[j], j, stretch, syllables, offsets) }
+
     own = syllables.chunk_up_to(k, stretch)
-    List.filled_by(own.size.ceil_div(size), s => {
-      sort_section(own.chunk_up_to(s, size), edit own_offsets.chunk_up_to(s, size))
-    })
+    edit own_offsets = offsets.chunk_up_to(k, stretch)
+    found[k] = sort_stretch(own, k * stretch, size, edit own_offsets)
   })
 
-  for more in take found { ends.append(more) }
-  patches = parallel.fold(
-    cell_count / group_size,
-    min(sections, threads),
-    List<Patch>(),
-    (edit so_far, group) => add_group(group * group_size, ends, size, edit so_far),
-    (edit so_far, take later) => so_far.append(later),
-  )
+  var sections = List<Section>()
+  spec all = found
+  for k, more in take found {
+    spec done = min(k * stretch, syllables.size)
 
-  Grid { offsets, patches }
+    invariant are_sections(sections, 0, syllables[..done], offsets[..done])
+
+    proof stretch_is_added(sections, all[k], k, stretch, syllables, offsets)
+    sections.append(more)
+  }
+
+  sections
+}
+
+fn sort_stretch(
+  syllables: [Syllable],
+  start: Size,
+  size: Size,
+  edit offsets: [u16],
+) -> List<Section> {
+  require size >= 1, offsets.size == syllables.size
+  claim are_sections(result, start, syllables, offsets)
+
+  var sections = List<Section>(), at: Size = 0
+  while at < syllables.size {
+    invariant at <= syllables.size, are_sections(sections, start, syllables[..at], offsets[..at])
+
+    end = min(at + size, syllables.size)
+    spec (earlier, sorted) = (sections, offsets[..at])
+    sections.push(Section {
+      start: start + at,
+      ends: sort_section(syllables[at..end], edit offsets[at..end]),
+    })
+
+    prove offsets[..end][..at] == sorted
+      and syllables[..end][..at] == syllables[..at]
+      and sections[..sections.size - 1] == earlier
+    prove offsets[..end][at..] == offsets[at..end] and syllables[..end][at..] == syllables[at..end]
+    at = end
+  }
+
+  sections
 }
 
 // Most cells are usually empty, so they're passed over this many at a time.
 const group_size = 16
 
-fn add_group(first: Size, all_ends: [List<u32>], section_size: Size, edit patches: List<Patch>) {
-  if all_ends.all(ends => start_of(first, ends) == ends[first + group_size - 1]) { return }
+// Each thread finds the patches of some consecutive cells.
+fn find_patches(sections: [Section], threads: Size, sorted: ProofOnly<Sorted>) -> List<Patch> {
+  require threads >= 1
+  proved require have_cells(sections, sorted)
+  claim are_patches(result, 0, cell_count, sorted)
 
-  for cell in first..first + group_size {
-    runs = all_ends.count(ends => start_of(cell, ends) < ends[cell])
-    if runs == 0 { continue }
-
-    var patch = Patch.empty(u16(cell))
-    patch.runs.reserve_exact(runs)
-    for section, ends in all_ends {
-      base = section * section_size
-      patch.add_run(base + start_of(cell, ends), base + ends[cell], edit patches)
+  each = cell_count.ceil_div(threads)
+  var parts = List.filled(cell_count.ceil_div(each), List<Patch>())
+  parallel.each_index(parts.size, k => {
+    invariant every j in 0..k {
+      are_patches(parts[j], min(j * each, cell_count), min(j * each + each, cell_count), sorted)
     }
 
-    patches.push(patch)
+    parts[k] =
+      patches_between(min(k * each, cell_count), min(k * each + each, cell_count), sections, sorted)
+  })
+
+  var patches = List<Patch>()
+  spec all = parts
+  for k, more in take parts {
+    invariant are_patches(patches, 0, min(k * each, cell_count), sorted)
+
+    proof patches_join(
+      patches,
+      all[k],
+      0,
+      min(k * each, cell_count),
+      min(k * each + each, cell_count),
+      sorted,
+    )
+    patches.append(more)
   }
+
+  patches
+}
+
+fn patches_between(
+  first: Size,
+  end: Size,
+  sections: [Section],
+  sorted: ProofOnly<Sorted>,
+) -> List<Patch> {
+  require first <= end <= cell_count
+  proved require have_cells(sections, sorted)
+  claim are_patches(result, first, end, sorted)
+
+  var patches = List<Patch>(), group = first
+  while group < end {
+    invariant first <= group <= end, are_patches(patches, first, group, sorted)
+
+    next = min(group + group_size, end)
+    if sections.all(section => start_of(group, section.ends) == section.ends[next - 1]) {
+      proof empty_cells_add_nothing(patches, first, group, next, sections, sorted)
+    } else {
+      for cell in group..next {
+        invariant are_patches(patches, first, cell, sorted)
+
+        spec before = patches
+        add_cell(u16(cell), sections, edit patches, sorted)
+        proof cell_is_added(before, patches, first, cell, sorted)
+      }
+    }
+
+    group = next
+  }
+
+  patches
+}
+
+inline fn add_cell(
+  cell: u16,
+  sections: [Section],
+  edit patches: List<Patch>,
+  sorted: ProofOnly<Sorted>,
+) {
+  proved require have_cells(sections, sorted), are_in(patches, sorted.offsets)
+  claim are_in(patches, sorted.offsets)
+  claim in_patches(patches, sorted.offsets)
+    == in_patches(old patches, sorted.offsets)
+      + syllables_at(corner_of(cell), bucket(sorted.syllables, cell))
+
+  prove has_cell(sections, sorted.syllables, sorted.offsets, cell)
+  runs = sections.count(section => start_of(cell, section.ends) < section.ends[cell])
+  if runs == 0 {
+    proof no_runs_are_empty(sections, sorted.offsets, cell)
+    return
+  }
+
+  var patch = Patch { corner: corner_of(cell), size: 0, runs: [] }
+  patch.runs.reserve_exact(runs)
+  for s, section in sections {
+    invariant patch.corner == corner_of(cell),
+      patch.is_in(sorted.offsets),
+      are_in(patches, sorted.offsets)
+    invariant in_patches(patches, sorted.offsets) + patch.syllables_in(sorted.offsets)
+      == in_patches(old patches, sorted.offsets)
+        + syllables_at(patch.corner, in_sections(sections[..s], sorted.offsets, cell))
+
+    (start, end) =
+      (section.start + start_of(cell, section.ends), section.start + section.ends[cell])
+    patch.add_run(start, end, edit patches, sorted)
+    prove in_sections(sections[..s + 1], sorted.offsets, cell)
+      == in_sections(sections[..s], sorted.offsets, cell)
+        + piece(sorted.offsets, start, end - start)
+    proof syllables_join(
+      patch.corner,
+      in_sections(sections[..s], sorted.offsets, cell),
+      piece(sorted.offsets, start, end - start),
+    )
+  }
+
+  patches.push(patch)
 }
 
 inline fn start_of(cell: Size, ends: [u32]) -> u32 {
   if cell == 0 { 0 } else { ends[cell - 1] }
 }
 
-fn Patch.empty(cell: u16) -> Patch {
-  Patch { corner: (word_at(transposed(cell)) << 4).le_bytes(), size: 0, runs: [] }
+inline fn corner_of(cell: u16) -> Syllable {
+  claim is_corner(result)
+
+  (word_at(transposed(cell)) << 4).le_bytes()
 }
 
 // Whenever the patch has no more room, it's moved to `full` and starts again.
-inline fn Patch.add_run(edit self, start: Size, end: Size, edit full: List<Patch>) {
+inline fn Patch.add_run(
+  edit self,
+  start: Size,
+  end: Size,
+  edit full: List<Patch>,
+  sorted: ProofOnly<Sorted>,
+) {
+  proved require @is_in(sorted.offsets),
+    are_in(full, sorted.offsets),
+    start == end or fits(sorted.offsets, start, end - start)
+  claim @corner == old @corner, @is_in(sorted.offsets), are_in(full, sorted.offsets)
+  claim in_patches(full, sorted.offsets) + @syllables_in(sorted.offsets)
+    == in_patches(old full, sorted.offsets)
+      + (old self).syllables_in(sorted.offsets)
+      + syllables_at(@corner, piece(sorted.offsets, start, end - start))
+
+  spec offsets = sorted.offsets
+  spec earlier = in_patches(full, offsets) + @syllables_in(offsets)
   var at = start
   while at < end {
+    invariant start <= at <= end, @corner == old @corner, @is_in(offsets), are_in(full, offsets)
+    invariant in_patches(full, offsets) + @syllables_in(offsets)
+      == earlier + syllables_at(@corner, piece(offsets, start, at - start))
+
     if @size == max_patch_size {
       full.push(Patch { corner: @corner, size: @size, runs: @runs.take() })
       @size = 0
     }
 
+    prove in_patches(full, offsets) + @syllables_in(offsets)
+      == earlier + syllables_at(@corner, piece(offsets, start, at - start))
     size = min(end - at, max_patch_size - @size)
+    spec before = @offsets_in(offsets)
     @runs.push(Run { start: at, size })
+    prove @offsets_in(offsets) == before + piece(offsets, at, size)
+    prove piece(offsets, start, at + size - start)
+      == piece(offsets, start, at - start) + piece(offsets, at, size)
+    proof syllables_join(@corner, before, piece(offsets, at, size))
+    proof syllables_join(@corner, piece(offsets, start, at - start), piece(offsets, at, size))
     @size += size
     at += size
   }
@@ -313,9 +510,17 @@ inline fn put(offset: u16, edit place: u32, edit offsets: [u16]) {
 }
 
 // The features' bits are interleaved, so that neighbouring cells' counts share a cache line.
-inline fn cell_of(syllable: Syllable) -> u16 { transposed(low_bits(word_of(syllable) >> 4)) }
+inline fn cell_of(syllable: Syllable) -> u16 {
+  claim result == cell_number(syllable) by { unfold cell_number(syllable) }
 
-inline fn offset_of(syllable: Syllable) -> u16 { low_bits(word_of(syllable)) }
+  transposed(low_bits(word_of(syllable) >> 4))
+}
+
+inline fn offset_of(syllable: Syllable) -> u16 {
+  claim result == offset_number(syllable)
+
+  low_bits(word_of(syllable))
+}
 
 // Swaps the rows and columns of four bits by four.
 inline fn transposed(bits: u16) -> u16 {
