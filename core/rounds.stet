@@ -69,7 +69,7 @@ fn settle_on_grid(
 
   // More shares than this would cost more to merge than they'd gain by evening out the work.
   enough = min(max(64, syllables.size >> 20), patches.size / share.hand_size + 1)
-  var shares = share.deal(patches, min(threads, enough), start.size)
+  var shares = share.deal(patches, min(threads, enough), start.size, offsets)
   var search = Search.new(start, max_rounds)
   loop {
     round = Round.new(search.before, search.centres)

@@ -5,7 +5,7 @@ import ./grid
 // Follows the centres through each of these places, and returns how many syllables were measured.
 fn expect_true_totals(syllables: [Syllable], path: [List<Point>]) -> Size {
   sorted = grid.sort(syllables, 1)
-  var share = copy deal(sorted.patches, 1, path[0].size)[0], measured: Size = 0
+  var share = copy deal(sorted.patches, 1, path[0].size, sorted.offsets)[0], measured: Size = 0
   var round = Round.new([], path[0])
   for at, centres in path {
     if at > 0 { round = Round.new(path[at - 1], centres) }
