@@ -4,7 +4,6 @@
 pub module
 
 import ./core/geometry
-import ./core/model
 import ./core/rounds
 import ./core/search
 import ./core/seeding
@@ -43,7 +42,15 @@ const min_share_size = 1 << 16
 pub fn cluster(syllables: [Syllable], options: Options = Options {}) -> Repertoire
     fails NoSyllables {
   claim fails == syllables.is_empty()
-  claim if succeeds { model.are_labelled(syllables, result.centres, result.labels) }
+
+  // The answer is that of measuring every distance, so `threads` has no part in it.
+  claim if succeeds {
+    result.is_k_means(
+      syllables,
+      seeding.starting_centres(syllables, options.clusters, options.seed),
+      options.max_rounds,
+    )
+  }
 
   // The shares are as small as they can be, without being tiny or outnumbering the threads.
   claim before rounds.run(_, _, _, size) {

@@ -8,12 +8,12 @@ import ./bounds { drift_of }
 import ./geometry { Point, Syllable }
 import ./grid { Grid }
 import ./measuring { are_marked, is_marked }
-import ./model { are_labelled, earlier_total, label_of, part_count, total, totals_add_up }
+import ./model { credit, earlier_total, label_of, part_count, total, totals_add_up }
 import ./moves { Moves }
 import ./scoring
 import ./search { Repertoire, Search }
-import ./share
-import ./tally { Tally }
+import ./share { Share }
+import ./tally { Tally, are_totals }
 import ./territory { Round }
 import ./unsorted { marks_are_labels }
 
@@ -25,7 +25,7 @@ pub fn run(
 ) -> Repertoire {
   require share_size >= 1
   proved require start.size >= 1
-  claim are_labelled(syllables, result.centres, result.labels)
+  claim result.is_k_means(syllables, start, max_rounds)
 
   if grid.is_worth_sorting(syllables, start.size) {
     run_sorted(syllables, start, max_rounds, share_size)
@@ -41,7 +41,8 @@ fn run_sorted(
   share_size: Size,
 ) -> Repertoire {
   require share_size >= 1
-  claim are_labelled(syllables, result.centres, result.labels)
+  proved require start.size >= 1
+  claim result.is_k_means(syllables, start, max_rounds)
 
   // The grid is freed before the labels are made, so the two never take memory together.
   var found =
@@ -65,6 +66,9 @@ fn settle_on_grid(
   max_rounds: Size,
   threads: Size,
 ) -> Repertoire {
+  proved require start.size >= 1
+  claim result.has_true_centres(syllables, start, max_rounds)
+
   Grid { offsets, patches } = take grid.sort(syllables, threads)
 
   // More shares than this would cost more to merge than they'd gain by evening out the work.
@@ -72,13 +76,16 @@ fn settle_on_grid(
   var shares = share.deal(patches, min(threads, enough), start.size, offsets)
   var search = Search.new(start, max_rounds)
   loop {
-    round = Round.new(search.before, search.centres)
-    shares.parallel_each((_, edit own) => own.follow(round, offsets))
+    invariant search.is_on_course(syllables, start, max_rounds),
+      are_dealt(shares, offsets, syllables)
+    invariant every each in shares { each.is_up_to_date(offsets, search.before, start.size) }
 
-    var totals = List.filled(start.size, Tally.empty())
-    for each in shares {
-      for label, edit sum in totals { sum = sum.plus(each.totals()[label]) }
-    }
+    round = Round.new(search.before, search.centres)
+    spec before = shares
+    follow_round(edit shares, round, offsets)
+    proof still_dealt(before, shares, offsets, syllables)
+    totals = merge(shares, start.size)
+    proof merged_are_totals(totals, shares, offsets, syllables, search.centres)
 
     measured = shares.sum(each => Int(each.measured))
     if search.end_round(totals, measured, proof_only(syllables), proof_only(start)) is some(found) {
@@ -88,6 +95,44 @@ fn settle_on_grid(
       return Repertoire { ..found, measured: found.measured + syllables.size - measured }
     }
   }
+}
+
+fn follow_round(edit shares: [Share], round: Round, offsets: [u16]) {
+  proved require every each in shares {
+    each.is_up_to_date(offsets, round.before, round.centres.size)
+  }
+
+  claim every k in 0..shares.size { has_followed((old shares)[k], shares[k], round, offsets) }
+
+  shares.parallel_each((k, edit own) => {
+    invariant every j in 0..k { has_followed((old shares)[j], shares[j], round, offsets) }
+    invariant every j in k..shares.size { identical(shares[j], (old shares)[j]) }
+
+    own.follow(round, offsets)
+  })
+}
+
+fn merge(shares: [Share], clusters: Size) -> List<Tally> {
+  claim result.size == clusters
+  claim every label in 0..clusters {
+    every p in 0..part_count {
+      result[label].part(p) == shares.sum(each => part_of(each, label, p))
+    }
+  }
+
+  var totals = List.filled(clusters, Tally.empty())
+  for k, each in shares {
+    invariant totals.size == clusters
+    invariant every label in 0..clusters {
+      every p in 0..part_count {
+        totals[label].part(p) == shares[..k].sum(done => part_of(done, label, p))
+      }
+    }
+
+    for label, edit sum in totals { sum = sum.plus(each.totals()[label]) }
+  }
+
+  totals
 }
 
 const huge_page_size = 1 << 21

@@ -74,33 +74,27 @@ pub fn Search.end_round(
   syllables: ProofOnly<List<Syllable>>,
   start: ProofOnly<List<Point>>,
 ) -> Repertoire? {
-  spec is_true = (old self).is_on_course(syllables, start, old @max_rounds)
-    and are_totals(totals, syllables, old @centres)
-
+  proved require @is_on_course(syllables, start, @max_rounds),
+    are_totals(totals, syllables, @centres)
   claim @max_rounds == old @max_rounds
-  claim if is_true {
-    if result is some(found) {
-      found.has_true_centres(syllables, start, @max_rounds) and found.centres == old @centres
-    } else {
-      @is_on_course(syllables, start, @max_rounds) and @before == old @centres
-    }
+  claim if result is some(found) {
+    found.has_true_centres(syllables, start, @max_rounds) and found.centres == old @centres
+  } else {
+    @is_on_course(syllables, start, @max_rounds) and @before == old @centres
   }
 
   @measured += measured
 
   // A cluster with no syllables keeps its centre.
   means = List.filled_by(@centres.size, label => totals[label].mean() else @centres[label])
-  proof if @is_on_course(syllables, start, @max_rounds)
-      and are_totals(totals, syllables, @centres) {
-    prove every label in 0..means.size {
-      means[label] == next_centre(syllables, @centres, label)
-    } by {
-      mean_is_next_centre(totals, syllables, @centres, label)
-    }
-
-    prove means == next_centres(syllables, @centres)
-    prove means == centres_after(syllables, start, @rounds + 1)
+  prove every label in 0..means.size {
+    means[label] == next_centre(syllables, @centres, label)
+  } by {
+    mean_is_next_centre(totals, syllables, @centres, label)
   }
+
+  prove means == next_centres(syllables, @centres)
+  prove means == centres_after(syllables, start, @rounds + 1)
 
   is_settled = means == @centres
   if is_settled or @rounds == @max_rounds {
