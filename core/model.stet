@@ -97,7 +97,7 @@ pub proof fn totals_add_up(syllables: [Syllable], centres: [Point], start: Int, 
   }
 }
 
-proof fn totals_are_limited(syllables: [Syllable], centres: [Point], label: Int, p: Int) {
+pub proof fn totals_are_limited(syllables: [Syllable], centres: [Point], label: Int, p: Int) {
   claim 0
     <= total(syllables, centres, label, p)
     <= 255 * total(syllables, centres, label, count_part)

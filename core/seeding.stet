@@ -19,7 +19,7 @@ const block_size = 128
 // The centres are all different, unless there are fewer than `count` different syllables.
 pub fn starting_centres(syllables: [Syllable], count: Size, seed: Int) -> List<Point> {
   require syllables.size >= 1, count >= 1
-  claim result.size >= 1
+  claim result.size == count
 
   var rng = random.new(seed)
   sample = draw_sample(syllables, edit rng)
@@ -42,6 +42,8 @@ fn draw_sample(syllables: [Syllable], edit rng: random.Rng) -> List<Syllable> {
 
 // Returns `count` different points of the sample, or all of them if it has fewer.
 fn spread_over(take sample: List<Syllable>, count: Size, edit rng: random.Rng) -> List<Point> {
+  claim result.size <= max(count, 1)
+
   var newest = sample[rng.below(sample.size)]
   var centres: List<Point> = [point_of(newest)]
 
@@ -137,6 +139,8 @@ inline fn pair_squared(pairs: [Gap; 2 * lanes], k: Int) -> i32 {
 
 // If the sample had too little variety, this looks for the rare syllables that it missed.
 fn add_unsampled(syllables: [Syllable], count: Size, edit centres: List<Point>) {
+  claim centres.size <= max(old centres.size, count)
+
   var seen = Set.of(centres)
   for syllable in syllables {
     if centres.size >= count { return }
