@@ -24,3 +24,15 @@ test "spare clusters are left empty" {
 }
 
 test "there's no repertoire without syllables" { expect cluster([]) fails NoSyllables {} }
+
+test "the widest options are accepted" {
+  most = Int.max_value()
+  found = cluster(two_calls, Options {
+    clusters: 256,
+    seed: each(most, Int.min_value()),
+    max_rounds: 1 << 56,
+    threads: most,
+  })
+
+  expect found.sizes.sum(size => Int(size)) == 4 and found.is_settled
+}

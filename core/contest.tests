@@ -54,3 +54,22 @@ test "a full patch of the loudest syllables doesn't overflow" {
   offsets = List.filled(max_patch_size + padding, u16.max_value())
   expect_measured([240; 4], offsets, [Run { start: 0, size: max_patch_size }], [[0; 4]])
 }
+
+// Each count of contenders has its own loop, and the first contender's sums are found by
+// subtracting.
+test "any contender can win a full patch of the loudest syllables" {
+  (count, is_first) = (each(2..=5), each(true, false))
+  winner = if is_first { 0 } else { count - 1 }
+  centres = List.filled_by(count, c => point_of(if c == winner { [255; 4] } else { [0; 4] }))
+  scorers = Scorers.of(centres)
+  var contest = Contest.new()
+  contest.start([240; 4])
+  for c in 0..count { contest.enter(scorers.from_corner([240; 4], u8(c))) }
+
+  offsets = List.filled(max_patch_size + padding, u16.max_value())
+  contest.measure(offsets, [Run { start: 0, size: max_patch_size }])
+  for c in 0..count {
+    size = if c == winner { max_patch_size } else { 0 }
+    expect contest.won_by(c).count == size and contest.won_by(c).sums.all(sum => sum == 255 * size)
+  }
+}

@@ -50,6 +50,7 @@ pub inline fn Sums.empty() -> Sums {
 pub inline fn Sums.plus(self, row: [Word; lanes], is_added: pure fn(Lane) -> Bool) -> Sums {
   require @rows < block_rows
   proved require every k in 0..lanes { is_offset(row[k]) }
+  claim never panics
   claim result.rows == @rows + 1
   claim every k in 0..lanes {
     every p in 0..part_count {
@@ -136,6 +137,7 @@ pub inline fn WideSums.empty() -> WideSums {
 
 pub inline fn WideSums.plus(self, sums: Sums) -> WideSums {
   require @blocks < group_size
+  claim never panics
   claim result.blocks == @blocks + 1
   claim every p in 0..part_count { result.part(p) == @part(p) + sums.part(p) }
 

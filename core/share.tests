@@ -1,5 +1,6 @@
+import arrays
 import random
-import ./geometry { Point, Syllable, max_coordinate, nearest, point_of }
+import ./geometry { Coordinate, Point, Syllable, max_coordinate, nearest, point_of }
 import ./grid
 
 // Follows the centres through each of these places, and returns how many syllables were measured.
@@ -74,4 +75,24 @@ test "a rival with a lower label wins when it draws level" {
 
   measured = expect_true_totals(syllables, path)
   expect pace > 4 or measured < syllables.size * path.size / 3
+}
+
+// Scores, reaches and leads are largest when cells and centres are at opposite corners. The small
+// moves keep the one-byte margins in use.
+test "nothing overflows at the corners" {
+  corners: List<Syllable> = List.filled_by(16, i => {
+    [u8(i % 2 * 255), u8(i / 2 % 2 * 255), u8(i / 4 % 2 * 255), u8(i / 8 * 255)]
+  })
+
+  far = point_of(corners[each(0..16)])
+  var beside = far
+  beside[0] = i16((Int(far[0]) - 1).abs())
+  opposite = arrays.map(far, steps => Coordinate(max_coordinate - steps))
+  _ = expect_true_totals(corners, [
+    [far, beside],
+    [beside, far],
+    [far, beside],
+    [far, opposite],
+    [opposite, far],
+  ])
 }

@@ -10,15 +10,19 @@ import ./plain
 import ./plain_seeding
 
 data Mismatch { name: Text, threads: Int }
+data DifferentWork { name: Text, threads: Int }
 data NotSorted { name: Text }
 data DifferentSong { kinds: Int }
 
 fn check(name: Str, syllables: [Syllable], options: Options) {
   start = plain_seeding.starting_centres(syllables, options.clusters, options.seed)
   expected = plain.k_means(syllables, plain_centres(start), options.max_rounds)
+  var work = Set<Size>()
   for threads in [1, 2, 3, 7, 1000] {
     found = birdsong.cluster(syllables, Options { ..options, threads })
     if answer_of(found) != expected { fail Mismatch { name, threads } }
+    work.add(found.measured)
+    if work.size > 1 { fail DifferentWork { name, threads } }
   }
 
   Console.print("{name}: the same after {expected.rounds.with_noun("round", "rounds")}")
