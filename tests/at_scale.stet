@@ -1,5 +1,6 @@
 // Compares the optimized package with the plain version, on real threads. Tests can't, since they
-// run parallel loops in order. test/plain.sh runs this.
+// run parallel loops in order. test/plain.sh runs this, and test/plain_largest.sh runs it with the
+// argument `largest`.
 
 import birdsong { Options, Syllable }
 import random
@@ -46,11 +47,17 @@ fn crowded_song(count: Size) -> List<Syllable> {
 }
 
 fn main() {
+  if Env.args() is ["largest"] { check_largest() } else { check_varied() }
+}
+
+fn check_largest() {
   check("fifty million", simulated.song(50_000_000, seed: 1), Options { seed: 1 })
 
   // These sums don't fit in 32 bits.
   check("the loudest", List.filled(50_000_000, [255; 4]), Options { clusters: 1 })
+}
 
+fn check_varied() {
   crowded = crowded_song(300_007)
   for clusters in [2, 12, 16, 17, 33, 256] {
     options = Options { clusters, seed: clusters, max_rounds: if clusters < 256 { 100 } else { 6 } }
