@@ -124,8 +124,6 @@ proof fn there_is_one_answer(
     a.sizes == b.sizes,
     a.rounds == b.rounds,
     a.is_settled == b.is_settled
-
-  prove a.rounds == b.rounds
 }
 
 proof fn totals_go_by_label(
@@ -156,10 +154,4 @@ proof fn next_centre_is_rounded(syllables: [Syllable], centres: [Centre], label:
       next_centre(syllables, centres, label)[f] * size - 64 * total(syllables, centres, label, f)
     )
     <= size
-
-  prove next_centre(syllables, centres, label)[f] == model.mean(syllables, centres, label, f) by {
-    unfold next_centre(syllables, centres, label)
-  }
-
-  model.totals_are_limited(syllables, centres, label, f)
 }

@@ -33,8 +33,6 @@ pub fn cut_into_blocks(runs: [Run], offsets: [u16], edit blocks: List<Block>) {
 
   blocks.clear()
   for r, run in runs {
-    invariant blocks_fit(offsets, blocks),
-      in_blocks(offsets, blocks) == gathered(offsets, runs[..r])
     invariant blocks.sum(block => spare_lanes(block.size))
       == runs[..r].sum(each => spare_lanes(each.size))
 

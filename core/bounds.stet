@@ -5,7 +5,7 @@
 
 must only panic explicitly
 
-import ./gaps { root_down, root_is_at_most, root_up, squares_keep_order }
+import ./gaps { root_down, root_up, squares_keep_order }
 import ./geometry { Point, max_distance, squared_distance }
 import ./triangle { is_within }
 
@@ -117,15 +117,18 @@ pub proof fn beyond_doubt(margin: u8, own: Int, rival: Int, moved: Size, reach: 
   claim root_down(rival) - root_up(own) > moved
 
   shifts_keep_order(2 * (rival - own) + 510, 2 * (moved + 2) * reach + 511, shift)
+
+  // The 511 has paid for the scores' rounding.
   prove rival - own > (moved + 2) * reach
 
-  (near, far) = (root_down(own), root_up(rival))
-  root_is_at_most(own, near + 1)
-  root_is_at_most(rival, root_down(rival) + 1)
-  squares_keep_order(near, root_up(own))
-  prove (far - near) * (far + near) > (moved + 2) * reach
-  prove (moved + 2) * reach >= (moved + 2) * (far + near)
-  prove far - near > moved + 2
+  // A difference of squares is a difference times a sum. Rounding the other way costs a step at
+  // each end.
+  prove root_up(rival) - root_down(own) > moved + 2 by {
+    (near, far) = (root_down(own), root_up(rival))
+    squares_keep_order(near, root_up(own))
+    prove (far - near) * (far + near) > (moved + 2) * reach
+    prove (moved + 2) * reach >= (moved + 2) * (far + near)
+  }
 }
 
 pub proof fn shifts_keep_order(a: Int, b: Int, shift: Int) {

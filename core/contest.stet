@@ -9,11 +9,11 @@ import ./blocks {
 }
 import ./bounds { shifts_keep_order }
 import ./geometry { Syllable, feature_count }
-import ./grid { Run, fits, gathered, max_patch_size, piece, runs_fit, word_at }
+import ./grid { Run, gathered, max_patch_size, piece, runs_fit, word_at }
 import ./model { count_part, part_count }
 import ./packed { Lane, Sums, WideSums, Winnings, Word, group_size, is_offset, max_word, word_part }
 import ./rows { Row, lanes }
-import ./scoring { Duel, Features, Scorer, duel_is_difference, origin_scores_base }
+import ./scoring { Duel, Features, Scorer }
 import ./tally { Tally }
 
 // A syllable's margin is stored as the runner-up's score less the winner's, without this many low
@@ -172,7 +172,6 @@ fn Contest.measure_any<margin_bytes>(
   prove spare == blocks.sum(block => spare_lanes(block.size))
   proof padding_is_at_corner(scorers, at_corner, offsets, blocks)
   winnings[at_corner].count -= u32(spare)
-  prove are_winnings(winnings, scorers, gathered(offsets, runs))
 }
 
 // Nearly every cell has few enough contenders for their scorers and sums to stay in registers.
@@ -271,12 +270,6 @@ inline fn measure_block<n, margin_bytes>(
 
   var sums = [Sums.empty(); n]
   for r in 0..(size + lanes - 1) / lanes {
-    invariant every c in 0..n {
-      every p in 0..part_count {
-        sums[c].part(p) == won_in_rows(scorers, counted(c), block[..size], r, p)
-      }
-    }
-
     invariant margin_bytes == 0
       or are_margins(margins, shift, scorers, block[..min(r * lanes, size)])
 
@@ -374,7 +367,6 @@ simd fn measure_many<margin_bytes>(
 
   var judged = Judged {}, written: Size = 0
   for b in 0..blocks.size {
-    invariant are_winnings(winnings, scorers, in_rows(offsets, blocks[..b]))
     invariant written == margin_bytes * in_blocks(offsets, blocks[..b]).size
     invariant margin_bytes == 0
       or are_margins(margins, shift, scorers, in_blocks(offsets, blocks[..b]))
@@ -426,10 +418,6 @@ inline fn Judged.judge<margin_bytes>(
   claim margin_bytes == 0 or are_margins(margins, shift, scorers, block[..size])
 
   for r in 0..(size + lanes - 1) / lanes {
-    invariant every q in 0..r { is_judged(@words[q], @ranks[q], scorers, block[..size], q) }
-    invariant margin_bytes == 0
-      or are_margins(margins, shift, scorers, block[..min(r * lanes, size)])
-
     words = words_at(block, size, r * lanes)
     edit row_margins = margins[margin_bytes * r * lanes..margin_bytes * (r + 1) * lanes]
     (@words[r], @ranks[r]) =
@@ -450,14 +438,7 @@ inline fn winning_ranks<margin_bytes>(
 
   features = Features.of(row_of(words))
   var best = Best.of(scorers[0].scores(features), scorers[1].scores(features))
-  proof best_of_two(best, scorers, words)
-  for c in 2..scorers.size {
-    invariant best.is_of(scorers, c, words)
-
-    spec before = best
-    best.challenge(scorers[c].scores(features))
-    proof best_of_one_more(before, best, scorers, c, words)
-  }
+  for c in 2..scorers.size { best.challenge(scorers[c].scores(features)) }
 
   proof best_decides(best, scorers, words, shift)
   if margin_bytes > 0 { write_margins(k => best.lead(k) >> shift, edit margins) }
@@ -484,7 +465,6 @@ inline fn Judged.sums_for(
   claim every p in 0..part_count { result.part(p) == won(scorers, c, padded(block), p) }
 
   rank = scorers[c].base & 255
-  prove rank == scorers[c].rank()
   var sums = Sums.empty()
   for r in 0..(size + lanes - 1) / lanes {
     invariant every p in 0..part_count { sums.part(p) == won_in_rows(scorers, c, block, r, p) }
@@ -525,11 +505,6 @@ inline fn words_at(block: [u16], size: BlockSize, at: Size) -> [Word; lanes] {
 
   var words: [Word; lanes] = [0; lanes]
   for k in 0..lanes {
-    invariant every i in 0..k {
-      words[i] == if at + i < size { word_at(block[at + i]) } else { 0 }
-    }
-
-    prove word_at(block[at + k]) & max_word == word_at(block[at + k])
     words[k] = word_at(block[at + k]) & end_mask[block_size - size + at + k]
   }
 

@@ -2,7 +2,7 @@
 // two of them is never wider than it really is.
 
 import ./geometry { Point, Syllable, point_of, pythagoras }
-import ./model { beats, is_nearest, label_of, only_one_is_nearest, squared }
+import ./model { squared }
 import ./triangle { is_within, no_further, no_nearer }
 
 pub spec fn root_down(squared_distance: Int) -> Int {
@@ -36,15 +36,11 @@ pub proof fn squares_keep_order(a: Int, b: Int) {
 pub proof fn root_is_at_most(squared_distance: Int, upper: Int) {
   require upper >= 0, squared_distance <= upper * upper
   claim root_up(squared_distance) <= upper
-
-  squares_keep_order(root_up(squared_distance) - 1, upper)
 }
 
 pub proof fn root_is_at_least(squared_distance: Int, lower: Int) {
   require lower * lower <= squared_distance
   claim root_down(squared_distance) >= lower
-
-  squares_keep_order(lower, root_down(squared_distance) + 1)
 }
 
 // How many steps further from a syllable a rival is than its own centre.
@@ -55,8 +51,6 @@ pub spec fn gap(syllable: Syllable, own: Point, rival: Point) -> Int {
 pub proof fn gap_decides(syllable: Syllable, own: Point, rival: Point) {
   require gap(syllable, own, rival) > 0
   claim squared(syllable, own) < squared(syllable, rival)
-
-  squares_keep_order(root_down(squared(syllable, rival)), root_up(squared(syllable, own)))
 }
 
 // A margin of 0 promises nothing.
@@ -68,8 +62,6 @@ pub spec fn margin_holds(syllable: Syllable, centres: [Point], label: Int, margi
 
 pub proof fn is_pythagoras(syllable: Syllable, centre: Point) {
   claim squared(syllable, centre) == pythagoras(point_of(syllable), centre)
-
-  unfold squared(syllable, centre)
 }
 
 // The triangle inequality: a gap narrows by no more than its two centres moved.
@@ -86,13 +78,9 @@ pub proof fn gap_narrows(
   claim gap(syllable, new_own, new_rival) >= gap(syllable, own, rival) - own_moved - rival_moved
 
   (upper, lower) = (root_up(squared(syllable, own)), root_down(squared(syllable, rival)))
-  is_pythagoras(syllable, own)
-  is_pythagoras(syllable, new_own)
   no_further(point_of(syllable), own, new_own, upper, own_moved)
   root_is_at_most(squared(syllable, new_own), upper + own_moved)
 
-  is_pythagoras(syllable, rival)
   is_pythagoras(syllable, new_rival)
   no_nearer(point_of(syllable), rival, new_rival, lower, rival_moved)
-  root_is_at_least(squared(syllable, new_rival), max(lower - rival_moved, 0))
 }

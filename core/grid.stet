@@ -209,19 +209,12 @@ fn sort_stretch(
 
   var sections = List<Section>(), at: Size = 0
   while at < syllables.size {
-    invariant at <= syllables.size, are_sections(sections, start, syllables[..at], offsets[..at])
-
     end = min(at + size, syllables.size)
-    spec (earlier, sorted) = (sections, offsets[..at])
     sections.push(Section {
       start: start + at,
       ends: sort_section(syllables[at..end], edit offsets[at..end]),
     })
 
-    prove offsets[..end][..at] == sorted
-      and syllables[..end][..at] == syllables[..at]
-      and sections[..sections.size - 1] == earlier
-    prove offsets[..end][at..] == offsets[at..end] and syllables[..end][at..] == syllables[at..end]
     at = end
   }
 
@@ -279,15 +272,11 @@ fn patches_between(
 
   var patches = List<Patch>(), group = first
   while group < end {
-    invariant first <= group <= end, are_patches(patches, first, group, sorted)
-
     next = min(group + group_size, end)
     if sections.all(section => start_of(group, section.ends) == section.ends[next - 1]) {
       proof empty_cells_add_nothing(patches, first, group, next, sections, sorted)
     } else {
       for cell in group..next {
-        invariant are_patches(patches, first, cell, sorted)
-
         spec before = patches
         add_cell(u16(cell), sections, edit patches, sorted)
         proof cell_is_added(before, patches, first, cell, sorted)
@@ -322,9 +311,6 @@ inline fn add_cell(
   var patch = Patch { corner: corner_of(cell), size: 0, runs: [] }
   patch.runs.reserve_exact(runs)
   for s, section in sections {
-    invariant patch.corner == corner_of(cell),
-      patch.is_in(sorted.offsets),
-      are_in(patches, sorted.offsets)
     invariant in_patches(patches, sorted.offsets) + patch.syllables_in(sorted.offsets)
       == in_patches(old patches, sorted.offsets)
         + syllables_at(patch.corner, in_sections(sections[..s], sorted.offsets, cell))
@@ -332,14 +318,6 @@ inline fn add_cell(
     (start, end) =
       (section.start + start_of(cell, section.ends), section.start + section.ends[cell])
     patch.add_run(start, end, edit patches, sorted)
-    prove in_sections(sections[..s + 1], sorted.offsets, cell)
-      == in_sections(sections[..s], sorted.offsets, cell)
-        + piece(sorted.offsets, start, end - start)
-    proof syllables_join(
-      patch.corner,
-      in_sections(sections[..s], sorted.offsets, cell),
-      piece(sorted.offsets, start, end - start),
-    )
   }
 
   patches.push(patch)
@@ -385,8 +363,6 @@ inline fn Patch.add_run(
       @size = 0
     }
 
-    prove in_patches(full, offsets) + @syllables_in(offsets)
-      == earlier + syllables_at(@corner, piece(offsets, start, at - start))
     size = min(end - at, max_patch_size - @size)
     spec before = @offsets_in(offsets)
     @runs.push(Run { start: at, size })
@@ -394,7 +370,6 @@ inline fn Patch.add_run(
     prove piece(offsets, start, at + size - start)
       == piece(offsets, start, at - start) + piece(offsets, at, size)
     proof syllables_join(@corner, before, piece(offsets, at, size))
-    proof syllables_join(@corner, piece(offsets, start, at - start), piece(offsets, at, size))
     @size += size
     at += size
   }
@@ -413,15 +388,12 @@ fn sort_section(syllables: [Syllable], edit offsets: [u16]) -> List<u32> {
   var places = List.filled(cell_count, u32(0)), start: u32 = 0
   count_cells(syllables, edit places)
   for cell, edit place in places {
-    invariant every c in cell..cell_count { places[c] == bucket(syllables, c).size }
-    invariant every c in 0..cell { places[c] == before_cell(syllables, c) }
     invariant start == before_cell(syllables, cell)
 
     (place, start) = (start, start + place)
   }
 
   scatter(syllables, edit places, edit offsets)
-  proof scattered_is_sorted(places, syllables, offsets)
   places
 }
 
@@ -436,8 +408,6 @@ simd fn count_cells(syllables: [Syllable], edit counts: [u32]) {
 
     for k in 0..batch_size { cells[k] = cell_of(syllables[at + k]) }
     for row in 0..batch_size / lanes {
-      invariant are_counted(counts, syllables, at + lanes * row)
-
       syllables.prefetch(at + lanes * row + read_ahead)
       for k in 0..lanes {
         invariant are_counted(counts, syllables, at + lanes * row + k)
@@ -462,7 +432,6 @@ simd fn scatter(syllables: [Syllable], edit places: [u32], edit offsets: [u16]) 
   proved require every cell in 0..cell_count { places[cell] == before_cell(syllables, cell) }
   claim are_scattered(places, offsets, syllables, syllables.size)
 
-  proof nothing_is_scattered(places, offsets, syllables)
   var cells = [u16(0); batch_size + write_ahead], batch = [u16(0); batch_size], at: Size = 0
   while at + batch_size + write_ahead <= syllables.size {
     invariant at <= syllables.size, are_scattered(places, offsets, syllables, at)
@@ -474,8 +443,6 @@ simd fn scatter(syllables: [Syllable], edit places: [u32], edit offsets: [u16]) 
 
       syllables.prefetch(at + lanes * row + read_ahead)
       for k in 0..lanes {
-        invariant are_scattered(places, offsets, syllables, at + lanes * row + k)
-
         // The place may move on a little before it's written.
         offsets.prefetch(Int(places[cells[lanes * row + k + write_ahead]]) + 2)
         spec (old_places, old_offsets) = (places, offsets)
@@ -495,8 +462,6 @@ simd fn scatter(syllables: [Syllable], edit places: [u32], edit offsets: [u16]) 
   }
 
   for i, syllable in syllables[at..] {
-    invariant are_scattered(places, offsets, syllables, at + i)
-
     spec (old_places, old_offsets) = (places, offsets)
     put(offset_of(syllable), edit places[cell_of(syllable)], edit offsets)
     proof one_more_scattered(old_places, old_offsets, places, offsets, syllables, at + i)
@@ -511,7 +476,7 @@ inline fn put(offset: u16, edit place: u32, edit offsets: [u16]) {
 
 // The features' bits are interleaved, so that neighbouring cells' counts share a cache line.
 inline fn cell_of(syllable: Syllable) -> u16 {
-  claim result == cell_number(syllable) by { unfold cell_number(syllable) }
+  claim result == cell_number(syllable)
 
   transposed(low_bits(word_of(syllable) >> 4))
 }

@@ -1,10 +1,8 @@
 // The centres that contend for a cell, for proofs. These lemmas lead from what a survey, a contest
 // and a syllable's own margin each say to which centre is the nearest.
 
-import ./bounds {
-  Drift, beyond_doubt, distance_moved, is_drift, last_in_doubt, loosened, shifts_keep_order,
-}
-import ./contest { are_distinct, gain, is_margin, one_wins, prize, winner, wins, won }
+import ./bounds { Drift, beyond_doubt, distance_moved, is_drift, last_in_doubt, loosened }
+import ./contest { are_distinct, gain, one_wins, prize, winner, wins }
 import ./gaps { gap, gap_decides, gap_narrows, root_up }
 import ./geometry { Point, Syllable }
 import ./grid { is_corner, is_in_cell, syllable_at, syllables_at, word_at }
@@ -12,7 +10,6 @@ import ./margins { Margins, only_watched_count }
 import ./model { beats, count_part, credit, label_of, part, part_count, squared, total }
 import ./scoring { Scorer, Scorers, scorers_compare_truly }
 import ./survey { Survey, are_in_order }
-import ./triangle { is_within }
 
 pub spec fn is_among(label: Int, labels: [u8]) -> Bool {
   any each in labels { each == label }
@@ -41,19 +38,6 @@ pub spec fn is_surveyed(survey: Survey, labels: [u8], corner: Syllable, centres:
 pub proof fn survey_covers(survey: Survey, labels: [u8], corner: Syllable, centres: [Point]) {
   require is_surveyed(survey, labels, corner, centres)
   claim covers(labels, corner, centres), labels.size >= 1
-
-  unfold is_surveyed(survey, labels, corner, centres)
-  prove every offset: u16 {
-    is_among(label_of(syllable_at(corner, offset), centres), labels)
-  } by {
-    syllable = syllable_at(corner, offset)
-    label = label_of(syllable, centres)
-    if not is_among(label, labels) {
-      unfold survey.rules_out(label, corner, centres)
-      prove beats(syllable, centres, survey.anchor, label)
-      prove beats(syllable, centres, label, survey.anchor)
-    }
-  }
 }
 
 // A cell's margin still holds once it's loosened, unless that leaves it in doubt.
@@ -73,7 +57,6 @@ pub proof fn survey_lasts(
 
   claim is_surveyed(loose, labels, corner, after)
 
-  unfold is_surveyed(survey, labels, corner, before)
   prove every label in 0..after.size {
     if not is_among(label, labels) {
       Survey { ..survey, margin: loosened(survey.margin, drift) }.rules_out(label, corner, after)
@@ -95,7 +78,6 @@ proof fn ruling_lasts(
   require 0 <= rival < after.size, rival != survey.anchor, loosened(survey.margin, drift) > 0
   claim Survey { ..survey, margin: loosened(survey.margin, drift) }.rules_out(rival, corner, after)
 
-  unfold survey.rules_out(rival, corner, before)
   anchor = survey.anchor
   prove every syllable: Syllable {
     if is_in_cell(syllable, corner) {
@@ -112,7 +94,6 @@ proof fn ruling_lasts(
       drift.own,
       drift.rival,
     )
-    gap_decides(syllable, after[anchor], after[rival])
   }
 }
 
@@ -126,15 +107,6 @@ pub proof fn others_have_none(labels: [u8], corner: Syllable, centres: [Point], 
   }
 
   unfold covers(labels, corner, centres)
-  prove every label in 0..centres.size {
-    every p in 0..part_count {
-      if not is_among(label, labels) {
-        total(syllables_at(corner, offsets), centres, label, p) == 0
-      }
-    }
-  } by {
-    sum_bounds(syllables_at(corner, offsets), each => credit(each, centres, label, p), 0, 0)
-  }
 }
 
 // One total of the syllables that are nearest to any of these centres.
@@ -156,9 +128,6 @@ pub proof fn one_more_among(syllables: [Syllable], centres: [Point], labels: [u8
 
   if syllables.last() is some(last) {
     one_more_among(syllables[..syllables.size - 1], centres, labels, c)
-    label = label_of(last, centres)
-    prove is_among(label, labels[..c + 1]) == (is_among(label, labels[..c]) or label == labels[c])
-    prove not is_among(labels[c], labels[..c])
   }
 }
 
@@ -175,7 +144,6 @@ pub proof fn all_are_among(labels: [u8], corner: Syllable, centres: [Point], off
 
   if offsets.last() is some(last) {
     all_are_among(labels, corner, centres, offsets[..offsets.size - 1])
-    prove is_among(label_of(syllable_at(corner, last), centres), labels)
   }
 }
 
@@ -207,8 +175,6 @@ pub proof fn totals_stay(
     totals_stay(labels, corner, before, after, offsets[..offsets.size - 1])
     syllable = syllable_at(corner, last)
     (was, now) = (label_of(syllable, before), label_of(syllable, after))
-    prove is_among(was, labels) and is_among(now, labels)
-    prove was == now or (beats(syllable, before, was, now) and beats(syllable, after, now, was))
     prove was == now
   }
 }
@@ -263,13 +229,6 @@ pub proof fn lineup_is_true(lineup: Lineup, scorers: Scorers, corner: Syllable) 
   } by {
     (a, b) = (lineup.labels[c], lineup.labels[d])
     scorers_compare_truly(scorers, lineup.centres, a, b)
-    unfold scorers.gives(lineup.scorers[c], corner, a)
-    unfold scorers.gives(lineup.scorers[d], corner, b)
-    prove every offset: u16 {
-      scorers.compare_truly(lineup.centres, syllable_at(corner, offset), a, b)
-    }
-
-    unfold lineup.compares_truly(corner, c, d)
   }
 }
 
@@ -293,13 +252,8 @@ proof fn winner_is_nearest(lineup: Lineup, corner: Syllable, centres: [Point], o
 
   claim lineup.is_right(corner, centres, offset)
 
-  one_wins(lineup.scorers, word_at(offset))
   syllable = syllable_at(corner, offset)
-  own = lineup.labels[winner(lineup.scorers, word_at(offset))]
   prove is_among(label_of(syllable, centres), lineup.labels)
-  prove label_of(syllable, centres) == own
-    or beats(syllable, centres, own, label_of(syllable, centres))
-  prove label_of(syllable, centres) == own
 }
 
 // How much more a syllable adds to a cluster's total than the lineup gives its contender.
@@ -353,9 +307,6 @@ pub proof fn prizes_add_up(
 ) {
   claim prize(corner, scorers, c, a + b, p)
     == prize(corner, scorers, c, a, p) + prize(corner, scorers, c, b, p)
-
-  prove won(scorers, c, a + b, count_part)
-    == won(scorers, c, a, count_part) + won(scorers, c, b, count_part)
 }
 
 // A contest among all the contenders gives each of them its cluster's syllables.
@@ -372,14 +323,6 @@ pub proof fn prizes_are_totals(lineup: Lineup, corner: Syllable, offsets: [u16])
 
   prove every offset: u16 { lineup.is_right(corner, lineup.centres, offset) } by {
     one_wins(lineup.scorers, word_at(offset))
-    best = winner(lineup.scorers, word_at(offset))
-    prove every d, label in lineup.labels {
-      if d != best {
-        beats(syllable_at(corner, offset), lineup.centres, lineup.labels[best], label)
-      }
-    } by {
-      unfold lineup.compares_truly(corner, best, d)
-    }
 
     winner_is_nearest(lineup, corner, lineup.centres, offset)
   }
@@ -448,7 +391,6 @@ pub proof fn wide_margins_last(
   prove every offset: u16 {
     if margins.may_skip(offset, lineup.scorers) { lineup.is_right(corner, centres, offset) }
   } by {
-    one_wins(lineup.scorers, word_at(offset))
     best = winner(lineup.scorers, word_at(offset))
     prove every d, label in lineup.labels {
       if d != best {
@@ -487,16 +429,10 @@ proof fn lead_lasts(
   (new_own, new_rival) = (centres[lineup.labels[c]], centres[lineup.labels[d]])
   (near, far) = (squared(syllable, own), squared(syllable, rival))
   lead = lineup.scorers[d].score(word) - lineup.scorers[c].score(word)
-  prove margins.watch_limit <= (lead + 255) >> margins.shift by {
-    unfold is_margin(margins.watch_limit, margins.shift, lineup.scorers, word)
-  }
+  prove margins.watch_limit <= (lead + 255) >> margins.shift
 
   prove lead <= 2 * (far - near) + 255 by { unfold lineup.compares_truly(corner, c, d) }
-  prove root_up(near) + root_up(far) <= margins.reach by {
-    unfold lineup.is_within_reach(corner, margins.reach)
-  }
 
-  shifts_keep_order(lead + 255, 2 * (far - near) + 510, margins.shift)
   beyond_doubt(u8(margins.watch_limit), near, far, moved, margins.reach, margins.shift)
   gap_narrows(
     syllable,
@@ -533,7 +469,6 @@ pub proof fn only_watched_change(
     }
   }
 
-  unfold lineup.outlasts(margins, corner, centres)
   prove every c, label in lineup.labels {
     every p in 0..part_count {
       total(syllables_at(corner, offsets), centres, label, p)

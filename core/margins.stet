@@ -6,7 +6,7 @@ part proofs/margins
 
 import masks
 import cpu/filters
-import ./bounds { last_in_doubt, shifts_keep_order }
+import ./bounds { last_in_doubt }
 import ./contest { Contest, MarginShift, are_distinct, are_margins, is_margin }
 import ./grid { Patch, PatchSize, Run, gathered, padding, piece, runs_fit, word_at }
 import ./scoring { Scorer }
@@ -57,7 +57,6 @@ pub fn Margins.renew(edit self, patch: Patch, offsets: [u16], reach: u16, edit c
   // This makes one unit of a margin worth two to four steps.
   @shift = reach.bit_width() + 2
   contest.measure_margins(offsets, patch.runs, @shift, edit @by_syllable)
-  proof none_is_selected(patch.offsets_in(offsets), @by_syllable)
 }
 
 // Widening the watch reads the whole patch, so it's made to last for about this many more rounds.
@@ -93,8 +92,6 @@ pub fn Margins.watch(
 
   ahead = moved + rounds_ahead * pace
   last = if patch.size <= few { 255 } else { last_in_doubt(ahead, @reach, @shift) }
-  proof shifts_keep_order(2 * (moved + 2) * @reach + 511, 2 * (ahead + 2) * @reach + 511, @shift)
-  prove last >= last_in_doubt(moved, @reach, @shift)
   if count_up_to(last, @by_syllable, min(patch.size, sample_size)) > sample_size / 2 {
     return false
   }
@@ -106,7 +103,6 @@ pub fn Margins.watch(
   spec more = selected(own, @by_syllable, @watch_limit, last + 1)
   proof selections_join(own, @by_syllable, @watch_limit, last + 1)
   proof permutation_size(before, selected(own, @by_syllable, 0, @watch_limit))
-  prove size == @watched_size + more.size
   if size > @watched_size {
     @watched.reserve_exact(max(size + padding - @watched.size, 0))
     @watched.grow_to(size + padding, 0)
@@ -114,7 +110,6 @@ pub fn Margins.watch(
   }
 
   prove @watched[..size] == before + more
-  proof watch_widens(own, @by_syllable, before, @watch_limit, last + 1)
   (@watched_size, @watch_limit) = (size, Int(last) + 1)
   true
 }
@@ -162,7 +157,6 @@ simd fn pick(offsets: [u16], runs: [Run], margins: [u8], first: u8, last: u8, ed
     own_margins = margins[done..done + run.size + padding]
     var at: Size = 0
     while at < run.size {
-      invariant 0 <= end <= picked.size
       invariant picked[..end]
         == selected(earlier + own[..min(at, run.size)], margins, first, last + 1)
 
@@ -174,12 +168,10 @@ simd fn pick(offsets: [u16], runs: [Run], margins: [u8], first: u8, last: u8, ed
       wanted = first_lanes(in_range, run.size - at)
       spec real = min(run.size - at, lanes)
       proof mask_selects(earlier + own[..at], row, wanted, margins, first, last + 1, real, lanes)
-      prove earlier + own[..at] + row[..real] == earlier + own[..at + real]
       end = append(row, wanted, edit picked, end)
       at += lanes
     }
 
-    prove gathered(offsets, runs[..r + 1]) == earlier + own[..run.size]
     done += run.size
   }
 }

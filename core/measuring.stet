@@ -1,9 +1,9 @@
 // Measures the distance from syllables to every centre, with a syllable in each lane of a vector.
 
 import ./bounds { margin_between, upper_bound }
-import ./gaps { gap, margin_holds, root_is_at_least, root_is_at_most }
+import ./gaps { margin_holds, root_is_at_most }
 import ./geometry { Point, Syllable, max_clusters, max_distance, steps }
-import ./model { beats, label_of, only_one_is_nearest, square, squared }
+import ./model { beats, label_of, square, squared }
 import ./rows { lanes }
 
 // For each lane, the nearest centre's label, and the squared distances to it and to the runner-up.
@@ -42,8 +42,6 @@ pub simd fn measure(
 
   var at: Size = 0
   while at + lanes <= syllables.size {
-    invariant every i in 0..at { is_marked(syllables[i], centres, labels[i], margins[i]) }
-
     row = measure_row(syllables[at..at + lanes], centres)
     for k in 0..lanes { labels[at + k] = u8.wrap(row.labels[k]) }
     for k in 0..lanes {
@@ -59,8 +57,6 @@ pub simd fn measure(
     padded[..syllables.size - at].copy_from(syllables[at..])
     row = measure_row(padded, centres)
     for k in 0..syllables.size - at {
-      invariant every i in 0..at + k { is_marked(syllables[i], centres, labels[i], margins[i]) }
-
       labels[at + k] = u8(row.labels[k])
       margins[at + k] = margin_between(row.least[k], row.second[k])
     }
@@ -96,9 +92,7 @@ inline fn measure_row(syllables: [Syllable], centres: [Point]) -> Row {
     }
 
     squares = squared_distances(front, back, centre)
-    prove every k in 0..lanes { squares[k] == squared(syllables[k], centre) } by {
-      unfold squared(syllables[k], centre)
-    }
+    prove every k in 0..lanes { squares[k] == squared(syllables[k], centre) }
 
     // Only a strictly nearer centre wins, so a tie goes to the lowest label.
     for k in 0..lanes {
@@ -182,16 +176,6 @@ proof fn leader_is_marked(
   require centres.size >= 1, leads_so_far(syllable, centres, centres.size, label, least, second)
   claim is_marked(syllable, centres, label, margin_between(least, second))
 
-  only_one_is_nearest(syllable, centres, label)
   margin = margin_between(least, second)
-  if margin > 0 {
-    root_is_at_most(least, upper_bound(least))
-    prove every other in 0..centres.size {
-      other == label or gap(syllable, centres[label], centres[other]) >= margin
-    } by {
-      if other != label {
-        root_is_at_least(squared(syllable, centres[other]), upper_bound(least) + margin)
-      }
-    }
-  }
+  if margin > 0 { root_is_at_most(least, upper_bound(least)) }
 }

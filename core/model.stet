@@ -51,14 +51,6 @@ pub spec fn label_of(syllable: Syllable, centres: [Point]) -> Int {
   best
 }
 
-pub proof fn only_one_is_nearest(syllable: Syllable, centres: [Point], label: Int) {
-  require is_nearest(syllable, centres, label)
-  claim label_of(syllable, centres) == label
-
-  prove label_of(syllable, centres) == label
-    or beats(syllable, centres, label, label_of(syllable, centres))
-}
-
 pub spec fn are_labelled(syllables: [Syllable], centres: [Point], labels: [u8]) -> Bool {
   labels.size == syllables.size
     and every at in 0..syllables.size { labels[at] == label_of(syllables[at], centres) }
@@ -97,7 +89,7 @@ pub proof fn totals_add_up(syllables: [Syllable], centres: [Point], start: Int, 
   }
 }
 
-pub proof fn totals_are_limited(syllables: [Syllable], centres: [Point], label: Int, p: Int) {
+proof fn totals_are_limited(syllables: [Syllable], centres: [Point], label: Int, p: Int) {
   claim 0
     <= total(syllables, centres, label, p)
     <= 255 * total(syllables, centres, label, count_part)

@@ -2,7 +2,7 @@
 // adjusting the totals by these is much cheaper than adding everything up again.
 
 import ./geometry { Syllable }
-import ./model { part, part_count }
+import ./model { part_count }
 import ./tally { Tally }
 
 pub type Moves { joined: List<Tally>, left: List<Tally>, pub measured: Size = 0 }

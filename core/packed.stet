@@ -82,9 +82,6 @@ pub inline fn Sums.plus(self, row: [Word; lanes], is_added: pure fn(Lane) -> Boo
 proof fn bytes_add_up(a: u32, b: u32, sum: u32) {
   require sum == a + b, every f in 0..4 { byte(a, f) + byte(b, f) <= 255 }
   claim every f in 0..4 { byte(sum, f) == byte(a, f) + byte(b, f) }
-
-  prove byte(a, 0) + byte(b, 0) <= 255 and byte(a, 1) + byte(b, 1) <= 255
-  prove byte(a, 2) + byte(b, 2) <= 255 and byte(a, 3) + byte(b, 3) <= 255
 }
 
 // Two bytes hold a feature's sum over all the lanes of this many blocks.
@@ -182,9 +179,6 @@ pub inline fn Winnings.add(edit self, wide: WideSums) {
 
   (even, odd, count) = (across_lanes(wide.even), across_lanes(wide.odd), across_lanes(wide.counts))
   proof lanes_add_up(wide, lanes)
-  prove every p in 0..part_count {
-    wide.part(p) == range_list(0, lanes).sum(k => wide.lane(k, p))
-  }
 
   prove even & 0xffff == wide.part(0) and even >> 16 == wide.part(2)
   prove odd & 0xffff == wide.part(1) and odd >> 16 == wide.part(3)

@@ -8,14 +8,14 @@ import ./bounds { drift_of }
 import ./geometry { Point, Syllable }
 import ./grid { Grid }
 import ./measuring { are_marked, is_marked }
-import ./model { credit, earlier_total, label_of, part_count, total, totals_add_up }
+import ./model { earlier_total, label_of, part_count, total }
 import ./moves { Moves }
 import ./scoring
 import ./search { Repertoire, Search }
 import ./share { Share }
 import ./tally { Tally, are_totals }
 import ./territory { Round }
-import ./unsorted { marks_are_labels }
+import ./unsorted
 
 pub fn run(
   syllables: [Syllable],
@@ -76,14 +76,12 @@ fn settle_on_grid(
   var shares = share.deal(patches, min(threads, enough), start.size, offsets)
   var search = Search.new(start, max_rounds)
   loop {
-    invariant search.is_on_course(syllables, start, max_rounds),
-      are_dealt(shares, offsets, syllables)
+    // Between them the shares have the whole song, and each has true totals for the last round.
+    invariant are_dealt(shares, offsets, syllables)
     invariant every each in shares { each.is_up_to_date(offsets, search.before, start.size) }
 
     round = Round.new(search.before, search.centres)
-    spec before = shares
     follow_round(edit shares, round, offsets)
-    proof still_dealt(before, shares, offsets, syllables)
     totals = merge(shares, start.size)
     proof merged_are_totals(totals, shares, offsets, syllables, search.centres)
 
@@ -104,12 +102,7 @@ fn follow_round(edit shares: [Share], round: Round, offsets: [u16]) {
 
   claim every k in 0..shares.size { has_followed((old shares)[k], shares[k], round, offsets) }
 
-  shares.parallel_each((k, edit own) => {
-    invariant every j in 0..k { has_followed((old shares)[j], shares[j], round, offsets) }
-    invariant every j in k..shares.size { identical(shares[j], (old shares)[j]) }
-
-    own.follow(round, offsets)
-  })
+  shares.parallel_each((_, edit own) => own.follow(round, offsets))
 }
 
 fn merge(shares: [Share], clusters: Size) -> List<Tally> {
@@ -122,7 +115,6 @@ fn merge(shares: [Share], clusters: Size) -> List<Tally> {
 
   var totals = List.filled(clusters, Tally.empty())
   for k, each in shares {
-    invariant totals.size == clusters
     invariant every label in 0..clusters {
       every p in 0..part_count {
         totals[label].part(p) == shares[..k].sum(done => part_of(done, label, p))
@@ -161,9 +153,9 @@ fn run_unsorted(
   var totals = List.filled(start.size, Tally.empty()), search = Search.new(start, max_rounds)
   loop {
     invariant search.is_on_course(syllables, start, max_rounds), totals.size == start.size
-    invariant labels.size == syllables.size, margins.size == syllables.size
+
+    // The labels and margins are true for the last round's centres.
     invariant search.before.is_empty() or are_marked(syllables, search.before, labels, margins)
-    invariant search.before.is_empty() or search.before.size == start.size
     invariant every c in 0..start.size {
       every p in 0..part_count {
         totals[c].part(p) == earlier_total(syllables, search.before, c, p)
@@ -174,7 +166,6 @@ fn run_unsorted(
       label_shares(syllables, search.before, search.centres, share_size, edit labels, edit margins)
     spec earlier = totals
     for k, moves in all_moves {
-      invariant totals.size == start.size
       invariant every c in 0..start.size {
         every p in 0..part_count {
           totals[c].part(p) == earlier[c].part(p) + all_moves[..k].sum(each => each.net(c, p))
@@ -186,7 +177,6 @@ fn run_unsorted(
 
     measured = all_moves.sum(moves => Int(moves.measured))
     if search.end_round(totals, measured, proof_only(syllables), proof_only(start)) is some(found) {
-      proof marks_are_labels(syllables, found.centres, labels, margins)
       return Repertoire { ..found, labels }
     }
   }
@@ -236,8 +226,6 @@ fn label_shares(
     } else {
       unsorted.relabel(own, earlier, centres, drifts, edit own_labels, edit own_margins)
     }
-
-    prove own == share_of(syllables, k, share_size)
   })
 
   proof shares_add_up(all_moves, syllables, before, centres, share_size)

@@ -7,7 +7,6 @@
 
 part proofs/scoring
 
-import ./gaps { is_pythagoras }
 import ./geometry { Point, Syllable, max_clusters, max_coordinate, nearest, point_of }
 import ./grid { is_corner, syllable_at, word_at }
 import ./model { are_labelled, beats, label_of, square, squared }
@@ -60,27 +59,14 @@ pub fn Scorers.of(centres: [Point]) -> Scorers {
   var by_label = centres.map(exact_scorer)
   spec exact = by_label
   var labels_by_rank = List.filled_by(centres.size, label => u8(label))
-  spec in_order = labels_by_rank
   labels_by_rank.sort_by(label => by_label[label].base & 255)
   prove every label in labels_by_rank { label < centres.size }
-  prove every label in 0..centres.size {
-    in_order[label] == label and labels_by_rank.has(u8(label))
-  }
 
   prove every j in 0..centres.size {
     every i in 0..j { precedes(exact, labels_by_rank[i], labels_by_rank[j]) }
   }
 
   for rank, label in labels_by_rank {
-    invariant by_label.size == centres.size
-    invariant every r in 0..rank {
-      by_label[labels_by_rank[r]].is_ranked(exact[labels_by_rank[r]], r)
-    }
-
-    invariant every r in rank..centres.size {
-      by_label[labels_by_rank[r]] == exact[labels_by_rank[r]]
-    }
-
     by_label[label].base = (by_label[label].base & ~255) + i32(rank)
   }
 
@@ -108,7 +94,6 @@ pub fn Scorers.from_corner(self, corner: Syllable, label: u8) -> Scorer {
   }
 
   shifted = Scorer { ..scorer, base: i32(base) }
-  proof if is_corner(corner) { origin_moves(self, label, corner, shifted) }
   shifted
 }
 
@@ -252,13 +237,9 @@ pub fn label_all(syllables: [Syllable], centres: [Point], edit labels: [u8]) {
     label_blocks<max_clusters>(syllables, scorers, edit labels)
   }
 
-  prove every at in 0..done { labels[at] == label_of(syllables[at], centres) } by {
-    lowest_is_nearest(scorers, centres, syllables[at], labels[at])
-  }
+  prove every at in 0..done { labels[at] == label_of(syllables[at], centres) }
 
   for at in done..syllables.size {
-    invariant every i in 0..at { labels[i] == label_of(syllables[i], centres) }
-
     proof nearest_is_label(syllables[at], centres)
     labels[at] = nearest(point_of(syllables[at]), centres)
   }
@@ -273,11 +254,7 @@ simd fn label_blocks<n>(syllables: [Syllable], scorers: Scorers, edit labels: [u
 
   var by_rank = [u8(0); n], at: Size = 0
   for rank, label in scorers.labels_by_rank { by_rank[rank] = label }
-  prove every rank, label in scorers.labels_by_rank { by_rank[rank] == label }
   while at + block_size <= syllables.size {
-    invariant at <= syllables.size
-    invariant every i in 0..at { scorers.is_lowest(labels[i], syllables[i]) }
-
     var features = [Features.of([0; lanes]); block_rows]
     for r in 0..block_rows {
       invariant every q in 0..r {
@@ -297,7 +274,6 @@ simd fn label_blocks<n>(syllables: [Syllable], scorers: Scorers, edit labels: [u
       ranks[i] < scorers.labels_by_rank.size
         and scorers.is_lowest(scorers.labels_by_rank[ranks[i]], syllables[at + i])
     } by {
-      prove features[i / lanes].row[i % lanes] == from_middle(syllables[at + i])
       rank_has_label(scorers, syllables[at + i], ranks[i])
     }
 
@@ -321,9 +297,6 @@ inline fn lowest_ranks(scorers: [Scorer], features: [Features; block_rows]) -> [
     invariant every r in 0..block_rows { are_least(scorers, done, features[r].row, least[r]) }
 
     for r in 0..block_rows {
-      invariant every q in 0..r { are_least(scorers, done + 1, features[q].row, least[q]) }
-      invariant every q in r..block_rows { are_least(scorers, done, features[q].row, least[q]) }
-
       scores = scorer.scores(features[r])
       spec before = least[r]
       least[r] = lower(least[r], scores)

@@ -1,9 +1,7 @@
 // Moves the centres from round to round, until they settle or reach the cap.
 
 import ./geometry { Point, Syllable }
-import ./model {
-  are_labelled, centres_after, count_part, is_settled_after, next_centre, next_centres, total,
-}
+import ./model { are_labelled, centres_after, count_part, is_settled_after, next_centre, total }
 import ./tally { Tally, are_totals }
 
 pub data Repertoire {
@@ -87,19 +85,11 @@ pub fn Search.end_round(
 
   // A cluster with no syllables keeps its centre.
   means = List.filled_by(@centres.size, label => totals[label].mean() else @centres[label])
-  prove every label in 0..means.size {
-    means[label] == next_centre(syllables, @centres, label)
-  } by {
-    mean_is_next_centre(totals, syllables, @centres, label)
-  }
-
-  prove means == next_centres(syllables, @centres)
-  prove means == centres_after(syllables, start, @rounds + 1)
+  prove every label in 0..means.size { means[label] == next_centre(syllables, @centres, label) }
 
   is_settled = means == @centres
   if is_settled or @rounds == @max_rounds {
     sizes: List<Size> = totals.map(each => each.count)
-    prove every label in 0..sizes.size { sizes[label] == totals[label].part(count_part) }
     return Repertoire {
       labels: [],
       centres: @centres,
@@ -113,14 +103,4 @@ pub fn Search.end_round(
   @before = replace(edit @centres, means)
   @rounds += 1
   none
-}
-
-proof fn mean_is_next_centre(totals: [Tally], syllables: [Syllable], centres: [Point], label: Int) {
-  require are_totals(totals, syllables, centres), 0 <= label < centres.size
-  claim (totals[label].mean() else centres[label]) == next_centre(syllables, centres, label)
-
-  prove totals[label].part(count_part) == total(syllables, centres, label, count_part)
-  prove every f in 0..4 { totals[label].part(f) == total(syllables, centres, label, f) }
-
-  unfold next_centre(syllables, centres, label)
 }

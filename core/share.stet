@@ -34,11 +34,6 @@ pub fn deal(take patches: List<Patch>, count: Size, clusters: Size, offsets: [u1
   spec all = patches
   most = min(patches.size.ceil_div(count).round_up(hand_size), patches.size)
   var shares = List.filled_by(count, _ => Share.new(clusters, most))
-  prove every each: Syllable {
-    shares.sum(share => share.syllables_in(offsets).count_of(each)) == 0
-  } by {
-    sum_bounds(shares, share => share.syllables_in(offsets).count_of(each), 0, 0)
-  }
 
   for at, patch in take patches {
     invariant shares.size == count,
@@ -48,18 +43,8 @@ pub fn deal(take patches: List<Patch>, count: Size, clusters: Size, offsets: [u1
         == in_patches(all[..at], offsets).count_of(each)
     }
 
-    spec before = shares
     turn = at / hand_size % count
     shares[turn].receive(patch, offsets, clusters)
-    prove in_patches(all[..at + 1], offsets)
-      == in_patches(all[..at], offsets) + all[at].syllables_in(offsets)
-    prove every each: Syllable {
-      shares.sum(share => share.syllables_in(offsets).count_of(each))
-        == before.sum(share => share.syllables_in(offsets).count_of(each))
-          + all[at].syllables_in(offsets).count_of(each)
-    } by {
-      sum_with(before, turn, shares[turn], share => share.syllables_in(offsets).count_of(each))
-    }
   }
 
   shares
@@ -173,22 +158,15 @@ inline fn find_busy(
   // A branch here would be hard to predict, so every place is written, and only the busy ones kept.
   var busy = List<Size>.filled(lookouts.size, 0), count: Size = 0
   for at, edit lookout in lookouts {
-    invariant count <= at, busy.size == lookouts.size
     invariant every j in 0..count {
       busy[j] < at and every i in 0..j { busy[i] < busy[j] }
     }
 
-    invariant every j in at..lookouts.size { lookouts[j] == (old lookouts)[j] }
-    invariant every j in 0..at {
-      is_noticed(territories[j], lookouts[j], busy[..count].has(j), offsets, round)
-    }
-
-    spec (before, listed) = (lookout, busy[..count])
+    spec before = lookout
     is_busy = lookout.notice(round)
     proof noticing_is_enough(territories[at], before, lookout, is_busy, offsets, round)
     busy[count] = at
     count += Int(is_busy)
-    prove busy[..count] == if is_busy { listed + [at] } else { listed }
   }
 
   busy.truncate(count)

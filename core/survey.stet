@@ -4,7 +4,7 @@ part proofs/survey
 
 import masks
 import ./bounds { lower_bound, upper_bound }
-import ./gaps { gap, root_is_at_least, root_is_at_most, root_up }
+import ./gaps { gap, root_is_at_least, root_up }
 import ./geometry {
   Coordinate, Point, SquaredDistance, Syllable, feature_count, max_clusters, max_distance,
   pythagoras, squared_gap, steps_per_unit,
@@ -82,25 +82,16 @@ pub simd fn Surveyor.survey(self, corner: Syllable, edit contenders: List<u8>) -
   var least_lead = i32(max_distance * max_distance)
   contenders.clear()
   for r, row in @rows {
-    invariant least_lead >= 0, are_in_order(contenders, min(r * lanes, @count))
     invariant every label in 0..min(r * lanes, @count) {
       contenders.has(u8(label)) or trails(middle, @centres, anchor, label, least_lead)
     }
 
     real = i32(min(@count - r * lanes, lanes))
     leads = leads_over(row, real, middle, centre, to_anchor)
-    prove every k in 0..real { leads[k] == lead(middle, centre, @centres[r * lanes + k]) } by {
-      prove centre_in(row, k) == @centres[r * lanes + k]
-    }
 
     (found, row_lead) = sift(leads, real, i32(anchor - r * lanes))
     least_lead = min(least_lead, row_lead)
     push_lanes(found, r * lanes, proof_only(Int(real)), edit contenders)
-    prove every label in r * lanes..r * lanes + real {
-      contenders.has(u8(label)) or trails(middle, @centres, anchor, label, least_lead)
-    } by {
-      cases has_bit(found, label - r * lanes)
-    }
   }
 
   margin = margin_for(least_lead, squared_reach(corner, centre))
@@ -113,7 +104,6 @@ pub simd fn Surveyor.survey(self, corner: Syllable, edit contenders: List<u8>) -
     trailing_rules_out(survey, corner, @centres, label, least_lead)
   }
 
-  proof anchor_has_no_lead(middle, centre)
   survey
 }
 
@@ -137,8 +127,6 @@ inline fn Surveyor.nearest_to(self, middle: Point) -> (Int, SquaredDistance) {
     }
 
     (lane, row_least) = least_of(squared_distances(middle, row, @count - r * lanes))
-    prove r * lanes + lane < @count
-    prove centre_in(row, lane) == @centres[r * lanes + lane]
     anchor = if row_least < least { r * lanes + lane } else { anchor }
     least = min(least, row_least)
   }

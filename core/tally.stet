@@ -3,7 +3,7 @@
 must only panic explicitly
 
 import ./geometry { Coordinate, Point, Syllable, feature_count, steps_per_unit }
-import ./model { count_part, part, part_count, total }
+import ./model { count_part, part_count, total }
 
 // No list can be longer than this.
 pub const max_syllables = 1 << 48

@@ -3,13 +3,11 @@
 
 part proofs/territory
 
-import ./bounds {
-  Drift, are_drifts, distance_moved, drift_of, is_drift, is_in_doubt, loosened, upper_bound,
-}
+import ./bounds { Drift, are_drifts, distance_moved, drift_of, is_in_doubt, loosened, upper_bound }
 import ./contest { Contest, prize }
 import ./gaps { root_is_at_most, root_up }
 import ./geometry { Point, Syllable, steps_per_unit }
-import ./grid { Patch, Run, gathered, is_corner, piece, syllable_at, syllables_at }
+import ./grid { Patch, Run, gathered, is_corner, syllable_at, syllables_at }
 import ./lineups {
   Lineup, all_are_among, covers, is_among, is_surveyed, lineup_is_true, one_more_among,
   only_watched_change, others_have_none, prizes_add_up, prizes_are_totals, survey_covers,
@@ -19,7 +17,6 @@ import ./margins { Margins }
 import ./model { earlier_total, part_count, squared, total }
 import ./scoring { Scorer, Scorers }
 import ./survey { Survey, Surveyor, are_in_order, squared_reach }
-import ./triangle { is_within }
 import ./tally { Tally }
 
 // What every thread needs to know about one round's centres.
@@ -145,7 +142,6 @@ pub fn Territory.follow(
   claim @patch == old @patch, @is_up_to_date(lookout, offsets, round.centres)
   claim have_followed(old worker.totals, worker.totals, @patch.syllables_in(offsets), round)
 
-  proof unfold @is_ready(lookout, offsets, round)
   needs_survey = is_in_doubt(lookout.survey.margin)
   if needs_survey {
     lookout.survey = survey_cell(round, @patch.corner, edit worker.surveyed)
@@ -173,7 +169,6 @@ pub fn Territory.follow(
     lookout.survey = survey_cell(round, @patch.corner, edit worker.surveyed)
   }
 
-  proof survey_covers(lookout.survey, worker.surveyed, @patch.corner, round.centres)
   whole = @withdraw(round, offsets, edit worker.totals)
   @divide(round, offsets, worker.surveyed, whole, edit worker.contest)
   @deposit(round, offsets, edit worker.totals)
@@ -192,11 +187,7 @@ fn Territory.contending(self) -> LabelBits {
 
   var bits: LabelBits = 0
   if @contenders.size == 1 { return bits }
-  for c, each in @contenders {
-    invariant every done in 0..c { has_label(bits, @contenders[done].label) }
-
-    bits = with_label(bits, each.label)
-  }
+  for each in @contenders { bits = with_label(bits, each.label) }
 
   bits
 }
@@ -271,7 +262,6 @@ fn Territory.withdraw(self, round: Round, offsets: [u16], edit totals: [Tally]) 
     totals[each.label] = totals[each.label].minus(each.won)
   }
 
-  prove round.before.size > 0 or whole.part(4) == 0
   whole
 }
 
@@ -367,17 +357,6 @@ inline fn Territory.line_up(
   @contenders.reserve_exact(labels.size)
   for c, label in labels {
     invariant contest.corner == @patch.corner, contest.scorers.size == c, @contenders.size == c
-    invariant every d in 0..c {
-      round.scorers.gives(contest.scorers[d], @patch.corner, labels[d])
-    }
-
-    invariant every d, each in @contenders {
-      each.label == labels[d]
-        and each.scorer == contest.scorers[d]
-        and each.origin == round.centres[labels[d]]
-        and each.won == whole
-        and each.watched == Tally.empty()
-    }
 
     (origin, scorer) = (round.centres[label], round.scorers.from_corner(@patch.corner, label))
     contest.enter(scorer)
@@ -443,7 +422,6 @@ fn Territory.watch_doubtful(
   spec before = @margins.watch_list()
   start = @margins.watched_size
   moved = @two_largest(each => distance_moved(each.origin, round.centres[each.label]))
-  prove @lineup.has_moved_at_most(round.centres, moved)
   if not @margins.watch(@patch, offsets, moved, @pace(round), proof_only(@lineup.scorers)) {
     return false
   }
@@ -472,8 +450,6 @@ fn Territory.watch_doubtful(
     } by {
       prizes_add_up(@patch.corner, @lineup.scorers, c, before, more, p)
     }
-  } else {
-    prove @margins.watch_list() == before
   }
 
   true
@@ -544,11 +520,6 @@ inline fn replace_watched(contest: Contest, edit contenders: [Contender], edit t
   }
 
   for c in 0..contenders.size {
-    invariant every d in 0..c {
-      is_replaced((old contenders)[d], contenders[d], contest, d, old totals, totals)
-    }
-
-    invariant every d in c..contenders.size { contenders[d] == (old contenders)[d] }
     invariant every label in 0..totals.size {
       totals[label] == (old totals)[label] or any d in 0..c { (old contenders)[d].label == label }
     }
@@ -572,7 +543,6 @@ inline fn Territory.two_largest(self, distance: pure fn(Contender) -> u16) -> Si
 
   var largest: u16 = 0, second: u16 = 0
   for at, each in @contenders {
-    invariant second <= largest
     invariant every c in 0..at {
       distance(@contenders[c]) <= largest and every d in 0..at {
         c == d or min(distance(@contenders[c]), distance(@contenders[d])) <= second

@@ -5,12 +5,10 @@ part proofs/unsorted
 
 import masks
 import ./bounds { Drift, are_drifts, is_drift, is_in_doubt, loosened }
-import ./gaps { gap, gap_decides, gap_narrows, margin_holds }
+import ./gaps { gap, gap_decides, gap_narrows }
 import ./geometry { Point, Syllable, max_clusters }
 import ./measuring { are_marked, is_marked, measure }
-import ./model {
-  are_labelled, beats, label_of, only_one_is_nearest, part, part_count, total, totals_add_up,
-}
+import ./model { are_labelled, beats, label_of, part, part_count, total, totals_add_up }
 import ./moves { Moves }
 
 // A batch and its scratch space fit in the fastest cache.
@@ -36,7 +34,6 @@ pub fn label(
   var moves = Moves.new(centres.size)
   measure(syllables, centres, edit labels, edit margins)
   for at, syllable in syllables {
-    invariant moves.is_for(centres.size)
     invariant every c in 0..centres.size {
       every p in 0..part_count { moves.net(c, p) == total(syllables[..at], centres, c, p) }
     }
@@ -71,10 +68,6 @@ pub fn relabel(
   var moves = Moves.new(centres.size), doubts = Doubts {}, start: Size = 0
   while start < syllables.size {
     invariant start <= syllables.size, moves.is_for(centres.size)
-    invariant every at in 0..start { is_marked(syllables[at], centres, labels[at], margins[at]) }
-    invariant every at in start..syllables.size {
-      is_marked(syllables[at], before, labels[at], margins[at])
-    }
 
     invariant every c in 0..centres.size {
       every p in 0..part_count {
@@ -96,7 +89,6 @@ pub fn relabel(
       edit batch_margins,
       edit moves,
     )
-    proof totals_add_up(syllables, centres, start, end)
     proof totals_add_up(syllables, before, start, end)
     start = end
   }
@@ -139,7 +131,6 @@ inline fn Doubts.relabel(
 
   @measure(count, batch, centres)
   for i, at in @places[..count] {
-    invariant moves.is_for(centres.size)
     invariant every j in 0..batch.size {
       is_marked(batch[j], centres, labels[j], margins[j]) or @lists(j, i, count)
     }
@@ -206,7 +197,6 @@ simd fn loosen<n>(
 
   var at: Size = 0, count: Size = 0
   while at + lanes <= labels.size {
-    invariant at <= labels.size, count <= batch_size
     invariant every i in at..labels.size { margins[i] == (old margins)[i] }
     invariant every i in 0..at { margins[i] == loosened((old margins)[i], drifts[labels[i]]) }
     invariant every i in 0..at { margins[i] > 0 or doubts.lists(i, 0, count) }
@@ -225,7 +215,6 @@ simd fn loosen<n>(
     for k in 0..lanes { margins[at + k] = row[k] }
     var doubtful = masks.bitmask_x64(k => is_in_doubt(row[k]))
     while doubtful != 0 {
-      invariant count <= batch_size
       invariant every i in 0..at + lanes {
         margins[i] > 0 or doubts.lists(i, 0, count) or has_bit(doubtful, i - at)
       }
@@ -241,9 +230,6 @@ simd fn loosen<n>(
   }
 
   for place in at..labels.size {
-    invariant count <= batch_size
-    invariant every i in place..labels.size { margins[i] == (old margins)[i] }
-    invariant every i in 0..place { margins[i] == loosened((old margins)[i], drifts[labels[i]]) }
     invariant every i in 0..place { margins[i] > 0 or doubts.lists(i, 0, count) }
 
     margins[place] = loosened(margins[place], drifts[labels[place]])

@@ -47,8 +47,6 @@ proof fn next_block(scorers: [Scorer], offsets: [u16], blocks: [Block], b: Int, 
         == won(scorers, c, in_rows(offsets, blocks[..b]), p) + won(scorers, c, padded(block), p)
     }
   }
-
-  prove in_rows(offsets, blocks[..b + 1]) == in_rows(offsets, blocks[..b]) + padded(block)
 }
 
 spec fn is_row(words: [Word; lanes], block: [u16], r: Int) -> Bool {
@@ -93,8 +91,6 @@ proof fn row_is_added(
   } by {
     prove every k in 0..lanes { words[k] == word_at(padded(block)[r * lanes + k]) }
     lanes_are_added(before, after, scorers, c, padded(block), r * lanes, lanes, p)
-    unfold after.part(p)
-    unfold before.part(p)
   }
 }
 
@@ -143,8 +139,6 @@ pub spec fn winner(scorers: [Scorer], word: u32) -> Int {
 pub proof fn one_wins(scorers: [Scorer], word: u32) {
   require scorers.size >= 1, are_distinct(scorers)
   claim every c in 0..scorers.size { wins(scorers, c, word) == (c == winner(scorers, word)) }
-
-  prove wins(scorers, winner(scorers, word), word)
 }
 
 // What the contenders from `first` on have won, if there are at most four.
@@ -193,11 +187,6 @@ proof fn padding_is_at_corner(scorers: [Scorer], at_corner: Int, offsets: [u16],
     }
   }
 
-  prove every c in 0..scorers.size { scorers[c].score(0) == scorers[c].base } by {
-    origin_scores_base(scorers[c])
-  }
-
-  prove wins(scorers, at_corner, 0)
   prove every c in 0..scorers.size {
     every p in 0..part_count {
       won(scorers, c, in_rows(offsets, blocks), p)
@@ -209,7 +198,6 @@ proof fn padding_is_at_corner(scorers: [Scorer], at_corner: Int, offsets: [u16],
           }
     }
   } by {
-    prove gain(scorers, c, 0, p) == Int(c == at_corner and p == count_part)
     padding_adds_up(scorers, c, offsets, blocks, p)
   }
 }
@@ -236,7 +224,7 @@ proof fn padding_adds_up(scorers: [Scorer], c: Int, offsets: [u16], blocks: [Blo
 
 proof fn shift_in_two(x: Int, shift: MarginShift) {
   require x >= 0
-  claim (x / 256) >> (shift - 8) == x >> shift by { cases shift }
+  claim (x / 256) >> (shift - 8) == x >> shift
 }
 
 proof fn duel_decides(
@@ -251,11 +239,9 @@ proof fn duel_decides(
   claim (lead < 0) == wins(scorers, 1, word)
   claim is_margin(min(u32(lead.abs()) >> (shift - 8), 255), shift, scorers, word)
 
-  duel_is_difference(duel, scorers[0], scorers[1], word)
   apart = (scorers[1].score(word) - scorers[0].score(word)).abs()
   shift_in_two(apart + 255, shift)
   shifts_keep_order(lead.abs(), (apart + 255) / 256, shift - 8)
-  unfold is_margin(min(u32(lead.abs()) >> (shift - 8), 255), shift, scorers, word)
 }
 
 // `least` is the lowest of the first `done` scores, and no other is below `second`.
@@ -280,12 +266,6 @@ proof fn best_of_two(best: Best, scorers: [Scorer], words: [Word; lanes]) {
   }
 
   claim best.is_of(scorers, 2, words)
-
-  prove every k in 0..lanes {
-    are_lowest(best.least[k], best.second[k], scorers, 2, words[k])
-  } by {
-    cases scorers[0].score(words[k]) < scorers[1].score(words[k])
-  }
 }
 
 proof fn best_of_one_more(
@@ -303,13 +283,6 @@ proof fn best_of_one_more(
   }
 
   claim best.is_of(scorers, c + 1, words)
-
-  prove every k in 0..lanes {
-    are_lowest(best.least[k], best.second[k], scorers, c + 1, words[k])
-  } by {
-    prove are_lowest(before.least[k], before.second[k], scorers, c, words[k])
-    cases scorers[c].score(words[k]) < before.least[k]
-  }
 }
 
 proof fn best_decides(best: Best, scorers: [Scorer], words: [Word; lanes], shift: MarginShift) {
@@ -323,7 +296,6 @@ proof fn best_decides(best: Best, scorers: [Scorer], words: [Word; lanes], shift
     is_decided(best.least[k], scorers, words[k])
       and is_margin(min(best.lead(k) >> shift, 255), shift, scorers, words[k])
   } by {
-    prove are_lowest(best.least[k], best.second[k], scorers, scorers.size, words[k])
     lowest_decides(
       best.least[k],
       best.second[k],
@@ -354,15 +326,6 @@ proof fn lowest_decides(
   require are_distinct(scorers), are_lowest(least, second, scorers, scorers.size, word)
   require margin <= (second - least) >> shift
   claim is_decided(least, scorers, word), is_margin(margin, shift, scorers, word)
-
-  one_wins(scorers, word)
-  c = winner(scorers, word)
-  prove scorers[c].score(word) == least
-  prove every d in 0..scorers.size {
-    if d != c { margin <= (scorers[d].score(word) - least + 255) >> shift }
-  } by {
-    shifts_keep_order(second - least, scorers[d].score(word) - least + 255, shift)
-  }
 }
 
 spec fn are_winning_ranks(ranks: [i32; lanes], scorers: [Scorer], words: [Word; lanes]) -> Bool {

@@ -99,12 +99,6 @@ spec fn are_scattered(places: [u32], offsets: [u16], syllables: [Syllable], done
     and every cell in 0..cell_count { is_scattered(places[cell], offsets, syllables, done, cell) }
 }
 
-proof fn nothing_is_scattered(places: [u32], offsets: [u16], syllables: [Syllable]) {
-  require places.size == cell_count
-  require every cell in 0..cell_count { places[cell] == before_cell(syllables, cell) }
-  claim are_scattered(places, offsets, syllables, 0)
-}
-
 proof fn one_more_scattered(
   old_places: [u32],
   old_offsets: [u16],
@@ -125,16 +119,11 @@ proof fn one_more_scattered(
 
   claim are_scattered(places, offsets, syllables, done + 1)
 
-  unfold are_scattered(old_places, old_offsets, syllables, done)
   written = Int(cell_number(syllables[done]))
-  prove is_scattered(old_places[written], old_offsets, syllables, done, written)
   buckets_grow(syllables, written, done + 1)
   prove every cell in 0..cell_count {
     is_scattered(places[cell], offsets, syllables, done + 1, cell)
   } by {
-    prove is_scattered(old_places[cell], old_offsets, syllables, done, cell)
-    prove syllables[..done + 1][..done] == syllables[..done]
-    buckets_grow(syllables, cell, done)
     if cell != written {
       cells_are_apart(syllables, min(cell, written), max(cell, written))
     }
@@ -149,22 +138,6 @@ spec fn is_sorted(ends: [u32], syllables: [Syllable], offsets: [u16]) -> Bool {
     own = bucket(syllables, cell)
     ends[cell] == cell_start(cell, ends) + own.size
       and piece(offsets, cell_start(cell, ends), own.size) == own
-  }
-}
-
-proof fn scattered_is_sorted(ends: [u32], syllables: [Syllable], offsets: [u16]) {
-  require are_scattered(ends, offsets, syllables, syllables.size)
-  claim is_sorted(ends, syllables, offsets)
-
-  unfold are_scattered(ends, offsets, syllables, syllables.size)
-  prove every cell in 0..cell_count {
-    own = bucket(syllables, cell)
-    ends[cell] == cell_start(cell, ends) + own.size
-      and piece(offsets, cell_start(cell, ends), own.size) == own
-  } by {
-    prove is_scattered(ends[cell], offsets, syllables, syllables.size, cell)
-    prove cell == 0 or is_scattered(ends[cell - 1], offsets, syllables, syllables.size, cell - 1)
-    prove cell_start(cell, ends) == before_cell(syllables, cell)
   }
 }
 
@@ -210,12 +183,7 @@ proof fn sections_join(
 
   if later.last() is some(last) {
     cut = last.start
-    prove syllables[middle..][..cut - middle] == syllables[..cut][middle..]
-      and offsets[middle..][..cut - middle] == offsets[..cut][middle..]
-    prove syllables[middle..][cut - middle..] == syllables[cut..]
-      and offsets[middle..][cut - middle..] == offsets[cut..]
     sections_join(first, later[..later.size - 1], middle, syllables[..cut], offsets[..cut])
-    prove (first + later)[..first.size + later.size - 1] == first + later[..later.size - 1]
   }
 }
 
@@ -274,10 +242,7 @@ proof fn buckets_join(a: [Syllable], b: [Syllable], cell: Int) {
   decreases b.size
   claim bucket(a + b, cell) == bucket(a, cell) + bucket(b, cell)
 
-  if b.size > 0 {
-    buckets_join(a, b[..b.size - 1], cell)
-    prove (a + b)[..a.size + b.size - 1] == a + b[..b.size - 1]
-  }
+  if b.size > 0 { buckets_join(a, b[..b.size - 1], cell) }
 }
 
 proof fn sections_have_cell(sections: [Section], syllables: [Syllable], offsets: [u16], cell: Int) {
@@ -290,10 +255,7 @@ proof fn sections_have_cell(sections: [Section], syllables: [Syllable], offsets:
     cut = last.start
     sections_have_cell(sections[..sections.size - 1], syllables[..cut], offsets, cell)
     unfold is_sorted(last.ends, syllables[cut..], offsets[..syllables.size][cut..])
-    prove last.has_run(offsets, cell)
-      and last.run_of(offsets, cell) == bucket(syllables[cut..], cell)
     buckets_join(syllables[..cut], syllables[cut..], cell)
-    prove syllables[..cut] + syllables[cut..] == syllables
   }
 }
 
@@ -319,10 +281,7 @@ proof fn in_patches_join(a: [Patch], b: [Patch], offsets: [u16]) {
   decreases b.size
   claim in_patches(a + b, offsets) == in_patches(a, offsets) + in_patches(b, offsets)
 
-  if b.size > 0 {
-    in_patches_join(a, b[..b.size - 1], offsets)
-    prove (a + b)[..a.size + b.size - 1] == a + b[..b.size - 1]
-  }
+  if b.size > 0 { in_patches_join(a, b[..b.size - 1], offsets) }
 }
 
 proof fn patches_join(a: [Patch], b: [Patch], first: Int, middle: Int, end: Int, sorted: Sorted) {
@@ -342,14 +301,8 @@ proof fn syllables_join(corner: Syllable, a: [u16], b: [u16]) {
 proof fn nothing_is_lost(syllable: Syllable) {
   claim syllable_at(corner_of(cell_number(syllable)), offset_number(syllable)) == syllable
 
-  word = word_of(syllable)
-  prove transposed(cell_of(syllable)) == low_bits(word >> 4)
-  prove word_at(low_bits(word >> 4)) << 4 == word & 0xf0f0_f0f0
-  prove word_at(offset_of(syllable)) == word & 0x0f0f_0f0f
   prove every f in 0..4 {
     corner_of(cell_of(syllable))[f] + byte(word_at(offset_of(syllable)), f) == syllable[f]
-  } by {
-    cases f
   }
 }
 
@@ -362,8 +315,6 @@ proof fn bucket_has_its_cell(syllables: [Syllable], cell: u16, each: Syllable) {
     earlier = syllables[..syllables.size - 1]
     bucket_has_its_cell(earlier, cell, each)
     nothing_is_lost(last)
-    syllables_join(corner_of(cell), bucket(earlier, cell), [offset_number(last)])
-    prove syllables == earlier + [last]
   }
 }
 
@@ -405,10 +356,7 @@ proof fn ends_rise(section: Section, offsets: [u16], low: Int, high: Int) {
   claim section.ends[low] <= section.ends[high],
     cell_start(low, section.ends) <= cell_start(high, section.ends)
 
-  if low < high {
-    ends_rise(section, offsets, low, high - 1)
-    prove section.has_run(offsets, high) and section.has_run(offsets, high - 1)
-  }
+  if low < high { ends_rise(section, offsets, low, high - 1) }
 }
 
 proof fn empty_cells_add_nothing(
@@ -433,16 +381,10 @@ proof fn empty_cells_add_nothing(
     if from <= cell_number(each) < to { sorted.syllables.count_of(each) == 0 }
   } by {
     cell = cell_number(each)
-    prove has_cell(sections, sorted.syllables, sorted.offsets, cell)
     prove every section in sections {
       section.ends.size == cell_count and section.ends[cell] <= cell_start(cell, section.ends)
     } by {
-      prove every c in 0..cell_count { section.has_run(sorted.offsets, c) } by {
-        prove has_cell(sections, sorted.syllables, sorted.offsets, c)
-      }
-
       ends_rise(section, sorted.offsets, from, cell)
-      ends_rise(section, sorted.offsets, cell, to - 1)
     }
 
     no_runs_are_empty(sections, sorted.offsets, cell)

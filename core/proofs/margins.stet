@@ -11,10 +11,6 @@ spec fn selected(offsets: [u16], margins: [u8], from: Int, to: Int) -> [u16] {
   }
 }
 
-proof fn none_is_selected(offsets: [u16], margins: [u8]) {
-  claim selected(offsets, margins, 0, 0).size == 0
-}
-
 proof fn selections_join(offsets: [u16], margins: [u8], middle: Int, to: Int) {
   require 0 <= middle <= to, offsets.size <= margins.size
   decreases offsets.size
@@ -31,23 +27,6 @@ proof fn selections_join(offsets: [u16], margins: [u8], middle: Int, to: Int) {
   }
 }
 
-proof fn watch_widens(offsets: [u16], margins: [u8], watched: [u16], middle: Int, to: Int) {
-  require 0 <= middle <= to, offsets.size <= margins.size
-  require is_permutation(watched, selected(offsets, margins, 0, middle))
-  claim is_permutation(
-    watched + selected(offsets, margins, middle, to),
-    selected(offsets, margins, 0, to),
-  )
-
-  selections_join(offsets, margins, middle, to)
-  prove every offset: u16 {
-    (watched + selected(offsets, margins, middle, to)).count_of(offset)
-      == selected(offsets, margins, 0, to).count_of(offset)
-  } by {
-    permutation_count_of(watched, selected(offsets, margins, 0, middle), offset)
-  }
-}
-
 proof fn mask_counts(mask: u64, margins: [u8], last: u8, at: Int, real: Int, n: Int) {
   require 0 <= n <= 64, 0 <= real, 0 <= at, at + real <= margins.size
   require every k in 0..64 { has_bit(mask, k) == (k < real and margins[at + k] <= last) }
@@ -55,10 +34,7 @@ proof fn mask_counts(mask: u64, margins: [u8], last: u8, at: Int, real: Int, n: 
   claim margins[..at + min(n, real)].count(margin => margin <= last)
     == margins[..at].count(margin => margin <= last) + count_ones(mask, n)
 
-  if n > 0 {
-    mask_counts(mask, margins, last, at, real, n - 1)
-    prove count_ones(mask, n) == count_ones(mask, n - 1) + Int(has_bit(mask, n - 1))
-  }
+  if n > 0 { mask_counts(mask, margins, last, at, real, n - 1) }
 }
 
 // The first `n` lanes of the row that are in the mask.
@@ -94,9 +70,6 @@ proof fn mask_selects(
 
   if n > 0 {
     mask_selects(earlier, row, mask, margins, from, to, real, n - 1)
-    if n <= real {
-      prove (earlier + row[..n])[..earlier.size + n - 1] == earlier + row[..n - 1]
-    }
   }
 }
 
@@ -111,12 +84,6 @@ pub proof fn only_watched_count(
   require every offset: u16 { f(offset) == 0 or not margins.may_skip(offset, scorers) }
   claim offsets.sum(f) == margins.watch_list().sum(f)
 
-  unfold margins.are_true(offsets, scorers)
-  permutation_sum(
-    margins.watch_list(),
-    selected(offsets, margins.by_syllable, 0, margins.watch_limit),
-    f,
-  )
   only_selected_count(margins, offsets, scorers, f)
 }
 
@@ -133,10 +100,5 @@ proof fn only_selected_count(
 
   if offsets.last() is some(last) {
     only_selected_count(margins, offsets[..offsets.size - 1], scorers, f)
-    margin = margins.by_syllable[offsets.size - 1]
-    if margin >= margins.watch_limit {
-      prove is_margin(margin, margins.shift, scorers, word_at(last))
-      prove margins.may_skip(last, scorers)
-    }
   }
 }

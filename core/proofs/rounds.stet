@@ -47,8 +47,6 @@ proof fn shares_add_up(
     shares_add_up(all_moves[..last], syllables, before, centres, size)
     (start, end) = (min(last * size, syllables.size), min(last * size + size, syllables.size))
     prove accounts_for(all_moves[last], syllables[start..end], before, centres)
-    totals_add_up(syllables, centres, start, end)
-    totals_add_up(syllables, before, start, end)
   }
 }
 
@@ -80,37 +78,6 @@ proof fn in_shares_are_counted(shares: [Share], offsets: [u16], each: Syllable) 
 
   if shares.size > 0 {
     in_shares_are_counted(shares[..shares.size - 1], offsets, each)
-  }
-}
-
-proof fn in_shares_stay(before: [Share], after: [Share], offsets: [u16]) {
-  require before.size == after.size
-  require every k in 0..after.size {
-    after[k].syllables_in(offsets) == before[k].syllables_in(offsets)
-  }
-
-  decreases after.size
-  claim in_shares(after, offsets) == in_shares(before, offsets)
-
-  if after.size > 0 {
-    in_shares_stay(before[..after.size - 1], after[..after.size - 1], offsets)
-  }
-}
-
-proof fn still_dealt(before: [Share], after: [Share], offsets: [u16], syllables: [Syllable]) {
-  require are_dealt(before, offsets, syllables), before.size == after.size
-  require every k in 0..after.size {
-    after[k].syllables_in(offsets) == before[k].syllables_in(offsets)
-  }
-
-  claim are_dealt(after, offsets, syllables)
-
-  in_shares_stay(before, after, offsets)
-  prove every each: Syllable {
-    after.sum(own => own.syllables_in(offsets).count_of(each)) == syllables.count_of(each)
-  } by {
-    in_shares_are_counted(before, offsets, each)
-    in_shares_are_counted(after, offsets, each)
   }
 }
 
@@ -155,6 +122,5 @@ proof fn merged_are_totals(
     every p in 0..part_count { totals[label].part(p) == total(syllables, centres, label, p) }
   } by {
     parts_add_up(shares, offsets, centres, label, p)
-    permutation_sum(in_shares(shares, offsets), syllables, each => credit(each, centres, label, p))
   }
 }

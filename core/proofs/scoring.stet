@@ -80,8 +80,6 @@ proof fn ranks_are_in_order(scorers: Scorers, exact: [Scorer], centres: [Point])
     scorers.by_label[label].is_ranked(exact[label], scorers.rank(label))
       and scorers.rank(label) < order.size
       and order[scorers.rank(label)] == label
-  } by {
-    prove order.has(u8(label))
   }
 
   prove every syllable: Syllable {
@@ -124,10 +122,6 @@ proof fn score_is_squared(
   claim scorers.score(label, syllable) - scorers.rank(label)
     == 2 * squared(syllable, centre) - shared_term(syllable) - exact.rank()
   claim scorers.score(label, syllable).floor_mod(256) == scorers.rank(label)
-
-  unfold scorers.score(label, syllable)
-  unfold squared(syllable, centre)
-  unfold shared_term(syllable)
 }
 
 spec fn Scorers.is_lowest(self, label: Int, syllable: Syllable) -> Bool {
@@ -135,21 +129,9 @@ spec fn Scorers.is_lowest(self, label: Int, syllable: Syllable) -> Bool {
     and every other in 0..@by_label.size { @score(label, syllable) <= @score(other, syllable) }
 }
 
-proof fn lowest_is_nearest(scorers: Scorers, centres: [Point], syllable: Syllable, label: Int) {
-  require scorers.are_for(centres), scorers.is_lowest(label, syllable)
-  claim label == label_of(syllable, centres)
-
-  unfold scorers.are_for(centres)
-  nearest_label = label_of(syllable, centres)
-  prove nearest_label == label or scorers.compare_truly(centres, syllable, nearest_label, label)
-}
-
 proof fn nearest_is_label(syllable: Syllable, centres: [Point]) {
   require 1 <= centres.size <= max_clusters
   claim nearest(point_of(syllable), centres) == label_of(syllable, centres)
-
-  is_pythagoras(syllable, centres[nearest(point_of(syllable), centres)])
-  is_pythagoras(syllable, centres[label_of(syllable, centres)])
 }
 
 spec fn from_middle(syllable: Syllable) -> u32 { word_of(syllable) ^ 0x8080_8080 }
@@ -179,10 +161,6 @@ proof fn least_follows(
   require every k in 0..lanes { scorers[done].score(row[k]) <= i32.max_value() }
   require every k in 0..lanes { after[k] == min(Int(before[k]), scorers[done].score(row[k])) }
   claim are_least(scorers, done + 1, row, after)
-
-  prove every k in 0..lanes { is_least(scorers, done + 1, row[k], after[k]) } by {
-    prove is_least(scorers, done, row[k], before[k])
-  }
 }
 
 spec fn is_lowest_rank(scorers: [Scorer], word: u32, rank: Int) -> Bool {
@@ -197,9 +175,6 @@ spec fn is_lowest_rank(scorers: [Scorer], word: u32, rank: Int) -> Bool {
 proof fn least_has_rank(scorers: [Scorer], row: Row, least: [i32; lanes], k: Int) {
   require scorers.size >= 1, 0 <= k < lanes, are_least(scorers, scorers.size, row, least)
   claim is_lowest_rank(scorers, row[k], least[k] & 255)
-
-  prove is_least(scorers, scorers.size, row[k], least[k])
-  prove least[k] & 255 == Int(least[k]).floor_mod(256)
 }
 
 proof fn rank_has_label(scorers: Scorers, syllable: Syllable, rank: Int) {
@@ -207,58 +182,11 @@ proof fn rank_has_label(scorers: Scorers, syllable: Syllable, rank: Int) {
   claim 0 <= rank < scorers.labels_by_rank.size
   claim scorers.is_lowest(scorers.labels_by_rank[rank], syllable)
 
-  unfold is_lowest_rank(scorers.by_label, from_middle(syllable), rank)
-  prove every f in 0..4 { signed(from_middle(syllable), f) == syllable[f] - 128 } by { cases f }
-  prove every label in 0..scorers.by_label.size {
-    scorers.by_label[label].score(from_middle(syllable)) == scorers.score(label, syllable)
-  } by {
-    unfold scorers.by_label[label].score(from_middle(syllable))
-    unfold scorers.score(label, syllable)
-  }
-}
-
-pub proof fn duel_is_difference(duel: Duel, first: Scorer, second: Scorer, word: u32) {
-  require duel.is_between(first, second), every f in 0..4 { byte(word, f) < 128 }
-  claim duel.lead(word) == (second.score(word) - first.score(word)).floor_div(256)
-
-  unfold duel.lead(word)
-  unfold first.score(word)
-  unfold second.score(word)
-}
-
-pub proof fn origin_scores_base(scorer: Scorer) {
-  claim scorer.score(0) == scorer.base
-
-  unfold scorer.score(0)
-}
-
-proof fn origin_moves(scorers: Scorers, label: Int, corner: Syllable, shifted: Scorer) {
-  require 0 <= label < scorers.by_label.size, is_corner(corner)
-
-  spec scorer = scorers.by_label[label]
-
-  require shifted.even == scorer.even, shifted.odd == scorer.odd
-  require shifted.base
-    == scorer.score_at(corner[0] - 128, corner[1] - 128, corner[2] - 128, corner[3] - 128)
-
-  claim scorers.gives(shifted, corner, label)
-
-  prove every offset: u16 {
-    shifted.score(word_at(offset)) == scorers.score(label, syllable_at(corner, offset))
-  } by {
-    prove every f in 0..4 {
-      signed(word_at(offset), f) == syllable_at(corner, offset)[f] - corner[f]
-    }
-
-    unfold shifted.score(word_at(offset))
-    unfold scorers.score(label, syllable_at(corner, offset))
-  }
+  prove every f in 0..4 { signed(from_middle(syllable), f) == syllable[f] - 128 }
 }
 
 pub proof fn scorers_compare_truly(scorers: Scorers, centres: [Point], a: Int, b: Int) {
   require scorers.are_for(centres), 0 <= a < centres.size, 0 <= b < centres.size, a != b
   claim scorers.rank(a) != scorers.rank(b)
   claim every syllable: Syllable { scorers.compare_truly(centres, syllable, a, b) }
-
-  unfold scorers.are_for(centres)
 }

@@ -27,18 +27,10 @@ spec fn trails(middle: Point, centres: [Point], anchor: Int, rival: Int, least: 
     and lead(middle, centres[anchor], centres[rival]) >= max(least, Int(rival <= anchor))
 }
 
-proof fn anchor_has_no_lead(middle: Point, anchor: Point) {
-  claim lead(middle, anchor, anchor) == 0
-}
-
 proof fn lead_in_one_feature(at: Int, middle: Int, anchor: Int, rival: Int) {
   require -half_width <= at - middle <= half_width
   claim square(at - rival) - square(at - anchor)
     >= square(middle - rival) - square(middle - anchor) - 2 * half_width * (rival - anchor).abs()
-
-  prove (at - middle) * (rival - anchor) <= half_width * (rival - anchor).abs() by {
-    cases rival < anchor
-  }
 }
 
 proof fn lead_is_least(
@@ -55,9 +47,6 @@ proof fn lead_is_least(
   lead_in_one_feature(64 * syllable[1], middle[1], anchor[1], rival[1])
   lead_in_one_feature(64 * syllable[2], middle[2], anchor[2], rival[2])
   lead_in_one_feature(64 * syllable[3], middle[3], anchor[3], rival[3])
-  unfold squared(syllable, rival)
-  unfold squared(syllable, anchor)
-  unfold lead(middle, anchor, rival)
 }
 
 proof fn reach_in_one_feature(at: Int, middle: Int, centre: Int) {
@@ -77,7 +66,6 @@ proof fn reach_is_furthest(syllable: Syllable, corner: Syllable, middle: Point, 
   reach_in_one_feature(64 * syllable[1], middle[1], centre[1])
   reach_in_one_feature(64 * syllable[2], middle[2], centre[2])
   reach_in_one_feature(64 * syllable[3], middle[3], centre[3])
-  unfold squared(syllable, centre)
 }
 
 // A lead that's worth a step more than the margin at the furthest distance is worth the margin at
@@ -86,13 +74,6 @@ proof fn lead_is_worth(own: Int, furthest: Int, upper: Int, least: Int, margin: 
   require 0 <= own <= furthest <= upper * upper, upper >= 0, margin > 0
   require square(upper + 1 + margin) <= furthest + least
   claim square(root_up(own) + margin) <= own + least
-
-  root_is_at_most(own, upper)
-  below = max(root_up(own) - 1, 0)
-  prove below * below <= own
-  prove below * (margin + 1) <= upper * (margin + 1)
-  prove square(below + 1 + margin) <= own + least
-  prove square(root_up(own) + margin) <= square(below + 1 + margin) by { cases root_up(own) == 0 }
 }
 
 proof fn trailing_rules_out(

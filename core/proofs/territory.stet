@@ -121,7 +121,6 @@ pub proof fn noticing_is_enough(
   }
 
   (labels, corner) = (territory.lineup.labels, territory.patch.corner)
-  unfold territory.is_up_to_date(before, offsets, round.before)
   if after.survey.margin > 0 {
     survey_covers(before.survey, labels, corner, round.before)
     survey_lasts(
@@ -132,7 +131,6 @@ pub proof fn noticing_is_enough(
       round.before,
       round.centres,
     )
-    survey_covers(after.survey, labels, corner, round.centres)
   }
 
   if not is_busy {
@@ -170,13 +168,6 @@ proof fn nothing_changes(territory: Territory, offsets: [u16], round: Round) {
   claim territory.holds(offsets, round.centres),
     is_unchanged(territory.patch.syllables_in(offsets), round)
 
-  prove every label in territory.lineup.labels {
-    if territory.lineup.labels.size != 1 { round.before[label] == round.centres[label] }
-  } by {
-    prove is_drift(round.drifts[label], label, round.before, round.centres)
-    stayed_put(round.before[label], round.centres[label])
-  }
-
   totals_stay(
     territory.lineup.labels,
     territory.patch.corner,
@@ -184,11 +175,6 @@ proof fn nothing_changes(territory: Territory, offsets: [u16], round: Round) {
     round.centres,
     territory.patch.offsets_in(offsets),
   )
-}
-
-proof fn stayed_put(from: Point, to: Point) {
-  require is_within(from, to, 0)
-  claim from == to
 }
 
 proof fn more_may_contend(
@@ -201,9 +187,6 @@ proof fn more_may_contend(
   require is_surveyed(survey, labels, corner, centres),
     every label in labels { is_among(label, more) }
   claim is_surveyed(survey, more, corner, centres)
-
-  unfold is_surveyed(survey, labels, corner, centres)
-  unfold is_surveyed(survey, more, corner, centres)
 }
 
 proof fn one_more_label(labels: [u8], c: Int, end: Int) {

@@ -17,7 +17,6 @@ proof fn skipping_is_safe(
   claim is_in_doubt(left) or is_marked(syllable, after, label, left)
 
   if not is_in_doubt(left) {
-    prove margin_holds(syllable, before, label, margin)
     prove every other in 0..after.size {
       if other != label { gap(syllable, after[label], after[other]) >= left }
     } by {
@@ -25,13 +24,12 @@ proof fn skipping_is_safe(
       gap_narrows(syllable, own, rival, after[label], after[other], drift.own, drift.rival)
     }
 
+    // Any gap at all rules out a tie.
     prove every other in 0..after.size {
       if other != label { beats(syllable, after, label, other) }
     } by {
       gap_decides(syllable, after[label], after[other])
     }
-
-    only_one_is_nearest(syllable, after, label)
   }
 }
 
@@ -70,9 +68,6 @@ proof fn relabelling_moves_one(
   last = labels.size - 1
   if at < last {
     relabelling_moves_one(syllables[..last], labels[..last], at, to, clusters)
-    prove labels.with_item_at(at, to)[..last] == labels[..last].with_item_at(at, to)
-  } else {
-    prove labels.with_item_at(at, to)[..last] == labels[..last]
   }
 }
 
@@ -95,7 +90,5 @@ pub proof fn marks_are_labels(
   last = labels.size - 1
   if last >= 0 {
     marks_are_labels(syllables[..last], centres, labels[..last], margins[..last])
-    prove is_marked(syllables[last], centres, labels[last], margins[last])
-    prove labels[last] == label_of(syllables[last], centres)
   }
 }
