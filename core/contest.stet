@@ -342,7 +342,8 @@ inline fn measure_row<n, margin_bytes>(
       invariant every d in 0..c { adds_row((old sums)[d], sums[d], scorers, counted(d), words) }
       invariant every d in c..n { sums[d] == (old sums)[d] }
 
-      sums[c] = sums[c].plus(words, k => scores[c][k] == best.least[k])
+      own = scores[c]
+      sums[c] = sums[c].plus(words, k => own[k] == best.least[k])
     }
 
     if margin_bytes > 0 { write_margins(k => best.lead(k) >> shift, edit margins) }
@@ -472,7 +473,8 @@ inline fn Judged.sums_for(
     prove is_judged(@words[r], @ranks[r], scorers, block, r)
     prove every k in 0..lanes { (@ranks[r][k] == rank) == wins(scorers, c, @words[r][k]) }
     spec before = sums
-    sums = sums.plus(@words[r], k => @ranks[r][k] == rank)
+    ranks = @ranks[r]
+    sums = sums.plus(@words[r], k => ranks[k] == rank)
     proof row_is_added(before, sums, scorers, c, @words[r], block, r)
   }
 
