@@ -55,7 +55,9 @@ pub fn cluster(syllables: [Syllable], options: Options = Options {}) -> Repertoi
   // The shares are as small as they can be, without being tiny or outnumbering the threads.
   claim before rounds.run(_, _, _, size) {
     if options.threads is some(limit) {
-      size * limit >= syllables.size and (size == 65_536 or (size - 1) * limit < syllables.size)
+      size >= 65_536
+        and size * limit >= syllables.size
+        and (size == 65_536 or (size - 1) * limit < syllables.size)
     } else {
       size == 65_536
     }
