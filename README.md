@@ -47,18 +47,31 @@ A long song is first sorted into the cells of a grid, 16 units wide. A cell's sy
 Syllables that are too few or too thinly spread for the grid, or that fill fewer cells than there are clusters, stay unsorted. Each then keeps a label and a two-byte margin.
 
 ## What's proved
-- A bound on a distance is never rounded the wrong way, and an unsorted syllable's fresh margin is no wider than the gap between its bounds.
-- If a syllable's two-byte margin held against every rival, it still holds when it's narrowed, or else it's in doubt, wherever the centres moved.
-- If that margin holds and lets it be skipped, it already has the label that measuring would give it: the nearest centre's, and the lowest in a tie.
-- Adding to a cluster's sums, merging them and taking their mean are exact and can't overflow, for up to 2^48 syllables, which is the longest possible list. That limit is checked as they're added.
-- A mean is rounded to the nearest 64th, with halves going up.
+These hold for any syllables and options, sorted or not, whenever `cluster` returns:
+- The labels, centres, sizes, rounds and `is_settled` are those of plain k-means from the same starting centres, which measures every distance and adds up every cluster in each round. core/model.stet and `Repertoire.is_k_means` define that.
+- They're the same for any value of `threads`.
+- Each syllable has the label of its nearest centre, and the lowest in a tie. There are as many centres as you asked for, and each size is the count of its label.
+- Once a run has settled, each centre that has syllables is their mean to the nearest 64th, with halves going up. A run that hasn't settled has stopped exactly at its cap.
+- Every sum is exact. None wraps, and where several are packed in a word, none carries into the next.
+- It fails only if there are no syllables.
 
-Those are about one syllable or one sum. The rest is only tested: the vector loops that measure distances and apply the margins, the rounds that use the sums, and all of the grid. That includes its sort, which centres contend for a cell, the margins of cells and the one-byte margins, and a cell's own sums.
+The first is `cluster`'s own claim, and proved.stet has the next three. The proof goes through the code that runs: the sort, each cell's contenders and margin, the one-byte margins and watch lists, the vector loops, and the merging of the threads' sums. `stet doc FILE --code` prints a module without its proofs.
+
+Margins are rounded with a little slack, in `margin_for` and `last_in_doubt`. It's proved to be enough. Tests show that with less, a margin could be wider than the gap between its bounds in whole steps, though none of them shows a label changing.
+
+### Where the proofs stop
+- **They don't show that a call returns.** Many indexes and counts are checked at run time, and so are the limits of a patch's 32-bit sums and of 2^48 syllables in a cluster. If one were passed, the call would panic, and not give a wrong answer. That none is passed is only tested. The arithmetic within those limits, in the packed sums and a cluster's sums and mean, is proved not to panic.
+- **The starting centres** are proved only to be as many as you asked for, and to depend on nothing but the syllables, `clusters` and `seed`. How they're chosen is only tested.
+- **Threads.** The proofs take it that a parallel loop gives an ordinary loop's result, which Stet promises. `cluster` is proved to pick the smallest share of at least 65,536 syllables that keeps to `threads`. That the loops then use that many threads is only tested.
+- **Nothing is proved about speed or memory.** Code that skipped no distances would meet every claim. `measured`, the choice of whether to sort, and `simulated.song` are only tested too.
 
 ## What's tested
-- Labels, centres, sizes and rounds equal those of a plain version that measures every distance (tests/plain.stet). That's tried both sorted and unsorted, on generated inputs, ties, empty clusters and many ways of sharing the work, and on fifty million syllables with real threads.
+- Labels, centres, sizes and rounds equal those of a plain version that measures every distance (tests/plain.stet), and shares no code with the package or its model. That's tried both sorted and unsorted, on generated inputs, ties, empty clusters and many ways of sharing the work, and on fifty million syllables with real threads.
 - The starting centres equal those of a plain version too (tests/plain_seeding.stet).
-- The grid's sums stay true when centres jump about or creep across a cell.
-- Fifty million syllables give the same repertoire on one core as on several, with or without AVX-512.
+- Nothing panics on a full patch or fifty million of the loudest syllables, with centres at opposite corners, or with the widest options.
+- The built package starts no other thread when `threads` is 1, and has at least two or three when it's allowed them and has the cores.
+- Fifty million syllables give the same repertoire on one core as on several, with or without AVX-512. `measured` is the same at each thread count.
 - A simulated song is the same whether it's made up in vector lanes or a syllable at a time.
 - The share of distances that are skipped, and the bytes for each syllable: two for sorting, one for a label, and one for a margin with at most half of a cell on its watch list. An unsorted syllable takes three.
+
+The times and peak memory above were measured by hand.
