@@ -1,6 +1,5 @@
-import arrays
 import random
-import ./geometry { Coordinate, Point, Syllable, max_coordinate, nearest, point_of }
+import ./geometry { Point, Syllable, max_coordinate, nearest, point_of }
 import ./grid
 
 // Follows the centres through each of these places, and returns how many syllables were measured.
@@ -84,10 +83,10 @@ test "nothing overflows at the corners" {
     [u8(i % 2 * 255), u8(i / 2 % 2 * 255), u8(i / 4 % 2 * 255), u8(i / 8 * 255)]
   })
 
-  far = point_of(corners[each(0..16)])
+  corner = each(0..16)
+  (far, opposite) = (point_of(corners[corner]), point_of(corners[15 - corner]))
   var beside = far
   beside[0] = i16((Int(far[0]) - 1).abs())
-  opposite = arrays.map(far, steps => Coordinate(max_coordinate - steps))
   _ = expect_true_totals(corners, [
     [far, beside],
     [beside, far],
