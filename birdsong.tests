@@ -1,3 +1,6 @@
+import random
+import sim
+
 const two_calls: List<Syllable> = [
   [10, 200, 30, 5],
   [90, 40, 128, 60],
@@ -35,4 +38,29 @@ test "the widest options are accepted" {
   })
 
   expect found.sizes.sum(size => Int(size)) == 4 and found.is_settled
+}
+
+// Fills about `cells` of the grid's cells, apart from the strays, which may be anywhere.
+fn song_with_strays(
+  count: Size,
+  cells: Int,
+  seed: Int,
+  is_stray: fn(Int) -> Bool,
+) -> List<Syllable> {
+  var rng = random.new(seed)
+  corners = List.filled_by(cells, _ => u32.wrap(rng.next()) & 0xf0f0_f0f0)
+  List.filled_by(count, at => {
+    word = u32.wrap(rng.next())
+    (if is_stray(at) { word } else { corners[rng.below(cells)] | (word & 0x0f0f_0f0f) }).le_bytes()
+  })
+}
+
+// This counts all that's allocated, even if it's soon freed. The megabyte is for fixed tables.
+fn expect_few_bytes_each(song: [Syllable]) {
+  bytes = sim.bytes_allocated(() => { _ = cluster(song, Options { max_rounds: 1 }) })
+  expect bytes <= (1 << 20) + 10 * song.size
+}
+
+test "a song with background noise takes only a few bytes for each syllable" {
+  expect_few_bytes_each(song_with_strays(300_000, 256, 1, at => at % 7 == 0))
 }
