@@ -64,3 +64,20 @@ fn expect_few_bytes_each(song: [Syllable]) {
 test "a song with background noise takes only a few bytes for each syllable" {
   expect_few_bytes_each(song_with_strays(300_000, 256, 1, at => at % 7 == 0))
 }
+
+type SongSize = Int where 60_000 <= it <= 140_000
+type CellCount = Int where 1 <= it <= 1200
+type Period = Int where 1 <= it <= 400
+
+// A song that repeats itself can mislead any code that reads it at regular intervals.
+test "any mix of crowded and stray syllables takes only a few bytes for each" (
+  count: SongSize,
+  cells: CellCount,
+  seed: Int,
+  period: Period,
+  are_strays_rare: Bool,
+) {
+  expect_few_bytes_each(
+    song_with_strays(count, cells, seed, at => (at % period == 0) == are_strays_rare)
+  )
+}

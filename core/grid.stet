@@ -115,6 +115,9 @@ const min_sorted = 1 << 16
 // Sorting pays if the cells are crowded, and there are enough of them to tell the clusters apart.
 // This judges by a sample.
 pub fn is_worth_sorting(syllables: [Syllable], clusters: Size) -> Bool {
+  // Each cell that's in use takes hundreds of bytes, so they're never nearly empty on average.
+  claim if result { 128 * cells_in_use(syllables) <= syllables.size }
+
   if syllables.size < min_sorted { return false }
 
   most = syllables.size / patch_cost

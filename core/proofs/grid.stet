@@ -42,6 +42,10 @@ spec fn bucket(syllables: [Syllable], cell: Int) -> [u16] {
   if cell_number(last) == cell { earlier + [offset_number(last)] } else { earlier }
 }
 
+spec fn cells_in_use(syllables: [Syllable]) -> Int {
+  range_list(0, cell_count).count(cell => bucket(syllables, cell).size > 0)
+}
+
 // How many syllables the earlier cells have.
 spec fn before_cell(syllables: [Syllable], cell: Int) -> Int {
   claim result >= 0
