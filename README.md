@@ -44,7 +44,7 @@ The starting centres come from k-means++ on a sample. As in Hamerly's algorithm,
 
 A long song is first sorted into the cells of a grid, 16 units wide. A cell's syllables share one margin against the centres that can't reach them. Where several centres contend for a cell, each syllable has a one-byte margin of its own too, unless the centres are moving too fast for it to last. The doubtful ones are copied to a watch list, so that a round needn't read the rest. The labels are measured once, at the end.
 
-Syllables that are too few or too thinly spread for the grid, or that fill fewer cells than there are clusters, stay unsorted. Each then keeps a label and a two-byte margin.
+Syllables stay unsorted if there are fewer than 65,536, if they average fewer than 128 to each cell that has any, or if a sample of them fills fewer cells than there are clusters. Each then keeps a label and a two-byte margin.
 
 ## What's proved
 These hold for any syllables and options, sorted or not, whenever `cluster` returns:
@@ -63,7 +63,7 @@ Margins are rounded with a little slack, in `margin_for` and `last_in_doubt`. It
 - **They don't show that a call returns.** Many indexes and counts are checked at run time, and so are the limits of a patch's 32-bit sums and of 2^48 syllables in a cluster. If one were passed, the call would panic, and not give a wrong answer. That none is passed is only tested. The arithmetic within those limits, in the packed sums and a cluster's sums and mean, is proved not to panic.
 - **The starting centres** are proved only to be as many as you asked for, and to depend on nothing but the syllables, `clusters` and `seed`. How they're chosen is only tested.
 - **Threads.** The proofs take it that a parallel loop gives an ordinary loop's result, which Stet promises. `cluster` is proved to pick the smallest share of at least 65,536 syllables that keeps to `threads`. That the loops then use that many threads is only tested.
-- **Nothing is proved about speed or memory.** Code that skipped no distances would meet every claim. `measured`, the choice of whether to sort, and `simulated.song` are only tested too.
+- **Speed and memory aren't proved.** Code that skipped no distances would meet every claim. The check on whether to sort is proved to refuse syllables that average fewer than 128 to a cell. The rest of that choice, `measured` and `simulated.song` are only tested.
 
 ## What's tested
 - Labels, centres, sizes and rounds equal those of a plain version that measures every distance (tests/plain.stet), and shares no code with the package or its model. That's tried both sorted and unsorted, on generated inputs, ties, empty clusters and many ways of sharing the work, and on fifty million syllables with real threads.
@@ -73,5 +73,6 @@ Margins are rounded with a little slack, in `margin_for` and `last_in_doubt`. It
 - Fifty million syllables give the same repertoire on one core as on several, with or without AVX-512. `measured` is the same at each thread count.
 - A simulated song is the same whether it's made up in vector lanes or a syllable at a time.
 - The share of distances that are skipped, and the bytes for each syllable: two for sorting, one for a label, and one for a margin with at most half of a cell on its watch list. An unsorted syllable takes three.
+- With any mix of crowded and stray syllables, twelve clusters and a cap of one round, a call allocates at most a megabyte and ten bytes a syllable in all.
 
 The times and peak memory above were measured by hand.

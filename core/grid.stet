@@ -106,31 +106,42 @@ pub spec fn Grid.has_exactly(self, syllables: [Syllable]) -> Bool {
   }
 }
 
-// In each round, a patch costs about as much as this many unsorted syllables.
-const patch_cost = 256
+// In each round, a cell that's in use costs about as much as this many unsorted syllables.
+const cell_cost = 128
 
 // A shorter list isn't worth a table of every cell.
 const min_sorted = 1 << 16
 
 // Sorting pays if the cells are crowded, and there are enough of them to tell the clusters apart.
-// This judges by a sample.
 pub fn is_worth_sorting(syllables: [Syllable], clusters: Size) -> Bool {
   // Each cell that's in use takes hundreds of bytes, so they're never nearly empty on average.
   claim if result { 128 * cells_in_use(syllables) <= syllables.size }
 
-  if syllables.size < min_sorted { return false }
+  syllables.size >= min_sorted and has_enough_cells(syllables, clusters) and is_crowded(syllables)
+}
 
-  most = syllables.size / patch_cost
+// This judges by a sample, since a few strays do little to tell the clusters apart.
+fn has_enough_cells(syllables: [Syllable], clusters: Size) -> Bool {
   var is_used = List.filled(cell_count, false), used: Size = 0
   for at in 0..syllables.size by 61 {
     cell = cell_of(syllables[at])
     used += Int(not is_used[cell])
     is_used[cell] = true
-    if used > most { return false }
-    if used >= clusters and most >= cell_count { return true }
+    if used >= clusters { return true }
   }
 
-  used >= clusters
+  false
+}
+
+// This reads every syllable, since a sample would miss most of the cells that have only a few.
+fn is_crowded(syllables: [Syllable]) -> Bool {
+  claim result == (cell_cost * cells_in_use(syllables) <= syllables.size)
+
+  if syllables.size >= cell_cost * cell_count { return true }
+
+  var counts = List.filled(cell_count, u32(0))
+  count_cells(syllables, edit counts)
+  cell_cost * counts.count(count => count > 0) <= syllables.size
 }
 
 // Each patch has the same syllables in the same order, however many threads there are.

@@ -48,3 +48,12 @@ test "only syllables that crowd into enough cells are worth sorting" {
   expect not is_worth_sorting(crowded[1..], 16)
   expect not is_worth_sorting(spread.map(word => word.le_bytes()), 16)
 }
+
+test "a single syllable can be one cell too many" {
+  cells = min_sorted / cell_cost
+  var song: List<Syllable> = List.filled_by(min_sorted, at => corner_of(u16(at % cells)))
+  expect is_worth_sorting(song, 12)
+
+  song[each(0, 1, min_sorted - 1)] = corner_of(u16(cells))
+  expect not is_worth_sorting(song, 12)
+}
