@@ -12,9 +12,10 @@ SPEC.md says that each syllable keeps bounds on its distance to its own centre a
 6. Fifty million syllables take seconds, and only a few extra bytes each.
 
 ## Other rules
-- The labels are always those of the returned centres. If a run stops at its cap, the centres are the means of the round before, and `is_settled` is false.
+- The labels are always those of the returned centres. If a run stops at its cap before it has settled, the centres are the means of the round before, and `is_settled` is false.
 - A run has settled when another round would move no centre. With `max_rounds: 0` it returns the starting centres and their labels.
 - An empty cluster keeps its centre, has a size of 0, and may win syllables in a later round.
-- The starting centres are syllables, chosen from a sample of 16,384, so the syllables' order matters as well as the seed. They repeat only if there are fewer different syllables than clusters, and the spare clusters then stay empty.
+- The starting centres are syllables, chosen from a sample of 16,384, so the syllables' order matters as well as the seed. If the sample has too few different ones, the rest are the first new ones in the list. They repeat only if there are fewer different syllables than clusters, and the spare clusters then stay empty.
 - There's at most one thread for every 65,536 syllables, rounded up, so a short list uses fewer threads than it's allowed.
+- `threads` limits how many threads work at once. With a limit above 1, Stet's runtime may also start a spare.
 - `measured` counts work, and isn't part of the repertoire. It's the same at any thread count, but a new version of the package may change it. A syllable counts at most once a round, and sorted syllables all count in the last, when they're labelled.

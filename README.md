@@ -24,7 +24,7 @@ fn main() {
 | `clusters` | 12 | How many centres to find, from 1 to 256 |
 | `seed` | 0 | Decides the starting centres |
 | `max_rounds` | 50 | The most times that the centres may move |
-| `threads` | One for each core | The most threads to use, which never changes the answer |
+| `threads` | One for each core | The most threads to work at once, which never changes the answer |
 
 `cluster` returns each syllable's label, the centres in 64ths of a unit, the clusters' sizes, how many rounds it ran and whether it settled. It fails only if there are no syllables. Like any k-means it finds a local best, so another seed may find a better repertoire. To make up some data, `import lab/birdsong/simulated` and call `simulated.song(count)`.
 
@@ -35,7 +35,7 @@ This clusters fifty million made-up syllables. `--help` lists its options.
     tmp/demo
     tmp/demo --threads 1
 
-On four cores with AVX-512, twelve clusters take 0.05 to 0.15 seconds, depending on the seed, and 256 clusters take about 1.1. Each syllable needs two or three bytes beside its own four, so the demo peaks at 310 to 360 MB, or 405 with 256 clusters. The grid's tables add to that, which shows on shorter songs: a million syllables peak at about 17 MB.
+On four cores with AVX-512, twelve clusters take 0.05 to 0.15 seconds, depending on the seed, and 256 clusters take about 1.1. Each syllable needs two or three bytes beside its own four, so the demo peaks at 310 to 360 MB, or 405 with 256 clusters. Songs with more syllables near a boundary, or with background noise, take about four. The grid's tables add to that, which shows on shorter songs: in twelve clusters they can take ten bytes for each syllable, and the demo peaks at about 12 MB for a million.
 
 bench/main.stet times eight such songs in twelve clusters, and one of them in 8, 14, 20 and 24. That clustering takes about 1.1 seconds in all.
 
@@ -72,7 +72,7 @@ Margins are rounded with a little slack, in `margin_for` and `last_in_doubt`. It
 - The built package starts no other thread when `threads` is 1, and has at least two or three when it's allowed them and has the cores.
 - Fifty million syllables give the same repertoire on one core as on several, with or without AVX-512. `measured` is the same at each thread count.
 - A simulated song is the same whether it's made up in vector lanes or a syllable at a time.
-- The share of distances that are skipped, and the bytes for each syllable: two for sorting, one for a label, and one for a margin with at most half of a cell on its watch list. An unsorted syllable takes three.
+- The share of distances that are skipped, and the bytes for each syllable: two for sorting, one for a label, and one for a margin with at most half of a cell on its watch list, unless the cell has only a few dozen. An unsorted syllable takes three.
 - With any mix of crowded and stray syllables, twelve clusters and a cap of one round, a call allocates at most a megabyte and ten bytes a syllable in all.
 
 The times and peak memory above were measured by hand.

@@ -27,7 +27,7 @@ pub data Options {
   clusters: ClusterCount = 12,
   seed: Int = 0,
   max_rounds: Size = 50,
-  threads: ThreadCount? = none,  // The most threads to use. By default there's one for each core.
+  threads: ThreadCount? = none,  // The most to work at once. By default it's one for each core.
 }
 
 pub data NoSyllables {}

@@ -1,4 +1,4 @@
-// Times the load in TICKET.md: eight songs into twelve clusters, and then one of them into other
+// Times the clustering of eight songs into twelve clusters, and then of one of them into other
 // numbers of clusters. The times go to standard error, so that two builds' answers can be compared.
 
 import birdsong { Options, Syllable }
