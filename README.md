@@ -35,7 +35,7 @@ This clusters fifty million made-up syllables. `--help` lists its options.
     tmp/demo
     tmp/demo --threads 1
 
-On four cores with AVX-512, twelve clusters take 0.05 to 0.15 seconds, depending on the seed, and 256 clusters take about 1.1. Each syllable needs two or three bytes beside its own four, so the demo peaks at 310 to 360 MB, or 405 with 256 clusters. Songs with more syllables near a boundary, or with background noise, take about four. The grid's tables add to that, which shows on shorter songs: in twelve clusters they can take ten bytes for each syllable, and the demo peaks at about 12 MB for a million.
+On four cores with AVX-512, twelve clusters take 0.05 to 0.15 seconds, depending on the seed, and 256 clusters take about 1.1. Each syllable needs two or three bytes beside its own four, so the demo peaks at 310 to 360 MB, or 405 with 256 clusters. Songs with more syllables near a boundary, or with background noise, take about four. The grid's tables add to that, which shows on shorter songs: in twelve clusters, 300,000 syllables can take ten bytes each, and the demo peaks at about 12 MB for a million.
 
 bench/main.stet times eight such songs in twelve clusters, and one of them in 8, 14, 20 and 24. That clustering takes about 1.1 seconds in all.
 
