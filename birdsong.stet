@@ -48,12 +48,13 @@ pub fn cluster(syllables: [Syllable], options: Options = Options {}) -> Repertoi
     result.is_k_means(
       syllables,
       seeding.starting_centres(syllables, options.clusters, options.seed),
+      [],
       options.max_rounds,
     )
   }
 
   // The shares are as small as they can be, without being tiny or outnumbering the threads.
-  claim before rounds.run(_, _, _, size) {
+  claim before rounds.run(_, _, _, _, size) {
     if options.threads is some(limit) {
       size >= 65_536
         and size * limit >= syllables.size
@@ -65,7 +66,7 @@ pub fn cluster(syllables: [Syllable], options: Options = Options {}) -> Repertoi
 
   if syllables.is_empty() { fail NoSyllables {} }
   start = seeding.starting_centres(syllables, options.clusters, options.seed)
-  rounds.run(syllables, start, options.max_rounds, share_size(syllables.size, options.threads))
+  rounds.run(syllables, start, [], options.max_rounds, share_size(syllables.size, options.threads))
 }
 
 // A share is done by one thread, so limiting the shares limits the threads.

@@ -26,6 +26,7 @@ pub proof fn threads_change_nothing(
       b,
       syllables,
       starting_centres(syllables, options.clusters, options.seed),
+      [],
       options.max_rounds,
     )
   }
@@ -84,7 +85,7 @@ pub proof fn settled_centres_are_means(
 
   if cluster(syllables, options) returns found and found.is_settled and found.sizes[label] > 0 {
     totals_go_by_label(syllables, found.centres, found.labels, label, f)
-    prove found.centres[label] == next_centre(syllables, found.centres, label)
+    prove found.centres[label] == next_centre(syllables, found.centres, [], label)
     next_centre_is_rounded(syllables, found.centres, label, f)
   }
 }
@@ -116,9 +117,11 @@ proof fn there_is_one_answer(
   b: Repertoire,
   syllables: [Syllable],
   start: [Centre],
+  held: [Bool],
   max_rounds: Int,
 ) {
-  require a.is_k_means(syllables, start, max_rounds), b.is_k_means(syllables, start, max_rounds)
+  require a.is_k_means(syllables, start, held, max_rounds),
+    b.is_k_means(syllables, start, held, max_rounds)
   claim a.labels == b.labels,
     a.centres == b.centres,
     a.sizes == b.sizes,
@@ -151,7 +154,8 @@ proof fn next_centre_is_rounded(syllables: [Syllable], centres: [Centre], label:
 
   claim -size
     < 2 * (
-      next_centre(syllables, centres, label)[f] * size - 64 * total(syllables, centres, label, f)
+      next_centre(syllables, centres, [], label)[f] * size
+        - 64 * total(syllables, centres, label, f)
     )
     <= size
 }

@@ -103,11 +103,19 @@ pub spec fn mean(syllables: [Syllable], centres: [Point], label: Int, f: Int) ->
   i16((128 * total(syllables, centres, label, f) + count) / (2 * count))
 }
 
-// A centre moves to the mean of its syllables, or stays put if it has none.
-pub spec fn next_centre(syllables: [Syllable], centres: [Point], label: Int) -> Point {
+// The labels past the end of `held` are free.
+pub spec fn is_held(held: [Bool], label: Int) -> Bool { 0 <= label < held.size and held[label] }
+
+// A centre moves to the mean of its syllables, or stays put if it's held or has none.
+pub spec fn next_centre(
+  syllables: [Syllable],
+  centres: [Point],
+  held: [Bool],
+  label: Int,
+) -> Point {
   opaque
 
-  if total(syllables, centres, label, count_part) == 0 {
+  if is_held(held, label) or total(syllables, centres, label, count_part) == 0 {
     return centres.get(label) else [0, 0, 0, 0]
   }
 
@@ -119,33 +127,45 @@ pub spec fn next_centre(syllables: [Syllable], centres: [Point], label: Int) -> 
   ]
 }
 
-pub spec fn next_centres(syllables: [Syllable], centres: [Point]) -> [Point] {
+pub spec fn next_centres(syllables: [Syllable], centres: [Point], held: [Bool]) -> [Point] {
   opaque
 
   claim result.size == centres.size
-  claim every label in 0..centres.size { result[label] == next_centre(syllables, centres, label) }
+  claim every label in 0..centres.size {
+    result[label] == next_centre(syllables, centres, held, label)
+  }
 
   var next: List<Point> = []
   for label in 0..centres.size {
     invariant next.size == label
-    invariant every c in 0..label { next[c] == next_centre(syllables, centres, c) }
+    invariant every c in 0..label { next[c] == next_centre(syllables, centres, held, c) }
 
-    next = next + [next_centre(syllables, centres, label)]
+    next = next + [next_centre(syllables, centres, held, label)]
   }
 
   next
 }
 
-pub spec fn centres_after(syllables: [Syllable], start: [Point], rounds: Int) -> [Point] {
+pub spec fn centres_after(
+  syllables: [Syllable],
+  start: [Point],
+  held: [Bool],
+  rounds: Int,
+) -> [Point] {
   claim result.size == start.size
 
   if rounds <= 0 {
     start
   } else {
-    next_centres(syllables, centres_after(syllables, start, rounds - 1))
+    next_centres(syllables, centres_after(syllables, start, held, rounds - 1), held)
   }
 }
 
-pub spec fn is_settled_after(syllables: [Syllable], start: [Point], rounds: Int) -> Bool {
-  centres_after(syllables, start, rounds + 1) == centres_after(syllables, start, rounds)
+pub spec fn is_settled_after(
+  syllables: [Syllable],
+  start: [Point],
+  held: [Bool],
+  rounds: Int,
+) -> Bool {
+  centres_after(syllables, start, held, rounds + 1) == centres_after(syllables, start, held, rounds)
 }

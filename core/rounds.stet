@@ -17,36 +17,39 @@ import ./tally { Tally, are_totals }
 import ./territory { Round }
 import ./unsorted
 
+// `held` says which of the first centres never move.
 pub fn run(
   syllables: [Syllable],
   start: [Point],
+  held: [Bool],
   max_rounds: Size,
   share_size: Size,
 ) -> Repertoire {
   require share_size >= 1
   proved require start.size >= 1
-  claim result.is_k_means(syllables, start, max_rounds)
+  claim result.is_k_means(syllables, start, held, max_rounds)
 
   if grid.is_worth_sorting(syllables, start.size) {
-    run_sorted(syllables, start, max_rounds, share_size)
+    run_sorted(syllables, start, held, max_rounds, share_size)
   } else {
-    run_unsorted(syllables, start, max_rounds, share_size)
+    run_unsorted(syllables, start, held, max_rounds, share_size)
   }
 }
 
 fn run_sorted(
   syllables: [Syllable],
   start: [Point],
+  held: [Bool],
   max_rounds: Size,
   share_size: Size,
 ) -> Repertoire {
   require share_size >= 1
   proved require start.size >= 1
-  claim result.is_k_means(syllables, start, max_rounds)
+  claim result.is_k_means(syllables, start, held, max_rounds)
 
   // The grid is freed before the labels are made, so the two never take memory together.
   var found =
-    settle_on_grid(syllables, start, max_rounds, max(syllables.size.ceil_div(share_size), 1))
+    settle_on_grid(syllables, start, held, max_rounds, max(syllables.size.ceil_div(share_size), 1))
   var labels = blank_labels(syllables.size, share_size)
   labels.parallel_chunks(share_size, (at, edit own) => {
     invariant every i in 0..min(at, syllables.size) {
@@ -63,18 +66,19 @@ fn run_sorted(
 fn settle_on_grid(
   syllables: [Syllable],
   start: [Point],
+  held: [Bool],
   max_rounds: Size,
   threads: Size,
 ) -> Repertoire {
   proved require start.size >= 1
-  claim result.has_true_centres(syllables, start, max_rounds)
+  claim result.has_true_centres(syllables, start, held, max_rounds)
 
   Grid { offsets, patches } = take grid.sort(syllables, threads)
 
   // More shares than this would cost more to merge than they'd gain by evening out the work.
   enough = min(max(64, syllables.size >> 20), patches.size / share.hand_size + 1)
   var shares = share.deal(patches, min(threads, enough), start.size, offsets)
-  var search = Search.new(start, max_rounds)
+  var search = Search.new(start, held, max_rounds)
   loop {
     // Between them the shares have the whole song, and each has true totals for the last round.
     invariant are_dealt(shares, offsets, syllables)
@@ -142,17 +146,18 @@ fn blank_labels(count: Size, share_size: Size) -> List<u8> {
 fn run_unsorted(
   syllables: [Syllable],
   start: [Point],
+  held: [Bool],
   max_rounds: Size,
   share_size: Size,
 ) -> Repertoire {
   require share_size >= 1
   proved require start.size >= 1
-  claim result.is_k_means(syllables, start, max_rounds)
+  claim result.is_k_means(syllables, start, held, max_rounds)
 
   var labels = List.filled(syllables.size, u8(0)), margins = List.filled(syllables.size, u16(0))
-  var totals = List.filled(start.size, Tally.empty()), search = Search.new(start, max_rounds)
+  var totals = List.filled(start.size, Tally.empty()), search = Search.new(start, held, max_rounds)
   loop {
-    invariant search.is_on_course(syllables, start, max_rounds), totals.size == start.size
+    invariant search.is_on_course(syllables, start, held, max_rounds), totals.size == start.size
 
     // The labels and margins are true for the last round's centres.
     invariant search.before.is_empty() or are_marked(syllables, search.before, labels, margins)

@@ -5,10 +5,16 @@ import ../simulated
 import ../tests/compare { answer_of, plain_centres }
 import ../tests/plain
 
-fn expect_plain_answer(syllables: [Syllable], start: [Point], max_rounds: Size, share_size: Size) {
-  expected = plain.k_means(syllables, plain_centres(start), max_rounds)
-  expect answer_of(run_sorted(syllables, start, max_rounds, share_size)) == expected
-  expect answer_of(run_unsorted(syllables, start, max_rounds, share_size)) == expected
+fn expect_plain_answer(
+  syllables: [Syllable],
+  start: [Point],
+  max_rounds: Size,
+  share_size: Size,
+  held: [Bool] = [],
+) {
+  expected = plain.k_means(syllables, plain_centres(start), held, max_rounds)
+  expect answer_of(run_sorted(syllables, start, held, max_rounds, share_size)) == expected
+  expect answer_of(run_unsorted(syllables, start, held, max_rounds, share_size)) == expected
 }
 
 // Each feature is one of `levels` evenly spaced values from 0 to 255, so few levels give many ties.
@@ -45,6 +51,37 @@ test "syllables with many ties get the plain answer" (
   expect_plain_answer(syllables, on_grid(clusters, levels, edit rng).map(point_of), 20, share_size)
 }
 
+test "any mix of held and free centres gets the plain answer" (
+  syllables: List<Syllable>,
+  first: Point,
+  rest: OtherCentres,
+  held: List<Bool>,
+  max_rounds: u8,
+  share_size: Few,
+) {
+  start = [first] + rest
+  expect_plain_answer(syllables, start, max_rounds, share_size, held.first_items(start.size))
+}
+
+test "held centres with many ties get the plain answer" (
+  seed: Int,
+  clusters: Few,
+  share_size: ShareSize,
+) {
+  var rng = random.new(seed)
+  levels = [2, 3, 4, 256][rng.below(4)]
+  syllables = on_grid(rng.below(400), levels, edit rng)
+  start = on_grid(clusters, levels, edit rng).map(point_of)
+  expect_plain_answer(syllables, start, 20, share_size, start.map(_ => rng.below(2) == 0))
+}
+
+test "a held centre stays put while a free one moves" {
+  syllables: List<Syllable> = [[10, 0, 0, 0], [90, 0, 0, 0]]
+  start: List<Point> = [[1, 0, 0, 0], [6001, 0, 0, 0]]
+  expect run(syllables, start, [true], 9, 1).centres == [start[0], point_of(syllables[1])]
+  expect run(syllables, start, [false, true], 9, 1).centres == [point_of(syllables[0]), start[1]]
+}
+
 test "every label can be used" {
   var rng = random.new(3)
   syllables = on_grid(700, 256, edit rng)
@@ -54,9 +91,9 @@ test "every label can be used" {
 test "an empty cluster keeps its centre, and can win syllables later" {
   syllables: List<Syllable> = [[10, 0, 0, 0], [90, 0, 0, 0]]
   start = [point_of([10, 0, 0, 0]), point_of([10, 0, 0, 0]), point_of([0, 0, 0, 255])]
-  expect run(syllables, start, 0, 1).sizes == [2, 0, 0]
+  expect run(syllables, start, [], 0, 1).sizes == [2, 0, 0]
 
-  found = run(syllables, start, 9, 1)
+  found = run(syllables, start, [], 9, 1)
   expect found.labels == [1, 0]
   expect found.centres[2] == start[2]
 }
@@ -70,8 +107,8 @@ test "most distances are skipped once the centres settle" {
   syllables = simulated.song(2000, kinds: 4, seed: 2)
   start = syllables[..4].map(point_of)
   method = each(run_sorted, run_unsorted)
-  (early, late) = (method(syllables, start, 3, 2000), method(syllables, start, 50, 2000))
-  expect method(syllables, start, 0, 2000).measured == 2000
+  (early, late) = (method(syllables, start, [], 3, 2000), method(syllables, start, [], 50, 2000))
+  expect method(syllables, start, [], 0, 2000).measured == 2000
   expect late.is_settled and late.rounds > early.rounds
   expect late.measured - early.measured < 2000 * (late.rounds - early.rounds) / 2
 }
@@ -80,8 +117,8 @@ test "sorting and labelling take three bytes for each syllable" {
   syllables: List<Syllable> = List.filled_by(8192, i => [u8(i % 16), 0, 0, 0])
   start = syllables[..2].map(point_of)
   twice = syllables + syllables
-  small = sim.bytes_allocated(() => { _ = run_sorted(syllables, start, 0, twice.size) })
-  large = sim.bytes_allocated(() => { _ = run_sorted(twice, start, 0, twice.size) })
+  small = sim.bytes_allocated(() => { _ = run_sorted(syllables, start, [], 0, twice.size) })
+  large = sim.bytes_allocated(() => { _ = run_sorted(twice, start, [], 0, twice.size) })
   expect large - small == 3 * syllables.size
 }
 
@@ -89,7 +126,7 @@ test "each unsorted syllable takes three bytes, however many rounds there are" {
   syllables = simulated.song(2000, kinds: 4, seed: 2)
   start = syllables[..4].map(point_of)
   twice = syllables + syllables
-  small = sim.bytes_allocated(() => { _ = run_unsorted(syllables, start, 5, 4000) })
-  large = sim.bytes_allocated(() => { _ = run_unsorted(twice, start, 5, 4000) })
+  small = sim.bytes_allocated(() => { _ = run_unsorted(syllables, start, [], 5, 4000) })
+  large = sim.bytes_allocated(() => { _ = run_unsorted(twice, start, [], 5, 4000) })
   expect large - small == 3 * 2000
 }

@@ -18,21 +18,24 @@ pub spec fn Repertoire.is_k_means(
   self,
   syllables: [Syllable],
   start: [Point],
+  held: [Bool],
   max_rounds: Int,
 ) -> Bool {
-  @has_true_centres(syllables, start, max_rounds) and are_labelled(syllables, @centres, @labels)
+  @has_true_centres(syllables, start, held, max_rounds)
+    and are_labelled(syllables, @centres, @labels)
 }
 
 pub spec fn Repertoire.has_true_centres(
   self,
   syllables: [Syllable],
   start: [Point],
+  held: [Bool],
   max_rounds: Int,
 ) -> Bool {
-  @centres == centres_after(syllables, start, @rounds)
-    and @is_settled == is_settled_after(syllables, start, @rounds)
+  @centres == centres_after(syllables, start, held, @rounds)
+    and @is_settled == is_settled_after(syllables, start, held, @rounds)
     and (if @is_settled { @rounds <= max_rounds } else { @rounds == max_rounds })
-    and (every earlier in 0..@rounds { not is_settled_after(syllables, start, earlier) })
+    and (every earlier in 0..@rounds { not is_settled_after(syllables, start, held, earlier) })
     and @sizes.size == @centres.size
     and every label in 0..@sizes.size {
       @sizes[label] == total(syllables, @centres, label, count_part)
@@ -42,6 +45,7 @@ pub spec fn Repertoire.has_true_centres(
 pub type Search {
   pub readonly before: List<Point> = [],  // The last round's centres, if there was one.
   pub readonly centres: List<Point>,
+  held: List<Bool>,  // Whether each of the first centres is held. The rest are free.
   max_rounds: Size,
   rounds: Size = 0,
   measured: Size = 0,
@@ -51,20 +55,22 @@ pub spec fn Search.is_on_course(
   self,
   syllables: [Syllable],
   start: [Point],
+  held: [Bool],
   max_rounds: Int,
 ) -> Bool {
-  @centres == centres_after(syllables, start, @rounds)
+  @centres == centres_after(syllables, start, held, @rounds)
     and @rounds <= @max_rounds
+    and @held == held
     and @max_rounds == max_rounds
-    and every earlier in 0..@rounds { not is_settled_after(syllables, start, earlier) }
+    and every earlier in 0..@rounds { not is_settled_after(syllables, start, held, earlier) }
 }
 
-pub fn Search.new(start: [Point], max_rounds: Size) -> Search {
-  Search { centres: start, max_rounds }
+pub fn Search.new(start: [Point], held: [Bool], max_rounds: Size) -> Search {
+  Search { centres: start, held, max_rounds }
 }
 
-// Moves the centres to the means of their totals. If the search is over, it instead returns all but
-// the labels.
+// Moves the free centres to the means of their totals. If the search is over, it instead returns
+// all but the labels.
 pub fn Search.end_round(
   edit self,
   totals: [Tally],
@@ -72,22 +78,31 @@ pub fn Search.end_round(
   syllables: ProofOnly<List<Syllable>>,
   start: ProofOnly<List<Point>>,
 ) -> Repertoire? {
-  proved require @is_on_course(syllables, start, @max_rounds),
+  proved require @is_on_course(syllables, start, @held, @max_rounds),
     are_totals(totals, syllables, @centres)
-  claim @max_rounds == old @max_rounds
+  claim @held == old @held, @max_rounds == old @max_rounds
   claim if result is some(found) {
-    found.has_true_centres(syllables, start, @max_rounds) and found.centres == old @centres
+    found.has_true_centres(syllables, start, @held, @max_rounds) and found.centres == old @centres
   } else {
-    @is_on_course(syllables, start, @max_rounds) and @before == old @centres
+    @is_on_course(syllables, start, @held, @max_rounds) and @before == old @centres
   }
 
   @measured += measured
 
   // A cluster with no syllables keeps its centre.
-  means = List.filled_by(@centres.size, label => totals[label].mean() else @centres[label])
-  prove every label in 0..means.size { means[label] == next_centre(syllables, @centres, label) }
+  next = List.filled_by(@centres.size, label => {
+    if @held.get(label) == true {
+      @centres[label]
+    } else {
+      totals[label].mean() else @centres[label]
+    }
+  })
 
-  is_settled = means == @centres
+  prove every label in 0..next.size {
+    next[label] == next_centre(syllables, @centres, @held, label)
+  }
+
+  is_settled = next == @centres
   if is_settled or @rounds == @max_rounds {
     sizes: List<Size> = totals.map(each => each.count)
     return Repertoire {
@@ -100,7 +115,7 @@ pub fn Search.end_round(
     }
   }
 
-  @before = replace(edit @centres, means)
+  @before = replace(edit @centres, next)
   @rounds += 1
   none
 }

@@ -17,7 +17,7 @@ data DifferentSong { kinds: Int }
 
 fn check(name: Str, syllables: [Syllable], options: Options) {
   start = plain_seeding.starting_centres(syllables, options.clusters, options.seed)
-  expected = plain.k_means(syllables, plain_centres(start), options.max_rounds)
+  expected = plain.k_means(syllables, plain_centres(start), [], options.max_rounds)
   var work = Set<Size>()
   for threads in [1, 2, 3, 7, 1000] {
     found = birdsong.cluster(syllables, Options { ..options, threads })

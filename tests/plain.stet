@@ -10,8 +10,8 @@ pub data Answer {
   is_settled: Bool,
 }
 
-// Centres are in 64ths of a unit.
-pub fn k_means(syllables: [[u8; 4]], start: [[Int; 4]], max_rounds: Int) -> Answer {
+// Centres are in 64ths of a unit. `held` says which of the first ones never move.
+pub fn k_means(syllables: [[u8; 4]], start: [[Int; 4]], held: [Bool], max_rounds: Int) -> Answer {
   var centres = copy start, rounds = 0
   loop {
     labels = syllables.map(syllable => nearest(syllable, centres))
@@ -27,6 +27,10 @@ pub fn k_means(syllables: [[u8; 4]], start: [[Int; 4]], max_rounds: Int) -> Answ
       for f in 0..4 {
         means[label][f] = sums[label][f].mul_div(64, size, :half_up) else never
       }
+    }
+
+    for label, is_held in held {
+      if is_held { means[label] = start[label] }
     }
 
     if means == centres or rounds == max_rounds {
