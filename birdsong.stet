@@ -23,11 +23,19 @@ pub type Repertoire = search.Repertoire
 pub type ClusterCount = Int where 1 <= it <= geometry.max_clusters
 pub type ThreadCount = Int where it >= 1
 
+// A centre to start from, such as one that an earlier run returned. A held one never moves, and a
+// free one moves like any other.
+pub data Known { centre: Centre, is_held: Bool }
+
+pub fn Known.held(centre: Centre) -> Known { Known { centre, is_held: true } }
+pub fn Known.free(centre: Centre) -> Known { Known { centre, is_held: false } }
+
 pub data Options {
-  clusters: ClusterCount = 12,
+  clusters: ClusterCount = 12,  // The total, including the known ones.
   seed: Int = 0,
   max_rounds: Size = 50,
   threads: ThreadCount? = none,  // The most to work at once. By default it's one for each core.
+  known: List<Known> = [],       // These take the first labels, in this order.
 }
 
 pub data NoSyllables {}
@@ -36,19 +44,40 @@ NoSyllables is Shown {
   fn text(self) -> Text { "there are no syllables to cluster" }
 }
 
+pub data TooManyKnown { known: Size, clusters: ClusterCount }
+
+TooManyKnown is Shown {
+  fn text(self) -> Text {
+    "there are {@known} known centres, but only {@clusters.with_noun("cluster", "clusters")}"
+  }
+}
+
 // Less work than this isn't worth handing to a thread.
 const min_share_size = 1 << 16
 
 pub fn cluster(syllables: [Syllable], options: Options = Options {}) -> Repertoire
-    fails NoSyllables {
-  claim fails == syllables.is_empty()
+    fails NoSyllables | TooManyKnown {
+  claim if syllables.is_empty() {
+    fails NoSyllables
+  } else if options.known.size > options.clusters {
+    fails TooManyKnown { known, clusters }
+      and known == options.known.size
+      and clusters == options.clusters
+  } else {
+    succeeds
+  }
 
   // The answer is that of measuring every distance, so `threads` has no part in it.
   claim if succeeds {
     result.is_k_means(
       syllables,
-      seeding.starting_centres(syllables, options.clusters, options.seed),
-      [],
+      seeding.starting_centres(
+        syllables,
+        options.clusters,
+        options.seed,
+        options.known.map(each => each.centre),
+      ),
+      options.known.map(each => each.is_held),
       options.max_rounds,
     )
   }
@@ -65,8 +94,20 @@ pub fn cluster(syllables: [Syllable], options: Options = Options {}) -> Repertoi
   }
 
   if syllables.is_empty() { fail NoSyllables {} }
-  start = seeding.starting_centres(syllables, options.clusters, options.seed)
-  rounds.run(syllables, start, [], options.max_rounds, share_size(syllables.size, options.threads))
+  if options.known.size > options.clusters {
+    fail TooManyKnown { known: options.known.size, clusters: options.clusters }
+  }
+
+  known = options.known.map(each => each.centre)
+  held = options.known.map(each => each.is_held)
+  start = seeding.starting_centres(syllables, options.clusters, options.seed, known)
+  rounds.run(
+    syllables,
+    start,
+    held,
+    options.max_rounds,
+    share_size(syllables.size, options.threads),
+  )
 }
 
 // A share is done by one thread, so limiting the shares limits the threads.

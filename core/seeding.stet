@@ -1,8 +1,8 @@
 // Chooses the starting centres by greedy k-means++ on a sample. It runs on one thread and uses only
-// integers, so the choice depends on nothing but the syllables and the seed.
+// integers, so the choice depends on nothing but the syllables, the known centres and the seed.
 
 import random
-import ./geometry { Point, Syllable, point_of, steps_per_unit }
+import ./geometry { Point, Syllable, point_of, squared_distance, steps_per_unit }
 import ./rows { Row, halves_of, lanes, row_at }
 
 const sample_size = 16_384
@@ -10,20 +10,29 @@ const candidates_per_centre = 8
 
 // A syllable's cost is its squared distance from the nearest centre so far, in whole units.
 const max_cost = 4 * 255 * 255
+const squared_steps_per_cost = steps_per_unit * steps_per_unit
 type Cost = i32 where 0 <= it <= max_cost
 type Gap = i16 where -255 <= it <= 255
 
 // A draw passes over this many costs at a time.
 const block_size = 128
 
-// The centres are all different, unless there are fewer than `count` different syllables.
-pub fn starting_centres(syllables: [Syllable], count: Size, seed: Int) -> List<Point> {
-  require syllables.size >= 1, count >= 1
-  claim result.size == count
+// Returns the known centres, and then new ones to make up the count. Those differ from all before
+// them, unless the song has too few such syllables.
+pub fn starting_centres(
+  syllables: [Syllable],
+  count: Size,
+  seed: Int,
+  known: [Point] = [],
+) -> List<Point> {
+  require syllables.size >= 1, count >= 1, known.size <= count
+  claim result.size == count, result[..known.size] == known
+
+  if known.size == count { return known }
 
   var rng = random.new(seed)
   sample = draw_sample(syllables, edit rng)
-  var centres = spread_over(sample, count, edit rng)
+  var centres = spread_over(sample, count, known, edit rng)
   add_unsampled(syllables, count, edit centres)
 
   // These lose every tie with the first centre, so they start out empty.
@@ -40,19 +49,31 @@ fn draw_sample(syllables: [Syllable], edit rng: random.Rng) -> List<Syllable> {
   places.map(at => syllables[at])
 }
 
-// Returns `count` different points of the sample, or all of them if it has fewer.
-fn spread_over(take sample: List<Syllable>, count: Size, edit rng: random.Rng) -> List<Point> {
-  claim result.size <= max(count, 1)
-
-  var newest = sample[rng.below(sample.size)]
-  var centres: List<Point> = [point_of(newest)]
+// Follows the known centres with different points of the sample, until there are `count` in all or
+// the sample has no more.
+fn spread_over(
+  take sample: List<Syllable>,
+  count: Size,
+  known: [Point],
+  edit rng: random.Rng,
+) -> List<Point> {
+  require known.size < count
+  claim known.size <= result.size <= count, result[..known.size] == known
 
   // The last row is padded with syllables that cost nothing.
-  var costs = List<Cost>.filled(sample.size, max_cost)
-  sample.grow_to(sample.size.round_up(lanes), newest)
+  drawn = sample.size
+  var costs = sample.map(syllable => cost_from(known, syllable))
+  sample.grow_to(drawn.round_up(lanes), [0; 4])
   costs.grow_to(sample.size, 0)
+
+  var centres = copy known
+  if known.is_empty() {
+    first = sample[rng.below(drawn)]
+    centres.push(point_of(first))
+    lower_costs(first, sample, edit costs)
+  }
+
   while centres.size < count {
-    lower_costs(newest, sample, edit costs)
     block_costs = costs.chunks(block_size).map(block => block.sum(cost => Int(cost)))
     if block_costs.sum() == 0 { break }
 
@@ -62,16 +83,28 @@ fn spread_over(take sample: List<Syllable>, count: Size, edit rng: random.Rng) -
 
     newest = candidates.min_by(each => total_cost_with(each, sample, costs)) else never
     centres.push(point_of(newest))
+    lower_costs(newest, sample, edit costs)
   }
 
   centres
 }
 
+// A known centre may lie between whole units. Rounding up means that a syllable costs nothing only
+// if it's exactly at one.
+fn cost_from(known: [Point], syllable: Syllable) -> Cost {
+  var cost: Cost = max_cost
+  for centre in known {
+    squared = Int(squared_distance(point_of(syllable), centre))
+    cost = min(cost, i32(squared.ceil_div(squared_steps_per_cost)))
+  }
+
+  cost
+}
+
 // Returns an index, with a chance in proportion to its cost.
 fn draw_by_cost(costs: [Cost], block_costs: [Int], edit rng: random.Rng) -> Int {
   // The draw is in squared steps. Drawing in squared units would change every seed's centres.
-  scale = steps_per_unit * steps_per_unit
-  var left = rng.below(block_costs.sum() * scale) / scale, at = 0
+  var left = rng.below(block_costs.sum() * squared_steps_per_cost) / squared_steps_per_cost, at = 0
   while left >= block_costs[at / block_size] {
     left -= block_costs[at / block_size]
     at += block_size

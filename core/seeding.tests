@@ -52,3 +52,51 @@ test "a song gets the plain version's centres, whether or not it's sampled" {
   song = simulated.song(each(3 * block_size + 1, sample_size + 1), seed: 3)
   expect starting_centres(song, 4, 5) == plain_seeding.starting_centres(song, 4, 5)
 }
+
+type Spare = Int where 0 <= it <= 6
+
+// Some of these are at syllables, some are a step away from one, and the others are anywhere.
+fn known_among(syllables: [Syllable], steps_away: [Bool], others: [Point]) -> List<Point> {
+  var known = copy others
+  for at, is_away in steps_away {
+    var centre = point_of(syllables[at % syllables.size])
+    if is_away { centre[0] = i16((centre[0] - 1).abs()) }
+    known.push(centre)
+  }
+
+  known
+}
+
+test "new centres follow the known ones, and repeat only if they must" (
+  first: Syllable,
+  rest: List<Syllable>,
+  steps_away: List<Bool>,
+  others: List<Point>,
+  spare: Few,
+  seed: Int,
+) {
+  syllables = [first] + rest + rest
+  known = known_among(syllables, steps_away, others)
+  centres = starting_centres(syllables, known.size + spare, seed, known)
+  expect centres.size == known.size + spare and centres[..known.size] == known
+
+  unknown = Set.of(syllables.map(point_of)).difference(Set.of(known))
+  end = known.size + min(spare, unknown.size)
+  added = Set.of(centres[known.size..end])
+  expect unknown.has_all(added) and added.size == end - known.size
+  expect centres[end..].all(centre => centre == centres[0])
+}
+
+test "any known centres get the plain version's new ones" (
+  first: Syllable,
+  rest: List<Syllable>,
+  steps_away: List<Bool>,
+  other: Point,
+  spare: Spare,
+  seed: Int,
+) {
+  syllables = [first] + rest
+  known = known_among(syllables, steps_away, [other])
+  expect starting_centres(syllables, known.size + spare, seed, known)
+    == plain_seeding.starting_centres(syllables, known.size + spare, seed, known)
+}

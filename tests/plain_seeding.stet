@@ -6,13 +6,18 @@ import ../core/geometry { Point, SquaredDistance, Syllable, point_of, squared_di
 const sample_size = 16_384
 const candidates_per_centre = 8
 
-// The centres are all different, unless there are fewer than `count` different syllables.
-pub fn starting_centres(syllables: [Syllable], count: Size, seed: Int) -> List<Point> {
+// The known centres come first. The rest differ from all before them, if the song allows that.
+pub fn starting_centres(
+  syllables: [Syllable],
+  count: Size,
+  seed: Int,
+  known: [Point] = [],
+) -> List<Point> {
   require syllables.size >= 1, count >= 1
 
   var rng = random.new(seed)
   sample = draw_sample(syllables, edit rng)
-  var centres = spread_over(sample, count, edit rng)
+  var centres = spread_over(sample, count, known, edit rng)
   add_unsampled(syllables, count, edit centres)
 
   // These lose every tie with the first centre, so they start out empty.
@@ -26,13 +31,16 @@ fn draw_sample(syllables: [Syllable], edit rng: random.Rng) -> List<Point> {
   List.filled_by(sample_size, _ => point_of(syllables[rng.below(syllables.size)]))
 }
 
-// Returns `count` different points of the sample, or all of them if it has fewer.
-fn spread_over(sample: [Point], count: Size, edit rng: random.Rng) -> List<Point> {
-  first = sample[rng.below(sample.size)]
-  var centres: List<Point> = [first]
+// Adds different points of the sample to the known ones, until there are `count` or it has no more.
+fn spread_over(sample: [Point], count: Size, known: [Point], edit rng: random.Rng) -> List<Point> {
+  var centres = copy known
+  if centres.is_empty() { centres.push(sample[rng.below(sample.size)]) }
 
-  // A point's cost is its squared distance from the nearest centre so far.
-  var costs = sample.map(point => Int(squared_distance(point, first)))
+  // A point's cost is its squared distance from the nearest centre so far, rounded up to a whole
+  // number of squared units.
+  var costs = List.filled(sample.size, Int.max_value())
+  for centre in centres { costs = costs_with(centre, sample, costs) }
+  costs = costs.map(cost => cost.round_up(64 * 64))
   while centres.size < count and costs.any(cost => cost > 0) {
     candidates = List.filled_by(candidates_per_centre, _ => sample[draw_by_cost(costs, edit rng)])
     best = candidates.min_by(each => costs_with(each, sample, costs).sum()) else never
