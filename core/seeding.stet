@@ -8,6 +8,10 @@ import ./rows { Row, halves_of, lanes, row_at }
 const sample_size = 16_384
 const candidates_per_centre = 8
 
+// Beside known centres, a new kind that's one syllable in 200 may have only a twentieth of the
+// cost. Eight draws would usually miss it, but this many all but never do.
+const candidates_beside_known = 256
+
 // A syllable's cost is its squared distance from the nearest centre so far, in whole units.
 const max_cost = 4 * 255 * 255
 const squared_steps_per_cost = steps_per_unit * steps_per_unit
@@ -73,13 +77,12 @@ fn spread_over(
     lower_costs(first, sample, edit costs)
   }
 
+  draws = if known.is_empty() { candidates_per_centre } else { candidates_beside_known }
   while centres.size < count {
     block_costs = costs.chunks(block_size).map(block => block.sum(cost => Int(cost)))
     if block_costs.sum() == 0 { break }
 
-    candidates = List.filled_by(candidates_per_centre, _ => {
-      sample[draw_by_cost(costs, block_costs, edit rng)]
-    })
+    candidates = List.filled_by(draws, _ => { sample[draw_by_cost(costs, block_costs, edit rng)] })
 
     newest = candidates.min_by(each => total_cost_with(each, sample, costs)) else never
     centres.push(point_of(newest))

@@ -5,6 +5,7 @@ import ../core/geometry { Point, SquaredDistance, Syllable, point_of, squared_di
 
 const sample_size = 16_384
 const candidates_per_centre = 8
+const candidates_beside_known = 256
 
 // The known centres come first. The rest differ from all before them, if the song allows that.
 pub fn starting_centres(
@@ -41,8 +42,9 @@ fn spread_over(sample: [Point], count: Size, known: [Point], edit rng: random.Rn
   var costs = List.filled(sample.size, Int.max_value())
   for centre in centres { costs = costs_with(centre, sample, costs) }
   costs = costs.map(cost => cost.round_up(64 * 64))
+  draws = if known.is_empty() { candidates_per_centre } else { candidates_beside_known }
   while centres.size < count and costs.any(cost => cost > 0) {
-    candidates = List.filled_by(candidates_per_centre, _ => sample[draw_by_cost(costs, edit rng)])
+    candidates = List.filled_by(draws, _ => sample[draw_by_cost(costs, edit rng)])
     best = candidates.min_by(each => costs_with(each, sample, costs).sum()) else never
     centres.push(best)
     costs = costs_with(best, sample, costs)

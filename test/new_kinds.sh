@@ -1,0 +1,6 @@
+#!/bin/sh
+# A new kind that's one syllable in 200 is nearly always found.
+set -e
+
+stet build tests/new_kinds.stet -o tmp/new_kinds
+tmp/new_kinds
