@@ -5,6 +5,7 @@ pub module
 
 import ./core/geometry
 import ./core/rounds
+import ./core/scatter
 import ./core/search
 import ./core/seeding
 
@@ -36,6 +37,7 @@ pub data Options {
   max_rounds: Size = 50,
   threads: ThreadCount? = none,  // The most to work at once. By default it's one for each core.
   known: List<Known> = [],       // These take the first labels, in this order.
+  with_scatter: Bool = false,    // Whether to measure how well each centre fits.
 }
 
 pub data NoSyllables {}
@@ -101,13 +103,13 @@ pub fn cluster(syllables: [Syllable], options: Options = Options {}) -> Repertoi
   known = options.known.map(each => each.centre)
   held = options.known.map(each => each.is_held)
   start = seeding.starting_centres(syllables, options.clusters, options.seed, known)
-  rounds.run(
-    syllables,
-    start,
-    held,
-    options.max_rounds,
-    share_size(syllables.size, options.threads),
-  )
+  per_share = share_size(syllables.size, options.threads)
+  var found = rounds.run(syllables, start, held, options.max_rounds, per_share)
+  if options.with_scatter {
+    found.scatter = scatter.by_cluster(syllables, found.centres, found.labels, per_share)
+  }
+
+  found
 }
 
 // A share is done by one thread, so limiting the shares limits the threads.

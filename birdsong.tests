@@ -26,6 +26,15 @@ test "spare clusters are left empty" {
   expect cluster(two_calls, Options { clusters: 6 }).sizes == [1, 1, 1, 1, 0, 0]
 }
 
+test "scatter is measured only if it's asked for, and changes nothing else" {
+  options = Options { clusters: 2 }
+  found = cluster(two_calls, Options { ..options, with_scatter: true })
+  sums = found.scatter else panic("it was asked for")
+  expect sums[found.labels[0]] == 2 * (64 * 64 + 96 * 96)
+  expect sums[found.labels[1]] == 2 * (64 * 64 + 32 * 32)
+  expect cluster(two_calls, options) == Repertoire { ..found, scatter: none }
+}
+
 test "there's no repertoire without syllables" { expect cluster([]) fails NoSyllables {} }
 
 test "the widest options are accepted" {

@@ -11,6 +11,10 @@ pub data Repertoire {
   rounds: Size,       // How many times the centres moved.
   is_settled: Bool,   // False if another round would move them again.
   measured: Size,     // How many times a syllable's distances were measured, and not skipped.
+
+  // For each centre, the sum of its syllables' squared distances from it, in squared steps. It's
+  // none unless it was asked for.
+  scatter: List<i128>? = none,
 }
 
 // This is the answer that measuring every distance in every round gives.

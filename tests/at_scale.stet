@@ -2,9 +2,10 @@
 // run parallel loops in order. test/plain.sh runs this, and test/plain_largest.sh runs it with the
 // argument `largest`.
 
-import birdsong { Options, Syllable }
+import birdsong { Known, Options, Syllable }
 import random
 import birdsong/simulated
+import ../core/geometry { max_coordinate, point_of }
 import ../core/grid
 import ./compare { answer_of, plain_centres }
 import ./plain
@@ -16,12 +17,14 @@ data NotSorted { name: Text }
 data DifferentSong { kinds: Int }
 
 fn check(name: Str, syllables: [Syllable], options: Options) {
-  start = plain_seeding.starting_centres(syllables, options.clusters, options.seed)
-  expected = plain.k_means(syllables, plain_centres(start), [], options.max_rounds)
+  (known, held) = (options.known.map(each => each.centre), options.known.map(each => each.is_held))
+  start = plain_seeding.starting_centres(syllables, options.clusters, options.seed, known)
+  expected = plain.k_means(syllables, plain_centres(start), held, options.max_rounds)
+  scatter = plain.scatter(syllables, expected)
   var work = Set<Size>()
   for threads in [1, 2, 3, 7, 1000] {
-    found = birdsong.cluster(syllables, Options { ..options, threads })
-    if answer_of(found) != expected { fail Mismatch { name, threads } }
+    found = birdsong.cluster(syllables, Options { ..options, threads, with_scatter: true })
+    if answer_of(found) != expected or found.scatter != scatter { fail Mismatch { name, threads } }
     work.add(found.measured)
     if work.size > 1 { fail DifferentWork { name, threads } }
   }
@@ -46,15 +49,44 @@ fn crowded_song(count: Size) -> List<Syllable> {
   List.filled_by(count, _ => (u32.wrap(rng.next()) & 0x3f3f_3f3f).le_bytes())
 }
 
+// Held and free centres. A third are at syllables, a third repeat those, and a third are anywhere.
+fn mixed_known(song: [Syllable], count: Size) -> List<Known> {
+  var rng = random.new(count)
+  List.filled_by(count, label => {
+    var centre = point_of(song[label / 3])
+    if label % 3 == 2 {
+      for edit steps in centre { steps = i16(rng.between(0, max_coordinate)) }
+    }
+
+    Known { centre, is_held: label % 2 == 0 }
+  })
+}
+
 fn main() {
   if Env.args() is ["largest"] { check_largest() } else { check_varied() }
 }
 
 fn check_largest() {
-  check("fifty million", simulated.song(50_000_000, seed: 1), Options { seed: 1 })
+  song = simulated.song(50_000_000, seed: 1)
+  check("fifty million", song, Options { seed: 1 })
+  check("fifty million, partly known", song, Options { max_rounds: 3, known: mixed_known(song, 9) })
 
   // These sums don't fit in 32 bits.
-  check("the loudest", List.filled(50_000_000, [255; 4]), Options { clusters: 1 })
+  loudest = List<Syllable>.filled(50_000_000, [255; 4])
+  check("the loudest", loudest, Options { clusters: 1 })
+
+  for threads in [1, 4] {
+    options = Options { clusters: 1, threads, known: [Known.held([0; 4])], with_scatter: true }
+    found = birdsong.cluster(loudest, options)
+    is_right = found.centres == [[0; 4]]
+      and found.sizes == [50_000_000]
+      and found.scatter == [53_268_480_000_000_000]
+      and found.is_settled
+      and found.rounds == 0
+    if not is_right {
+      fail Mismatch { name: "the loudest, held at the quietest", threads }
+    }
+  }
 }
 
 fn check_varied() {
@@ -64,6 +96,11 @@ fn check_varied() {
     check("{clusters} clusters of a song", simulated.song(300_007, seed: clusters), options)
     check("{clusters} clusters with ties", coarse_song(300_007), options)
     check_sorted("{clusters} clusters of crowded cells", crowded, options)
+
+    partly_known = Options { ..options, known: mixed_known(crowded, clusters * 3 / 4) }
+    check("{clusters} partly known clusters with ties", coarse_song(300_007), partly_known)
+    check("{clusters} partly known clusters of a song", simulated.song(300_007), partly_known)
+    check_sorted("{clusters} partly known clusters of crowded cells", crowded, partly_known)
   }
 
   // The spare clusters keep moving, and the song is long enough to be sorted in several sections.

@@ -9,14 +9,19 @@ fn song_of(units: [u8]) -> List<Syllable> { units.map(unit => [unit, 0, 0, 0]) }
 fn held(steps: birdsong.Coordinate) -> Known { Known.held([steps, 0, 0, 0]) }
 fn free(steps: birdsong.Coordinate) -> Known { Known.free([steps, 0, 0, 0]) }
 
+fn with_scatter(song: [Syllable], options: Options) -> Repertoire {
+  cluster(song, Options { ..options, with_scatter: true })
+}
+
 fn expect_centres(found: Repertoire, steps: [birdsong.Coordinate]) {
   expect found.centres == steps.map(each => free(each).centre)
 }
 
 test "held centres label a song in no rounds, and keep their order" (seed: Int, max_rounds: Size) {
   known: List<Known> = [held(1280), held(0), held(16_001)]
-  found = cluster(song_of([0, 10, 20, 30]), Options { clusters: 3, seed, max_rounds, known })
+  found = with_scatter(song_of([0, 10, 20, 30]), Options { clusters: 3, seed, max_rounds, known })
   expect_centres(found, [1280, 0, 16_001])
+  expect found.scatter == [819_200, 0, 0]
   expect found.labels == [1, 0, 0, 0] and found.sizes == [3, 1, 0]
   expect found.is_settled and found.rounds == 0
 }
@@ -24,30 +29,37 @@ test "held centres label a song in no rounds, and keep their order" (seed: Int, 
 const rising = song_of([0, 4, 10, 20, 30])
 
 test "a free centre moves, and a held one doesn't" {
-  found = cluster(rising, Options { clusters: 2, known: [held(0), free(256)] })
+  found = with_scatter(rising, Options { clusters: 2, known: [held(0), free(256)] })
   expect_centres(found, [0, 1600])
+  expect found.scatter == [475_136, 204_800]
   expect found.labels == [0, 0, 0, 1, 1] and found.is_settled and found.rounds == 3
 }
 
 test "free centres start where they're put" {
-  found = cluster(rising, Options { clusters: 2, known: [free(0), free(256)] })
+  found = with_scatter(rising, Options { clusters: 2, known: [free(0), free(256)] })
   expect_centres(found, [299, 1600])
+  expect found.scatter == [207_531, 204_800]
   expect found.labels == [0, 0, 0, 1, 1] and found.is_settled and found.rounds == 3
 }
 
 test "a run goes on from where its cap stopped it" {
-  stopped = cluster(rising, Options { clusters: 2, max_rounds: 1, known: [held(0), free(256)] })
+  stopped =
+    with_scatter(rising, Options { clusters: 2, max_rounds: 1, known: [held(0), free(256)] })
   expect_centres(stopped, [0, 1024])
+  expect stopped.scatter == [65_536, 1_015_808]
   expect stopped.labels == [0, 0, 1, 1, 1] and not stopped.is_settled and stopped.rounds == 1
 
-  resumed = cluster(rising, Options { clusters: 2, known: [held(0), free(1024)] })
+  resumed = with_scatter(rising, Options { clusters: 2, known: [held(0), free(1024)] })
   expect_centres(resumed, [0, 1600])
+  expect resumed.scatter == [475_136, 204_800]
   expect resumed.labels == [0, 0, 0, 1, 1] and resumed.is_settled and resumed.rounds == 2
 }
 
 test "a held centre wins the syllables that its free twin leaves" {
-  found = cluster(song_of([10, 10, 13]), Options { clusters: 2, known: [free(640), held(640)] })
+  found =
+    with_scatter(song_of([10, 10, 13]), Options { clusters: 2, known: [free(640), held(640)] })
   expect_centres(found, [832, 640])
+  expect found.scatter == [0, 0]
   expect found.labels == [1, 1, 0] and found.is_settled and found.rounds == 2
 }
 
@@ -90,13 +102,13 @@ test "stopping loses nothing" (
 ) {
   song = simulated.song(100, seed: seed)
   options = Options { clusters: max(known.size + added, 1), seed, known }
-  whole = cluster(song, Options { ..options, max_rounds: first_cap + second_cap })
+  whole = with_scatter(song, Options { ..options, max_rounds: first_cap + second_cap })
   stopped = cluster(song, Options { ..options, max_rounds: first_cap })
   given_back = List.filled_by(options.clusters, label => {
     Known { centre: stopped.centres[label], is_held: label < known.size and known[label].is_held }
   })
 
-  resumed = cluster(song, Options { ..options, max_rounds: second_cap, known: given_back })
+  resumed = with_scatter(song, Options { ..options, max_rounds: second_cap, known: given_back })
   expect whole
     == Repertoire { ..resumed, rounds: stopped.rounds + resumed.rounds, measured: whole.measured }
 }

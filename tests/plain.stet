@@ -42,17 +42,32 @@ pub fn k_means(syllables: [[u8; 4]], start: [[Int; 4]], held: [Bool], max_rounds
   }
 }
 
+// For each cluster, the sum of its syllables' squared distances from its centre.
+pub fn scatter(syllables: [[u8; 4]], answer: Answer) -> List<i128> {
+  var sums = List.filled(answer.centres.size, i128(0))
+  for at, label in answer.labels {
+    sums[label] += squared_distance(syllables[at], answer.centres[label])
+  }
+
+  sums
+}
+
 fn nearest(syllable: [u8; 4], centres: [[Int; 4]]) -> u8 {
   var best = 0, least = Int.max_value()
   for label, centre in centres {
-    var squared = 0
-    for f in 0..4 {
-      gap = 64 * Int(syllable[f]) - centre[f]
-      squared += gap * gap
-    }
-
+    squared = squared_distance(syllable, centre)
     if squared < least { (best, least) = (label, squared) }
   }
 
   u8(best)
+}
+
+fn squared_distance(syllable: [u8; 4], centre: [Int; 4]) -> Int {
+  var squared = 0
+  for f in 0..4 {
+    gap = 64 * Int(syllable[f]) - centre[f]
+    squared += gap * gap
+  }
+
+  squared
 }
