@@ -1,11 +1,13 @@
 // Makes up a song, clusters it and prints its repertoire. The time goes to standard error, so that
 // the output of two runs can be compared.
 
-import birdsong { ClusterCount, Options, Repertoire, ThreadCount }
+import birdsong { ClusterCount, Known, Options, Repertoire, ThreadCount }
 import cli
 import codec
 import sha256
 import birdsong/simulated
+
+type LessonSize = Int where it >= 1
 
 // Clusters simulated birdsong.
 data Demo {
@@ -15,14 +17,20 @@ data Demo {
   seed: Int = 1,                    // decides the song and the starting centres
   rounds: Size = 50,                // the most rounds to run
   threads: ThreadCount?,            // the most threads to cluster on
+  learn: LessonSize?,               // learn from the first N, and label all by that
+  fit: Bool,                        // add each cluster's root mean square distance, in units
 }
 
 Demo is cli.Cli
 
 fn main() -> u8 {
   demo = cli.read<Demo>("demo") catch e { return cli.report(e) }
+  if demo.learn is some(count) and count > demo.syllables {
+    return cli.report(cli.invalid("demo", "--learn is more than the song's syllables"))
+  }
+
   syllables = simulated.song(demo.syllables, demo.kinds, demo.seed)
-  options = Options {
+  var options = Options {
     clusters: demo.clusters,
     seed: demo.seed,
     max_rounds: demo.rounds,
@@ -30,24 +38,46 @@ fn main() -> u8 {
   }
 
   start = Clock.monotonic()
-  found = birdsong.cluster(syllables, options)
+  if demo.learn is some(count) {
+    learned = birdsong.cluster(syllables[..count], options)
+    Console.print("learned from the first {count.with_commas()}: {outcome(learned)}")
+    options.known = learned.centres.map(Known.held)
+  }
+
+  found = birdsong.cluster(syllables, Options { ..options, with_scatter: demo.fit })
   Log.line("clustered in {(Clock.monotonic() - start).ms()} ms")
   print_repertoire(found)
   0
 }
 
 fn print_repertoire(found: Repertoire) {
-  print_row(["label", "syllables", "duration", "pitch", "sweep", "noisiness"])
+  var headings: List<Text> = ["label", "syllables", "duration", "pitch", "sweep", "noisiness"]
+  if found.scatter is not none { headings.push("rms") }
+  print_row(headings)
   for label, centre in found.centres {
     features = centre.map(steps => (F64(steps) / F64(birdsong.steps_per_unit)).to_fixed(2))
-    print_row(["{label}", found.sizes[label].with_commas()] + features)
+    var cells = ["{label}", found.sizes[label].with_commas()] + features
+    if found.scatter is some(scatter) {
+      cells.push(rms_distance(scatter[label], found.sizes[label]))
+    }
+
+    print_row(cells)
   }
 
-  outcome = if found.is_settled { "settled" } else { "still moving" }
-  Console.print("{outcome} after {found.rounds.with_noun("round", "rounds")}")
+  Console.print(outcome(found))
   skipped = 1.0 - F64(found.measured) / F64(found.labels.size * (found.rounds + 1))
   Console.print("{(100.0 * skipped).to_fixed(1)}% of the distances were skipped")
   Console.print("labels' SHA-256: {codec.hex(sha256.sha256(found.labels))}")
+}
+
+fn outcome(found: Repertoire) -> Text {
+  state = if found.is_settled { "settled" } else { "still moving" }
+  "{state} after {found.rounds.with_noun("round", "rounds")}"
+}
+
+fn rms_distance(scatter: i128, size: Size) -> Text {
+  if size == 0 { return "-" }
+  ((F64(scatter) / F64(size)).sqrt() / F64(birdsong.steps_per_unit)).to_fixed(2)
 }
 
 fn print_row(cells: [Text]) {

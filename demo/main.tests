@@ -17,3 +17,40 @@ test "it prints the repertoire of a short song" {
     "labels' SHA-256: fe95230760a347a5b8d09becfb8ffd4fc3d378dd78bbad3697f06abf7b4d3ddd",
   ]
 }
+
+// Returns the exit code, and the lines of standard output.
+fn run_demo(command: Str) -> (u8, List<Text>) {
+  var stdout = FakeStdout.new()
+  arguments = command.words().map(word => "{word}")
+  code = with Console = edit stdout, Log = FakeLog.new(), Env = FakeEnv { arguments } { main() }
+  (code, stdout.out.utf8_lossy().lines().map(line => "{line}"))
+}
+
+test "it labels the whole song with the repertoire of its start" {
+  (_, start) = run_demo("--syllables 20 --kinds 2 --clusters 2")
+  (code, whole) = run_demo("--syllables 300 --kinds 2 --clusters 2 --learn 20")
+  expect code == 0
+  expect whole[0] == "learned from the first 20: {start[3]}"
+  for row in 1..=2 {
+    expect whole[row + 1].words().list()[2..] == start[row].words().list()[2..]
+  }
+
+  expect whole[2..4].map(row => "{row.words().list()[1]}").sorted() == ["146", "154"]
+  expect whole[4] == "settled after 0 rounds"
+}
+
+test "it learns from one syllable up to all of them, and refuses any other number" {
+  expect run_demo("--syllables 30 --learn {each(1, 30)}").0 == 0
+
+  (code, lines) = run_demo("--syllables 30 --learn {each(0, 31)}")
+  expect code == 2 and lines.is_empty()
+}
+
+test "it shows each cluster's fit, with a dash for an empty one" {
+  (code, lines) = run_demo("--syllables 2 --clusters 2 --learn 1 --fit")
+  song = simulated.song(2, seed: 1)
+  squared = [0, 1, 2, 3].sum(f => (Int(song[0][f]) - song[1][f]).pow(2))
+  expect code == 0
+  expect lines[1..4].map(row => "{row.words().list()[6]}")
+    == ["rms", (F64(squared) / 2.0).sqrt().to_fixed(2), "-"]
+}
