@@ -4,6 +4,7 @@
 pub module
 
 import ./core/geometry
+import ./core/model { is_scatter }
 import ./core/rounds
 import ./core/scatter
 import ./core/search
@@ -84,6 +85,14 @@ pub fn cluster(syllables: [Syllable], options: Options = Options {}) -> Repertoi
     )
   }
 
+  claim if succeeds {
+    if result.scatter is some(sums) {
+      options.with_scatter and is_scatter(sums, syllables, result.centres)
+    } else {
+      not options.with_scatter
+    }
+  }
+
   // The shares are as small as they can be, without being tiny or outnumbering the threads.
   claim before rounds.run(_, _, _, _, size) {
     if options.threads is some(limit) {
@@ -105,8 +114,10 @@ pub fn cluster(syllables: [Syllable], options: Options = Options {}) -> Repertoi
   start = seeding.starting_centres(syllables, options.clusters, options.seed, known)
   per_share = share_size(syllables.size, options.threads)
   var found = rounds.run(syllables, start, held, options.max_rounds, per_share)
-  if options.with_scatter {
-    found.scatter = scatter.by_cluster(syllables, found.centres, found.labels, per_share)
+  found.scatter = if options.with_scatter {
+    scatter.by_cluster(syllables, found.centres, found.labels, per_share)
+  } else {
+    none
   }
 
   found

@@ -2,7 +2,7 @@
 // are worded without core/model.stet, so that a slip in the model would break one of them.
 
 import ./birdsong { Centre, Options, Repertoire, Syllable, ThreadCount, cluster }
-import ./core/model { are_labelled, beats, count_part, label_of, next_centre, total }
+import ./core/model { are_labelled, beats, count_part, is_held, label_of, next_centre, total }
 import ./core/seeding { starting_centres }
 
 pub proof fn threads_change_nothing(
@@ -17,6 +17,7 @@ pub proof fn threads_change_nothing(
       and a.sizes == b.sizes
       and a.rounds == b.rounds
       and a.is_settled == b.is_settled
+      and a.scatter == b.scatter
   }
 
   if cluster(syllables, options) returns a
@@ -25,8 +26,13 @@ pub proof fn threads_change_nothing(
       a,
       b,
       syllables,
-      starting_centres(syllables, options.clusters, options.seed),
-      [],
+      starting_centres(
+        syllables,
+        options.clusters,
+        options.seed,
+        options.known.map(each => each.centre),
+      ),
+      options.known.map(each => each.is_held),
       options.max_rounds,
     )
   }
@@ -66,14 +72,15 @@ pub proof fn sizes_count_the_labels(syllables: [Syllable], options: Options, lab
   }
 }
 
-// Once a run has settled, each centre is within half a step of the mean of its syllables.
+// Once a run has settled, each centre that isn't held is within half a step of the mean of its
+// syllables.
 pub proof fn settled_centres_are_means(
   syllables: [Syllable],
   options: Options,
   label: Size,
   f: Size,
 ) {
-  require label < options.clusters, f < 4
+  require label < options.clusters, not holds(options, label), f < 4
   claim if cluster(syllables, options) returns found
       and found.is_settled
       and found.sizes[label] > 0 {
@@ -85,8 +92,9 @@ pub proof fn settled_centres_are_means(
 
   if cluster(syllables, options) returns found and found.is_settled and found.sizes[label] > 0 {
     totals_go_by_label(syllables, found.centres, found.labels, label, f)
-    prove found.centres[label] == next_centre(syllables, found.centres, [], label)
-    next_centre_is_rounded(syllables, found.centres, label, f)
+    held = options.known.map(each => each.is_held)
+    prove found.centres[label] == next_centre(syllables, found.centres, held, label)
+    next_centre_is_rounded(syllables, found.centres, held, label, f)
   }
 }
 
@@ -95,6 +103,10 @@ pub proof fn runs_keep_to_their_cap(syllables: [Syllable], options: Options) {
   claim if cluster(syllables, options) returns found {
     found.rounds <= options.max_rounds and (found.is_settled or found.rounds == options.max_rounds)
   }
+}
+
+spec fn holds(options: Options, label: Int) -> Bool {
+  0 <= label < options.known.size and options.known[label].is_held
 }
 
 spec fn squared(syllable: Syllable, centre: Centre) -> Int {
@@ -147,14 +159,20 @@ proof fn totals_go_by_label(
   }
 }
 
-proof fn next_centre_is_rounded(syllables: [Syllable], centres: [Centre], label: Int, f: Int) {
+proof fn next_centre_is_rounded(
+  syllables: [Syllable],
+  centres: [Centre],
+  held: [Bool],
+  label: Int,
+  f: Int,
+) {
   spec size = total(syllables, centres, label, count_part)
 
-  require 0 <= f < 4, size > 0
+  require 0 <= f < 4, size > 0, not is_held(held, label)
 
   claim -size
     < 2 * (
-      next_centre(syllables, centres, [], label)[f] * size
+      next_centre(syllables, centres, held, label)[f] * size
         - 64 * total(syllables, centres, label, f)
     )
     <= size

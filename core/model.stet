@@ -78,6 +78,13 @@ pub spec fn earlier_total(syllables: [Syllable], before: [Point], label: Int, p:
   if before.size == 0 { 0 } else { total(syllables, before, label, p) }
 }
 
+// The syllables that one thread gets, if each gets this many.
+pub spec fn share_of(syllables: [Syllable], k: Int, size: Int) -> [Syllable] {
+  require k >= 0, size >= 1
+
+  syllables[min(k * size, syllables.size)..min(k * size + size, syllables.size)]
+}
+
 pub proof fn totals_add_up(syllables: [Syllable], centres: [Point], start: Int, end: Int) {
   require 0 <= start <= end <= syllables.size
   claim every label in 0..centres.size {
@@ -168,4 +175,20 @@ pub spec fn is_settled_after(
   rounds: Int,
 ) -> Bool {
   centres_after(syllables, start, held, rounds + 1) == centres_after(syllables, start, held, rounds)
+}
+
+// The sum of the squared distances from a centre to the syllables that have its label.
+pub spec fn scatter_of(syllables: [Syllable], centres: [Point], label: Int) -> Int {
+  syllables.sum(syllable => misfit(syllable, centres, label))
+}
+
+// What a syllable adds to a cluster's scatter.
+pub spec fn misfit(syllable: Syllable, centres: [Point], label: Int) -> Int {
+  centre = centres.get(label) else return 0
+  if label_of(syllable, centres) == label { squared(syllable, centre) } else { 0 }
+}
+
+pub spec fn is_scatter(sums: [i128], syllables: [Syllable], centres: [Point]) -> Bool {
+  sums.size == centres.size
+    and every label in 0..centres.size { sums[label] == scatter_of(syllables, centres, label) }
 }

@@ -8,7 +8,7 @@ import ./bounds { drift_of }
 import ./geometry { Point, Syllable }
 import ./grid { Grid }
 import ./measuring { are_marked, is_marked }
-import ./model { earlier_total, label_of, part_count, total }
+import ./model { earlier_total, label_of, part_count, share_of, total }
 import ./moves { Moves }
 import ./scoring
 import ./search { Repertoire, Search }

@@ -23,7 +23,7 @@ fn check(name: Str, syllables: [Syllable], options: Options) {
   scatter = plain.scatter(syllables, expected)
   var work = Set<Size>()
   for threads in [1, 2, 3, 7, 1000] {
-    found = birdsong.cluster(syllables, Options { ..options, threads, with_scatter: true })
+    found = birdsong.cluster(syllables, Options { ..copy options, threads, with_scatter: true })
     if answer_of(found) != expected or found.scatter != scatter { fail Mismatch { name, threads } }
     work.add(found.measured)
     if work.size > 1 { fail DifferentWork { name, threads } }

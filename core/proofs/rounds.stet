@@ -1,11 +1,5 @@
 part of rounds
 
-spec fn share_of(syllables: [Syllable], k: Int, size: Int) -> [Syllable] {
-  require k >= 0, size >= 1
-
-  syllables[min(k * size, syllables.size)..min(k * size + size, syllables.size)]
-}
-
 spec fn accounts_for(
   moves: Moves,
   syllables: [Syllable],
