@@ -2,7 +2,10 @@
 // are worded without core/model.stet, so that a slip in the model would break one of them.
 
 import ./birdsong { Centre, Options, Repertoire, Syllable, ThreadCount, cluster }
-import ./core/model { are_labelled, beats, count_part, is_held, label_of, next_centre, total }
+import ./core/model {
+  are_labelled, beats, centres_after, count_part, is_held, is_settled_after, label_of, next_centre,
+  scatter_of, total,
+}
 import ./core/seeding { starting_centres }
 
 pub proof fn threads_change_nothing(
@@ -26,13 +29,8 @@ pub proof fn threads_change_nothing(
       a,
       b,
       syllables,
-      starting_centres(
-        syllables,
-        options.clusters,
-        options.seed,
-        options.known.map(each => each.centre),
-      ),
-      options.known.map(each => each.is_held),
+      starting_centres(syllables, options.clusters, options.seed, known_of(options)),
+      held_of(options),
       options.max_rounds,
     )
   }
@@ -92,7 +90,7 @@ pub proof fn settled_centres_are_means(
 
   if cluster(syllables, options) returns found and found.is_settled and found.sizes[label] > 0 {
     totals_go_by_label(syllables, found.centres, found.labels, label, f)
-    held = options.known.map(each => each.is_held)
+    held = held_of(options)
     prove found.centres[label] == next_centre(syllables, found.centres, held, label)
     next_centre_is_rounded(syllables, found.centres, held, label, f)
   }
@@ -104,6 +102,91 @@ pub proof fn runs_keep_to_their_cap(syllables: [Syllable], options: Options) {
     found.rounds <= options.max_rounds and (found.is_settled or found.rounds == options.max_rounds)
   }
 }
+
+// A held centre comes back as it was given, under the same label. So does a free one, if there were
+// no rounds.
+pub proof fn held_centres_come_back(syllables: [Syllable], options: Options, label: Size) {
+  require label < options.known.size
+  claim if cluster(syllables, options) returns found
+      and (holds(options, label) or found.rounds == 0) {
+    found.centres[label] == options.known[label].centre
+  }
+
+  if cluster(syllables, options) returns found and holds(options, label) {
+    start = starting_centres(syllables, options.clusters, options.seed, known_of(options))
+    held_centres_stay(syllables, start, held_of(options), found.rounds, label)
+  }
+}
+
+pub proof fn holding_all_takes_no_rounds(syllables: [Syllable], options: Options) {
+  require every label in 0..options.clusters { holds(options, label) }
+  claim if cluster(syllables, options) returns found { found.is_settled and found.rounds == 0 }
+
+  if cluster(syllables, options) returns _ {
+    start = starting_centres(syllables, options.clusters, options.seed, known_of(options))
+    prove is_settled_after(syllables, start, held_of(options), 0)
+  }
+}
+
+// Giving all of a run's centres back, with the same ones held, is as good as never having stopped.
+// The second run may have any seed and any number of threads.
+pub proof fn stopping_loses_nothing(
+  syllables: [Syllable],
+  first: Options,
+  second: Options,
+  max_rounds: Size,
+) {
+  require max_rounds == first.max_rounds + second.max_rounds, second.clusters == first.clusters
+  require every label in 0..first.clusters { holds(second, label) == holds(first, label) }
+  claim if cluster(syllables, first) returns stopped
+      and known_of(second) == stopped.centres
+      and cluster(syllables, second) returns resumed
+      and cluster(syllables, Options { ..first, max_rounds }) returns whole {
+    resumed.labels == whole.labels
+      and resumed.centres == whole.centres
+      and resumed.sizes == whole.sizes
+      and resumed.is_settled == whole.is_settled
+      and stopped.rounds + resumed.rounds == whole.rounds
+  }
+
+  if cluster(syllables, first) returns stopped
+      and known_of(second) == stopped.centres
+      and cluster(syllables, second) returns resumed
+      and cluster(syllables, Options { ..first, max_rounds }) returns whole {
+    start = starting_centres(syllables, first.clusters, first.seed, known_of(first))
+    prove starting_centres(syllables, second.clusters, second.seed, known_of(second))
+      == stopped.centres
+    runs_join(
+      stopped,
+      resumed,
+      whole,
+      syllables,
+      start,
+      held_of(first),
+      held_of(second),
+      first.max_rounds,
+      second.max_rounds,
+    )
+  }
+}
+
+// Scatter is the sum of the squared distances to the returned centre, from the syllables with its
+// label.
+pub proof fn scatter_is_exact(syllables: [Syllable], options: Options, label: Size) {
+  require label < options.clusters, options.with_scatter
+  claim if cluster(syllables, options) returns found {
+    found.scatter is some(sums)
+      and sums.size == options.clusters
+      and sums[label] == squared_sum(syllables, found.labels, label, found.centres[label])
+  }
+
+  if cluster(syllables, options) returns found {
+    scatter_goes_by_label(syllables, found.centres, found.labels, label)
+  }
+}
+
+spec fn known_of(options: Options) -> [Centre] { options.known.map(each => each.centre) }
+spec fn held_of(options: Options) -> [Bool] { options.known.map(each => each.is_held) }
 
 spec fn holds(options: Options, label: Int) -> Bool {
   0 <= label < options.known.size and options.known[label].is_held
@@ -122,6 +205,13 @@ spec fn feature_sum(syllables: [Syllable], labels: [u8], label: Int, f: Int) -> 
   require labels.size == syllables.size, 0 <= f < 4
 
   range_list(0, labels.size).sum(at => if labels[at] == label { syllables[at][f] } else { 0 })
+}
+
+spec fn squared_sum(syllables: [Syllable], labels: [u8], label: Int, centre: Centre) -> Int {
+  require labels.size == syllables.size
+
+  range_list(0, labels.size)
+    .sum(at => if labels[at] == label { squared(syllables[at], centre) } else { 0 })
 }
 
 proof fn there_is_one_answer(
@@ -176,4 +266,99 @@ proof fn next_centre_is_rounded(
         - 64 * total(syllables, centres, label, f)
     )
     <= size
+}
+
+proof fn scatter_goes_by_label(syllables: [Syllable], centres: [Centre], labels: [u8], label: Int) {
+  require are_labelled(syllables, centres, labels), 0 <= label < centres.size
+  decreases labels.size
+  claim scatter_of(syllables, centres, label)
+    == squared_sum(syllables, labels, label, centres[label])
+
+  last = labels.size - 1
+  if last >= 0 {
+    scatter_goes_by_label(syllables[..last], centres, labels[..last], label)
+    unfold model.squared(syllables[last], centres[label])
+  }
+}
+
+proof fn held_centres_stay(
+  syllables: [Syllable],
+  start: [Centre],
+  held: [Bool],
+  rounds: Int,
+  label: Int,
+) {
+  require 0 <= label < start.size, is_held(held, label), rounds >= 0
+  decreases rounds
+  claim centres_after(syllables, start, held, rounds)[label] == start[label]
+
+  if rounds > 0 {
+    held_centres_stay(syllables, start, held, rounds - 1, label)
+    unfold next_centre(syllables, centres_after(syllables, start, held, rounds - 1), held, label)
+  }
+}
+
+// A round depends only on where the centres are and which are held, and not on how they got there.
+proof fn rounds_add_up(
+  syllables: [Syllable],
+  start: [Centre],
+  held: [Bool],
+  held_again: [Bool],
+  done: Int,
+  more: Int,
+) {
+  require done >= 0, more >= 0
+  require every label in 0..start.size { is_held(held_again, label) == is_held(held, label) }
+  decreases more
+  claim centres_after(syllables, centres_after(syllables, start, held, done), held_again, more)
+    == centres_after(syllables, start, held, done + more)
+
+  if more > 0 {
+    rounds_add_up(syllables, start, held, held_again, done, more - 1)
+    before = centres_after(syllables, start, held, done + more - 1)
+    prove every label in 0..start.size {
+      next_centre(syllables, before, held_again, label)
+        == next_centre(syllables, before, held, label)
+    } by {
+      unfold next_centre(syllables, before, held_again, label)
+      unfold next_centre(syllables, before, held, label)
+    }
+  }
+}
+
+proof fn runs_join(
+  stopped: Repertoire,
+  resumed: Repertoire,
+  whole: Repertoire,
+  syllables: [Syllable],
+  start: [Centre],
+  held: [Bool],
+  held_again: [Bool],
+  first_cap: Int,
+  second_cap: Int,
+) {
+  require every label in 0..start.size { is_held(held_again, label) == is_held(held, label) }
+  require stopped.is_k_means(syllables, start, held, first_cap)
+  require resumed.is_k_means(syllables, stopped.centres, held_again, second_cap)
+  require whole.is_k_means(syllables, start, held, first_cap + second_cap)
+  claim stopped.rounds + resumed.rounds == whole.rounds,
+    resumed.centres == whole.centres,
+    resumed.labels == whole.labels,
+    resumed.sizes == whole.sizes,
+    resumed.is_settled == whole.is_settled
+
+  (done, end) = (stopped.rounds, stopped.rounds + resumed.rounds)
+  prove every round in done..=end {
+    is_settled_after(syllables, start, held, round)
+      == is_settled_after(syllables, stopped.centres, held_again, round - done)
+  } by {
+    rounds_add_up(syllables, start, held, held_again, done, round - done)
+    rounds_add_up(syllables, start, held, held_again, done, round - done + 1)
+  }
+
+  prove resumed.is_settled == is_settled_after(syllables, start, held, end)
+  prove if stopped.is_settled { resumed.rounds == 0 }
+  prove whole.rounds >= end
+  prove whole.rounds <= end
+  rounds_add_up(syllables, start, held, held_again, done, resumed.rounds)
 }
