@@ -1,5 +1,5 @@
-// Groups birdsong syllables by k-means. The same syllables and seed give the same repertoire on any
-// number of threads.
+// Groups birdsong syllables by k-means. The same syllables, known centres and seed give the same
+// repertoire on any number of threads.
 
 pub module
 
@@ -85,6 +85,8 @@ pub fn cluster(syllables: [Syllable], options: Options = Options {}) -> Repertoi
     )
   }
 
+  // Scatter is exact, and isn't measured for a caller who doesn't ask.
+  claim if not options.with_scatter { scatter.by_cluster never called }
   claim if succeeds {
     if result.scatter is some(sums) {
       options.with_scatter and is_scatter(sums, syllables, result.centres)

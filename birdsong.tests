@@ -65,13 +65,24 @@ fn song_with_strays(
 }
 
 // This counts all that's allocated, even if it's soon freed. The megabyte is for fixed tables.
-fn expect_few_bytes_each(song: [Syllable]) {
-  bytes = sim.bytes_allocated(() => { _ = cluster(song, Options { max_rounds: 1 }) })
+fn expect_few_bytes_each(song: [Syllable], options: Options = Options {}) {
+  bytes = sim.bytes_allocated(() => { _ = cluster(song, Options { ..options, max_rounds: 1 }) })
   expect bytes <= (1 << 20) + 10 * song.size
 }
 
 test "a song with background noise takes only a few bytes for each syllable" {
   expect_few_bytes_each(song_with_strays(300_000, 256, 1, at => at % 7 == 0))
+}
+
+test "known centres and scatter keep to the same few bytes, sorted or not" {
+  period = each(7, 1000)
+  song = song_with_strays(300_000, 256, 1, at => at % period == 0)
+  known = List.filled_by(9, label => Known {
+    centre: geometry.point_of(song[label / 2]),
+    is_held: label % 3 == 0,
+  })
+
+  expect_few_bytes_each(song, Options { known, with_scatter: true })
 }
 
 type SongSize = Int where 60_000 <= it <= 140_000
