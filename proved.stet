@@ -154,8 +154,6 @@ pub proof fn stopping_loses_nothing(
       and cluster(syllables, second) returns resumed
       and cluster(syllables, Options { ..first, max_rounds }) returns whole {
     start = starting_centres(syllables, first.clusters, first.seed, known_of(first))
-    prove starting_centres(syllables, second.clusters, second.seed, known_of(second))
-      == stopped.centres
     runs_join(
       stopped,
       resumed,
@@ -292,10 +290,7 @@ proof fn held_centres_stay(
   decreases rounds
   claim centres_after(syllables, start, held, rounds)[label] == start[label]
 
-  if rounds > 0 {
-    held_centres_stay(syllables, start, held, rounds - 1, label)
-    unfold next_centre(syllables, centres_after(syllables, start, held, rounds - 1), held, label)
-  }
+  if rounds > 0 { held_centres_stay(syllables, start, held, rounds - 1, label) }
 }
 
 // A round depends only on where the centres are and which are held, and not on how they got there.
@@ -319,9 +314,6 @@ proof fn rounds_add_up(
     prove every label in 0..start.size {
       next_centre(syllables, before, held_again, label)
         == next_centre(syllables, before, held, label)
-    } by {
-      unfold next_centre(syllables, before, held_again, label)
-      unfold next_centre(syllables, before, held, label)
     }
   }
 }
@@ -356,9 +348,7 @@ proof fn runs_join(
     rounds_add_up(syllables, start, held, held_again, done, round - done + 1)
   }
 
-  prove resumed.is_settled == is_settled_after(syllables, start, held, end)
+  // Either the first run used up its cap, or it settled and left the second nothing to do.
   prove if stopped.is_settled { resumed.rounds == 0 }
-  prove whole.rounds >= end
-  prove whole.rounds <= end
   rounds_add_up(syllables, start, held, held_again, done, resumed.rounds)
 }

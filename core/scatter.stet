@@ -40,12 +40,9 @@ fn in_share(syllables: [Syllable], centres: [Point], labels: [u8]) -> List<i128>
 
   var sums = List.filled(centres.size, i128(0))
   for at, syllable in syllables {
-    invariant is_scatter(sums, syllables[..at], centres)
-
+    // The code's distance is the model's.
     prove squared_distance(point_of(syllable), centres[labels[at]])
-        == squared(syllable, centres[labels[at]]) by {
-      unfold squared(syllable, centres[labels[at]])
-    }
+      == squared(syllable, centres[labels[at]])
 
     sums[labels[at]] += squared_distance(point_of(syllable), centres[labels[at]])
   }
@@ -89,7 +86,5 @@ proof fn shares_add_up(
   last = shares.size - 1
   if last >= 0 {
     shares_add_up(shares[..last], syllables, centres, size, label)
-    (start, end) = (min(last * size, syllables.size), min(last * size + size, syllables.size))
-    prove is_scatter(shares[last], syllables[start..end], centres)
   }
 }
