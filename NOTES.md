@@ -1,7 +1,7 @@
 # Notes
 
 ## Open questions
-None.
+Should a new cluster go where the known centres fit badly as they're given, or as they'd fit once the free ones had moved? I took the first, since otherwise a free centre whose kind has vanished could move onto a new kind and hide it under an old label. The cost is that kinds which have drifted by 10 units or more can draw the new cluster away from a rare one. README.md gives the rates, and a way round it that takes two runs.
 
 ## What must always hold
 1. The same syllables, known centres and seed give me the same labels, centres and scatter, however many threads I use.

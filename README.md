@@ -21,12 +21,55 @@ fn main() {
 
 | Option | Default | Meaning |
 |-|-|-|
-| `clusters` | 12 | How many centres to find, from 1 to 256 |
-| `seed` | 0 | Decides the starting centres |
+| `clusters` | 12 | How many centres there are in all, from 1 to 256 |
+| `seed` | 0 | Decides where the new clusters start |
 | `max_rounds` | 50 | The most times that the centres may move |
 | `threads` | One for each core | The most threads to work at once, which never changes the answer |
+| `known` | None | Centres to start from, each held or free |
+| `with_scatter` | false | Whether to measure how well each centre fits |
 
-`cluster` returns each syllable's label, the centres in 64ths of a unit, the clusters' sizes, how many rounds it ran and whether it settled. It fails only if there are no syllables. Like any k-means it finds a local best, so another seed may find a better repertoire. To make up some data, `import lab/birdsong/simulated` and call `simulated.song(count)`.
+`cluster` returns each syllable's label, the centres in 64ths of a unit, the clusters' sizes, how many rounds it ran and whether it settled. It fails with `NoSyllables` if there are none, and otherwise with `TooManyKnown { known, clusters }` if there are more known centres than clusters. Like any k-means it finds a local best, so another seed may find a better repertoire. To make up some data, `import lab/birdsong/simulated` and call `simulated.song(count)`.
+
+## From one season to the next
+Known centres take labels 0, 1, 2 and so on in your order, and keep them. `Known.free(centre)` starts there and moves like any other, and `Known.held(centre)` never moves. Any remaining clusters are new, and start where the known ones fit badly.
+
+```stet
+import lab/birdsong { Known, Options, Syllable }
+
+fn main() {
+  last_year: List<Syllable> = [[10, 200, 30, 5], [90, 40, 128, 60], [12, 204, 30, 5]]
+  learned = birdsong.cluster(last_year, Options { clusters: 2, seed: 7 })
+
+  // Label this year's recordings by last year's repertoire, and see how well it fits.
+  song: List<Syllable> = [[11, 208, 30, 5], [90, 43, 128, 60], [200, 90, 250, 180]]
+  held = learned.centres.map(Known.held)
+  labelled = birdsong.cluster(song, Options { clusters: 2, known: held, with_scatter: true })
+  if labelled.scatter is some(scatter) { Console.print("sizes {labelled.sizes}, scatter {scatter}") }
+
+  // Follow the drift of both kinds under their old labels, and look for a third.
+  free = learned.centres.map(Known.free)
+  grown = birdsong.cluster(song, Options { clusters: 3, known: free })
+  for label, centre in grown.centres {
+    Console.print("kind {label} now has a pitch of {centre[1] / birdsong.steps_per_unit}")
+  }
+}
+```
+
+A cluster's scatter is the exact sum of its syllables' squared distances to its returned centre, in squared 64ths. It's an i128, since nine billion syllables could overflow an Int.
+
+To go on with a run that reached its cap, give all of its centres back, with the same ones held. That loses nothing.
+
+### How rare a kind can be found
+test/new_kinds.sh holds eleven kinds and asks for a twelfth, with ten seeds on each of ten birds. Each sings 100,000 syllables, and its kinds are at least 60 units apart, with a standard deviation of 10 in each feature. These are the runs in 100 that ended within 10 units of the new kind:
+
+| The new kind is one syllable in | 200 | 500 | 1,000 | 2,000 | 5,000 |
+|-|-|-|-|-|-|
+| Anywhere at least 60 units from the others | 100 | 100 | 67 | 31 | 0 |
+| Just 60 units from the nearest | 100 | 81 | 6 | 0 | 0 |
+
+So **one in 1,000 is too rare** to count on, and so is one in 500 beside a known kind. Splitting a common kind then improves the fit about as much. A longer song doesn't help, since the choice is made on a sample of 16,384.
+
+A known kind that has drifted far fits badly too, and may draw the new cluster. With every known centre free and 5, 10 or 20 units out, a kind at one in 200 was found in 100, 100 and 71 runs, or in 100, 78 and 44 at just 60 units away. If you expect that much drift, first run with the known centres free and no new cluster, and then give those centres back and ask for more. At 20 units out, that found it in all 100 runs of both rows.
 
 ## The demo
 This clusters fifty million made-up syllables. `--help` lists its options.
@@ -34,13 +77,18 @@ This clusters fifty million made-up syllables. `--help` lists its options.
     stet build demo/main.stet -o tmp/demo
     tmp/demo
     tmp/demo --threads 1
+    tmp/demo --learn 100000 --fit
+
+`--learn N` learns a repertoire from the first N syllables, and then labels the whole song with all of it held. `--fit` adds each cluster's root mean square distance in units, or a dash if it's empty.
 
 On four cores with AVX-512, twelve clusters take 0.05 to 0.15 seconds, depending on the seed, and 256 clusters take about 1.1. Each syllable needs two or three bytes beside its own four, so the demo peaks at 310 to 360 MB, or 405 with 256 clusters. Songs with more syllables near a boundary, or with background noise, take about four. The grid's tables add to that, which shows on shorter songs: in twelve clusters, 300,000 syllables can take ten bytes each, and the demo peaks at about 12 MB for a million.
+
+Known centres take about the same time and memory. Scatter takes one more pass over the song, about 0.2 seconds of one core's time, and no bytes for each syllable. Of 55 mixes of song and known centres, with scatter, the slowest took 2.2 seconds, with every syllable in one cell and twelve centres within a step or two of each other. The largest peaked at 392 MB.
 
 bench/main.stet times eight such songs in twelve clusters, and one of them in 8, 14, 20 and 24. That clustering takes about 1.1 seconds in all.
 
 ## How it works
-The starting centres come from k-means++ on a sample. As in Hamerly's algorithm, a syllable has an upper bound on the distance to its own centre and a lower bound on the distance to any rival. They're kept as their difference, a *margin*. A round narrows the margins by how far the centres moved, and measures only the syllables whose margins have run out, sixteen at a time. Each thread keeps integer sums for its share, which are merged when the round ends.
+The starting centres come from k-means++ on a sample. Each is the best of 8 candidates, or of 256 if there are known centres, so that a rare kind is among them. As in Hamerly's algorithm, a syllable has an upper bound on the distance to its own centre and a lower bound on the distance to any rival. They're kept as their difference, a *margin*. A round narrows the margins by how far the centres moved, and measures only the syllables whose margins have run out, sixteen at a time. Each thread keeps integer sums for its share, which are merged when the round ends.
 
 A long song is first sorted into the cells of a grid, 16 units wide. A cell's syllables share one margin against the centres that can't reach them. Where several centres contend for a cell, each syllable has a one-byte margin of its own too, unless the centres are moving too fast for it to last. The doubtful ones are copied to a watch list, so that a round needn't read the rest. The labels are measured once, at the end.
 
@@ -48,31 +96,36 @@ Syllables stay unsorted if there are fewer than 65,536, if they average fewer th
 
 ## What's proved
 These hold for any syllables and options, sorted or not, whenever `cluster` returns:
-- The labels, centres, sizes, rounds and `is_settled` are those of plain k-means from the same starting centres, which measures every distance and adds up every cluster in each round. core/model.stet and `Repertoire.is_k_means` define that.
-- They're the same for any value of `threads`.
+- The labels, centres, sizes, rounds and `is_settled` are those of plain k-means from the same starting centres, with the same ones held, which measures every distance and adds up every cluster in each round. core/model.stet and `Repertoire.is_k_means` define that.
+- They and the scatter are the same for any value of `threads`.
 - Each syllable has the label of its nearest centre, and the lowest in a tie. There are as many centres as you asked for, and each size is the count of its label.
-- Once a run has settled, each centre that has syllables is their mean to the nearest 64th, with halves going up. A run that hasn't settled has stopped exactly at its cap.
+- Once a run has settled, each centre that has syllables and isn't held is their mean to the nearest 64th, with halves going up. A run that hasn't settled has stopped exactly at its cap.
+- Known centres start where you put them, under labels in your order, and a held one comes back unchanged. With every centre held, a run settles after no rounds.
+- A run capped at A, whose centres are all given back with the same ones held for a cap of B, ends with the labels, centres, sizes and `is_settled` of one run capped at A + B. The rounds add up.
+- If you ask for scatter, each cluster's is the sum of the squared distances to its returned centre from the syllables with its label. If you don't, it isn't measured.
 - Every sum is exact. None wraps, and where several are packed in a word, none carries into the next.
-- It fails only if there are no syllables.
+- It fails exactly if there are no syllables or, failing that, more known centres than clusters, and then gives both numbers.
 
-The first is `cluster`'s own claim, and proved.stet has the next three. The proof goes through the code that runs: the sort, each cell's contenders and margin, the one-byte margins and watch lists, the vector loops, and the merging of the threads' sums. `stet doc FILE --code` prints a module without its proofs.
+The first is `cluster`'s own claim, and proved.stet has the next six. The proof goes through the code that runs: the sort, each cell's contenders and margin, the one-byte margins and watch lists, the vector loops, and the merging of the threads' sums. `stet doc FILE --code` prints a module without its proofs.
 
 Margins are rounded with a little slack, in `margin_for` and `last_in_doubt`. It's proved to be enough. Tests show that with less, a margin could be wider than the gap between its bounds in whole steps, though none of them shows a label changing.
 
 ### Where the proofs stop
 - **They don't show that a call returns.** Many indexes and counts are checked at run time, and so are the limits of a patch's 32-bit sums and of 2^48 syllables in a cluster. If one were passed, the call would panic, and not give a wrong answer. That none is passed is only tested. The arithmetic within those limits, in the packed sums and a cluster's sums and mean, is proved not to panic.
-- **The starting centres** are proved only to be as many as you asked for, and to depend on nothing but the syllables, `clusters` and `seed`. How they're chosen is only tested.
-- **Threads.** The proofs take it that a parallel loop gives an ordinary loop's result, which Stet promises. `cluster` is proved to pick the smallest share of at least 65,536 syllables that keeps to `threads`. That the loops then use that many threads is only tested.
+- **The starting centres** are proved only to be as many as you asked for, to begin with the known ones, and to depend on nothing but those, the syllables, `clusters` and `seed`. How the new ones are chosen is only tested, including that they differ and how often they find a rare kind.
+- **Threads.** The proofs take it that a parallel loop gives an ordinary loop's result, which Stet promises. `cluster` is proved to pick the smallest share of at least 65,536 syllables that keeps to `threads`. That the loops then use that many threads is only tested, and for scatter only at a limit of 1.
 - **Speed and memory aren't proved.** Code that skipped no distances would meet every claim. The check on whether to sort is proved to refuse syllables that average fewer than 128 to a cell. The rest of that choice, `measured` and `simulated.song` are only tested.
 
 ## What's tested
-- Labels, centres, sizes and rounds equal those of a plain version that measures every distance (tests/plain.stet), and shares no code with the package or its model. That's tried both sorted and unsorted, on generated inputs, ties, empty clusters and many ways of sharing the work, and on fifty million syllables with real threads.
-- The starting centres equal those of a plain version too (tests/plain_seeding.stet).
+- Labels, centres, sizes, rounds and scatter equal those of a plain version that measures every distance (tests/plain.stet), and shares no code with the package or its model. That's tried both sorted and unsorted, on generated inputs, ties, empty clusters, mixes of held, free and new centres, and many ways of sharing the work, and on fifty million syllables with real threads.
+- The starting centres equal those of a plain version too (tests/plain_seeding.stet). New ones are syllables that differ from each other and from the known ones, unless the song has too few. With none, the seed changes nothing.
+- A new kind at one syllable in 200 is found in at least 95 runs of 100.
 - Nothing panics on a full patch or fifty million of the loudest syllables, with centres at opposite corners, or with the widest options.
 - The built package starts no other thread when `threads` is 1, and has at least two or three when it's allowed them and has the cores.
 - Fifty million syllables give the same repertoire on one core as on several, with or without AVX-512. `measured` is the same at each thread count.
 - A simulated song is the same whether it's made up in vector lanes or a syllable at a time.
 - The share of distances that are skipped, and the bytes for each syllable: two for sorting, one for a label, and one for a margin with at most half of a cell on its watch list, unless the cell has only a few dozen. An unsorted syllable takes three.
-- With any mix of crowded and stray syllables, twelve clusters and a cap of one round, a call allocates at most a megabyte and ten bytes a syllable in all.
+- With any mix of crowded and stray syllables, twelve clusters and a cap of one round, a call allocates at most a megabyte and ten bytes a syllable in all. Two such songs are also tried with known centres and scatter.
+- The examples on this page run (test/readme.sh).
 
 The times and peak memory above were measured by hand.

@@ -1,0 +1,20 @@
+#!/bin/sh
+# The examples in README.md run, and the second keeps its labels from one season to the next.
+set -e
+
+# Inside this project, the package is imported without the scope that a user gives it.
+run_example() {
+  awk -v wanted="$1" '/^```/ { inside = /stet/ && ++seen == wanted; next } inside' README.md |
+    sed 's|lab/birdsong|birdsong|' > "tmp/readme_$1.stet"
+  stet run "tmp/readme_$1.stet"
+}
+
+mkdir -p tmp
+run_example 1
+run_example 2 > tmp/readme_found
+diff - tmp/readme_found <<END
+sizes [1, 2], scatter [147456, 179785728]
+kind 0 now has a pitch of 208
+kind 1 now has a pitch of 43
+kind 2 now has a pitch of 90
+END
