@@ -35,6 +35,7 @@ pub fn by_cluster(
 }
 
 fn in_share(syllables: [Syllable], centres: [Point], labels: [u8]) -> List<i128> {
+  require labels.size == syllables.size
   proved require centres.size >= 1, are_labelled(syllables, centres, labels)
   claim is_scatter(result, syllables, centres)
 
