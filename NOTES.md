@@ -1,7 +1,7 @@
 # Notes
 
 ## Open questions
-Should a new cluster go where the known centres fit badly as they're given, or as they'd fit once the free ones had moved? I took the first, since otherwise a free centre whose kind has vanished could move onto a new kind and hide it under an old label. The cost is that kinds which have drifted by 10 units or more can draw the new cluster away from a rare one. README.md gives the rates, and a way round it that takes two runs.
+Should a try that hasn't settled by `max_rounds` be judged there, or by the fit that it goes on to? I took the second, to keep rule 8. Judged at the cap, syllables 0, 10, 20, 30, 40 and 50 in two clusters, with seed 2 and two tries, would go to seed 3 at a cap of 1 and to seed 2 at a cap of 2, so stopping and going on would swap the labels. The cost is that the cap doesn't limit the time spent comparing seeds, and that an answer which stops at its cap may fit worse there than a losing seed's would. Judging at the cap would mean keeping rule 8 only for one try.
 
 ## What must always hold
 1. The same syllables, known centres and seed give me the same labels, centres and scatter, however many threads I use.
@@ -12,17 +12,24 @@ Should a new cluster go where the known centres fit badly as they're given, or a
 6. Fifty million syllables in about a dozen clusters take seconds at most, and only a few extra bytes each, with any mix of held, free and new, and with scatter.
 7. A held centre comes back exactly as I gave it, under the same label.
 8. Stopping loses nothing. If I run with a cap of A, and give all its centres back, with the same ones held, for a cap of B, I get the labels, centres, sizes and settledness of one run capped at A + B. The rounds add up.
+9. With several tries, my answer is exactly that of one try with the winning seed, and my other options unchanged.
+10. The same seed wins at any thread count, whether or not I ask for scatter.
+11. Ten tries of the demo's default song take seconds at most, and still only a few extra bytes a syllable.
 
 ## Other rules
 - The labels are always those of the returned centres. If a run stops at its cap before it has settled, the free centres are the means of the round before, and `is_settled` is false.
 - A run has settled when another round would move no centre. With `max_rounds: 0` it returns the starting centres and their labels.
 - An empty cluster keeps its centre, has a size of 0, and may win syllables in a later round.
 - New clusters start at syllables, chosen from a sample of 16,384, so the syllables' order matters as well as the seed. If the sample has too few different ones, the rest are the first new ones in the list. They differ from each other and from every known centre, if only by a 64th. Only if the whole song has too few such syllables do the spare clusters start as copies of centre 0, and they then stay empty.
-- Known centres take the first labels, in the order given, and count toward `clusters`. They may repeat, and needn't be near a syllable. With no new clusters, the seed changes nothing.
+- Known centres take the first labels, in the order given, and count toward `clusters`. They may repeat, and needn't be near a syllable. With no new clusters, the seed changes nothing but the answer's `seed`, and mine wins without any others being tried.
 - More known centres than clusters is a failure that gives both numbers. An empty song's failure comes first.
 - A held centre wins syllables and ties like any other. With every centre held, a run settles after no rounds.
-- New clusters go where the known centres fit badly as they were given, before any free one has moved. A distinct new kind is nearly always found, even at one syllable in 200.
-- Scatter is measured to the returned centres, whether or not the run has settled, and only if it's asked for. An empty cluster's is 0.
+- New clusters go where the known centres fit badly as they were given, before any free one has moved, as the owner has confirmed. A distinct new kind is nearly always found, even at one syllable in 200.
+- Scatter is measured to the returned centres, whether or not the run has settled. It's returned only if it's asked for, and with one try it isn't otherwise measured. An empty cluster's is 0.
+- There are 1 to 100 tries, with the same known centres. Their seeds count up from mine, and after the largest comes the smallest.
+- The winning seed has the least scatter once its run has settled, summed exactly over all the clusters, held ones too. A tie goes to the earliest try. `max_rounds` limits the answer, and has no part in which seed wins.
+- The answer's `rounds` and `measured` are the winning seed's own, and leave out the work of comparing seeds.
+- The demo's own seed decides its song, whichever wins. With `--learn`, its tries are for the learning. With more than one try, its first line names the winner.
 - A syllable's two bounds are kept as their difference, and neighbours may share it. The owner allows that, so long as the answers are the plain version's and the bytes stay few.
 - There's at most one thread for every 65,536 syllables, rounded up, so a short list uses fewer threads than it's allowed.
 - `threads` limits how many threads work at once. With a limit above 1, Stet's runtime may also start a spare.
