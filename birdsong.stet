@@ -116,6 +116,7 @@ pub fn cluster(syllables: [Syllable], options: Options = Options {}) -> Repertoi
   start = seeding.starting_centres(syllables, options.clusters, options.seed, known)
   per_share = share_size(syllables.size, options.threads)
   var found = rounds.run(syllables, start, held, options.max_rounds, per_share)
+  found.seed = options.seed
   found.scatter = if options.with_scatter {
     scatter.by_cluster(syllables, found.centres, found.labels, per_share)
   } else {

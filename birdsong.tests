@@ -17,6 +17,10 @@ test "two kinds of syllable make two clusters" {
   expect found.sizes == [2, 2] and found.rounds == 1 and found.is_settled
 }
 
+test "the answer says which seed it came from" (seed: Int) {
+  expect cluster(two_calls, Options { clusters: 2, seed }).seed == seed
+}
+
 test "a run that reaches its cap says that it hasn't settled" {
   found = cluster(two_calls, Options { clusters: 2, max_rounds: 0 })
   expect found.rounds == 0 and not found.is_settled

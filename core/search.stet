@@ -11,6 +11,7 @@ pub data Repertoire {
   rounds: Size,       // How many times the centres moved.
   is_settled: Bool,   // False if another round would move them again.
   measured: Size,     // How many times a syllable's distances were measured, and not skipped.
+  seed: Int = 0,      // One try with this seed gives this repertoire.
 
   // For each centre, the sum of its syllables' squared distances from it, in squared steps. It's
   // none unless it was asked for.

@@ -87,10 +87,10 @@ test "there can't be more known centres than clusters, but an empty song fails f
 type Others = List<Known> where it.size <= 20
 type Few = Int where 0 <= it <= 5
 
-test "with no new clusters, the seed changes nothing" (first: Known, rest: Others, seed: Int) {
+test "with no new clusters, the seed is only handed back" (first: Known, rest: Others, seed: Int) {
   song = simulated.song(100)
   options = Options { clusters: rest.size + 1, known: [first] + rest }
-  expect cluster(song, Options { ..options, seed }) == cluster(song, options)
+  expect cluster(song, Options { ..options, seed }) == Repertoire { ..cluster(song, options), seed }
 }
 
 test "stopping loses nothing" (
