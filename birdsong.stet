@@ -9,6 +9,7 @@ import ./core/rounds
 import ./core/scatter
 import ./core/search
 import ./core/seeding
+import ./core/tries { best_seed }
 
 // Four features, each from 0 to 255, such as duration, pitch, sweep and noisiness. They have equal
 // weight, so scale them first.
@@ -24,6 +25,7 @@ pub type Repertoire = search.Repertoire
 
 pub type ClusterCount = Int where 1 <= it <= geometry.max_clusters
 pub type ThreadCount = Int where it >= 1
+pub type TryCount = Int where 1 <= it <= 100
 
 // A centre to start from, such as one that an earlier run returned. A held one never moves, and a
 // free one moves like any other.
@@ -39,6 +41,7 @@ pub data Options {
   threads: ThreadCount? = none,  // The most to work at once. By default it's one for each core.
   known: List<Known> = [],       // These take the first labels, in this order.
   with_scatter: Bool = false,    // Whether to measure how well each centre fits.
+  tries: TryCount = 1,           // How many seeds to try, from `seed` up. The best fit wins.
 }
 
 pub data NoSyllables {}
@@ -77,7 +80,7 @@ pub fn cluster(syllables: [Syllable], options: Options = Options {}) -> Repertoi
       seeding.starting_centres(
         syllables,
         options.clusters,
-        options.seed,
+        result.seed,
         options.known.map(each => each.centre),
       ),
       options.known.map(each => each.is_held),
@@ -85,8 +88,8 @@ pub fn cluster(syllables: [Syllable], options: Options = Options {}) -> Repertoi
     )
   }
 
-  // Scatter is exact, and isn't measured for a caller who doesn't ask.
-  claim if not options.with_scatter { scatter.by_cluster never called }
+  // Scatter is exact, and one try doesn't measure it for a caller who doesn't ask.
+  claim if options.tries == 1 and not options.with_scatter { scatter.by_cluster never called }
   claim if succeeds {
     if result.scatter is some(sums) {
       options.with_scatter and is_scatter(sums, syllables, result.centres)
@@ -113,10 +116,11 @@ pub fn cluster(syllables: [Syllable], options: Options = Options {}) -> Repertoi
 
   known = options.known.map(each => each.centre)
   held = options.known.map(each => each.is_held)
-  start = seeding.starting_centres(syllables, options.clusters, options.seed, known)
   per_share = share_size(syllables.size, options.threads)
+  seed = best_seed(syllables, options.clusters, known, held, options.seed, options.tries, per_share)
+  start = seeding.starting_centres(syllables, options.clusters, seed, known)
   var found = rounds.run(syllables, start, held, options.max_rounds, per_share)
-  found.seed = options.seed
+  found.seed = seed
   found.scatter = if options.with_scatter {
     scatter.by_cluster(syllables, found.centres, found.labels, per_share)
   } else {

@@ -48,6 +48,7 @@ test "the widest options are accepted" {
     seed: each(most, Int.min_value()),
     max_rounds: 1 << 56,
     threads: most,
+    tries: each(1, 100),
   })
 
   expect found.sizes.sum(size => Int(size)) == 4 and found.is_settled

@@ -1,8 +1,10 @@
 // Puts the package's values in the plain version's terms.
 
+import birdsong { Options, Syllable }
 import ../core/geometry { Point }
 import ../core/search { Repertoire }
 import ./plain
+import ./plain_seeding
 
 pub fn plain_centres(centres: [Point]) -> List<[Int; 4]> {
   centres.map(c => [Int(c[0]), Int(c[1]), Int(c[2]), Int(c[3])])
@@ -16,4 +18,21 @@ pub fn answer_of(found: Repertoire) -> plain.Answer {
     rounds: found.rounds,
     is_settled: found.is_settled,
   }
+}
+
+// The earliest of the tries' seeds whose plain run settles with the least scatter in all.
+pub fn plain_best_seed(syllables: [Syllable], options: Options) -> Int {
+  if options.tries == 1 { return options.seed }
+
+  (known, held) = (options.known.map(each => each.centre), options.known.map(each => each.is_held))
+  var seed = options.seed, best = options.seed, least = i128.max_value()
+  for _ in 0..options.tries {
+    start = plain_seeding.starting_centres(syllables, options.clusters, seed, known)
+    settled = plain.k_means(syllables, plain_centres(start), held, Int.max_value())
+    total = plain.scatter(syllables, settled).sum()
+    if total < least { (best, least) = (seed, total) }
+    seed = if seed == Int.max_value() { Int.min_value() } else { seed + 1 }
+  }
+
+  best
 }

@@ -3,19 +3,7 @@
 import birdsong { Centre, Known, NoSyllables, Options, Repertoire, Syllable, TooManyKnown, cluster }
 import random
 import birdsong/simulated
-
-// In these three, only the first feature isn't 0.
-fn song_of(units: [u8]) -> List<Syllable> { units.map(unit => [unit, 0, 0, 0]) }
-fn held(steps: birdsong.Coordinate) -> Known { Known.held([steps, 0, 0, 0]) }
-fn free(steps: birdsong.Coordinate) -> Known { Known.free([steps, 0, 0, 0]) }
-
-fn with_scatter(song: [Syllable], options: Options) -> Repertoire {
-  cluster(song, Options { ..options, with_scatter: true })
-}
-
-fn expect_centres(found: Repertoire, steps: [birdsong.Coordinate]) {
-  expect found.centres == steps.map(each => free(each).centre)
-}
+import ./helpers { expect_centres, free, held, song_of, with_scatter }
 
 test "held centres label a song in no rounds, and keep their order" (seed: Int, max_rounds: Size) {
   known: List<Known> = [held(1280), held(0), held(16_001)]
@@ -99,9 +87,10 @@ test "stopping loses nothing" (
   seed: Int,
   first_cap: Few,
   second_cap: Few,
+  retries: Few,
 ) {
   song = simulated.song(100, seed: seed)
-  options = Options { clusters: max(known.size + added, 1), seed, known }
+  options = Options { clusters: max(known.size + added, 1), seed, known, tries: 1 + retries }
   whole = with_scatter(song, Options { ..options, max_rounds: first_cap + second_cap })
   stopped = cluster(song, Options { ..options, max_rounds: first_cap })
   given_back = List.filled_by(options.clusters, label => {
@@ -109,6 +98,6 @@ test "stopping loses nothing" (
   })
 
   resumed = with_scatter(song, Options { ..options, max_rounds: second_cap, known: given_back })
-  expect whole
-    == Repertoire { ..resumed, rounds: stopped.rounds + resumed.rounds, measured: whole.measured }
+  rounds = stopped.rounds + resumed.rounds
+  expect whole == Repertoire { ..resumed, rounds, measured: whole.measured, seed: stopped.seed }
 }

@@ -1,0 +1,41 @@
+// Tries several seeds, to find the one that leads to the best fit. Only a try's total scatter is
+// kept, so many tries need no more memory at once than the largest of them.
+
+import ./geometry { Point, Syllable }
+import ./rounds
+import ./scatter
+import ./seeding { starting_centres }
+
+// A try is judged once it has settled. If it were judged at the caller's cap, the cap would decide
+// the winner, and stopping and going on could end somewhere other than one longer run does.
+const no_cap: Size = 1 << 56
+
+// Tries `count` seeds, from `first` up. A tie goes to the earliest.
+pub fn best_seed(
+  syllables: [Syllable],
+  clusters: Size,
+  known: [Point],
+  held: [Bool],
+  first: Int,
+  count: Size,
+  share_size: Size,
+) -> Int {
+  require count >= 1
+
+  // With no new clusters, every try would tie.
+  if count == 1 or known.size == clusters { return first }
+
+  fits = List.filled_by(count, nth => {
+    start = starting_centres(syllables, clusters, first +% nth, known)
+    settled_scatter(syllables, start, held, share_size)
+  })
+
+  first +% (fits.find_min_by(fit => fit) else never)
+}
+
+fn settled_scatter(syllables: [Syllable], start: [Point], held: [Bool], share_size: Size) -> i128 {
+  proved require start.size >= 1
+
+  found = rounds.run(syllables, start, held, no_cap, share_size)
+  scatter.by_cluster(syllables, found.centres, found.labels, share_size).sum()
+}
