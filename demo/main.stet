@@ -1,7 +1,7 @@
 // Makes up a song, clusters it and prints its repertoire. The time goes to standard error, so that
 // the output of two runs can be compared.
 
-import birdsong { ClusterCount, Known, Options, Repertoire, ThreadCount }
+import birdsong { ClusterCount, Known, Options, Repertoire, ThreadCount, TryCount }
 import cli
 import codec
 import sha256
@@ -15,6 +15,7 @@ data Demo {
   kinds: simulated.KindCount = 12,  // how many kinds the bird sings
   clusters: ClusterCount = 12,      // how many clusters to look for
   seed: Int = 1,                    // decides the song and the starting centres
+  tries: TryCount = 1,              // how many seeds to try, keeping the best fit
   rounds: Size = 50,                // the most rounds to run
   threads: ThreadCount?,            // the most threads to cluster on
   learn: LessonSize?,               // learn from the first N, and label all by that
@@ -35,19 +36,27 @@ fn main() -> u8 {
     seed: demo.seed,
     max_rounds: demo.rounds,
     threads: demo.threads,
+    tries: demo.tries,
   }
 
   start = Clock.monotonic()
   if demo.learn is some(count) {
     learned = birdsong.cluster(syllables[..count], options)
+    print_winner(learned.seed, options.tries)
     Console.print("learned from the first {count.with_commas()}: {outcome(learned)}")
     options.known = learned.centres.map(Known.held)
+    options.tries = 1
   }
 
   found = birdsong.cluster(syllables, Options { ..options, with_scatter: demo.fit })
   Log.line("clustered in {(Clock.monotonic() - start).ms()} ms")
+  print_winner(found.seed, options.tries)
   print_repertoire(found)
   0
+}
+
+fn print_winner(seed: Int, tries: TryCount) {
+  if tries > 1 { Console.print("seed {seed} was the best of {tries} tries") }
 }
 
 fn print_repertoire(found: Repertoire) {

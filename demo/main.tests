@@ -54,3 +54,31 @@ test "it shows each cluster's fit, with a dash for an empty one" {
   expect lines[1..4].map(row => "{row.words().list()[6]}")
     == ["rms", (F64(squared) / 2.0).sqrt().to_fixed(2), "-"]
 }
+
+test "it takes 1 to 100 tries, and refuses any other number" {
+  expect run_demo("--syllables 30 --tries 1") == run_demo("--syllables 30")
+  expect run_demo("--syllables 30 --tries 100").0 == 0
+
+  (code, lines) = run_demo("--syllables 30 --tries {each(0, 101)}")
+  expect code == 2 and lines.is_empty()
+}
+
+test "it names the best of several tries first, and its own seed still decides the song" {
+  best = birdsong.cluster(simulated.song(80, seed: 1), Options { clusters: 5, seed: 1, tries: 10 })
+  expect best.seed != 1
+
+  (code, lines) = run_demo("--syllables 80 --clusters 5 --tries 10")
+  expect code == 0 and lines.size == 10
+  expect lines[0] == "seed {best.seed} was the best of 10 tries"
+  expect lines[9] == "labels' SHA-256: {codec.hex(sha256.sha256(best.labels))}"
+}
+
+test "the tries are for the learning" {
+  (_, start) = run_demo("--syllables 80 --clusters 5 --tries 10")
+  (code, whole) = run_demo("--syllables 300 --clusters 5 --tries 10 --learn 80")
+  expect code == 0 and whole.size == 11
+  expect whole[0] == start[0] and whole[1] == "learned from the first 80: {start[7]}"
+  for row in 2..=6 {
+    expect whole[row + 1].words().list()[2..] == start[row].words().list()[2..]
+  }
+}
