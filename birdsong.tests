@@ -90,6 +90,16 @@ test "known centres and scatter keep to the same few bytes, sorted or not" {
   expect_few_bytes_each(song, Options { known, with_scatter: true })
 }
 
+fn bytes_for(song: [Syllable], options: Options) -> Int {
+  sim.bytes_allocated(() => { _ = cluster(song, options) })
+}
+
+test "with no new clusters, more tries cost nothing" {
+  options = Options { clusters: 1, known: [Known.free([0; 4])] }
+  expect bytes_for(two_calls, Options { ..options, tries: 100 })
+    == bytes_for(two_calls, Options { ..options, tries: 1 })
+}
+
 type SongSize = Int where 60_000 <= it <= 140_000
 type CellCount = Int where 1 <= it <= 1200
 type Period = Int where 1 <= it <= 400

@@ -7,7 +7,7 @@ import random
 import birdsong/simulated
 import ../core/geometry { max_coordinate, point_of }
 import ../core/grid
-import ./compare { answer_of, plain_centres }
+import ./compare { answer_of, plain_best_seed, plain_centres }
 import ./plain
 import ./plain_seeding
 
@@ -18,13 +18,17 @@ data DifferentSong { kinds: Int }
 
 fn check(name: Str, syllables: [Syllable], options: Options) {
   (known, held) = (options.known.map(each => each.centre), options.known.map(each => each.is_held))
-  start = plain_seeding.starting_centres(syllables, options.clusters, options.seed, known)
+  seed = plain_best_seed(syllables, options)
+  start = plain_seeding.starting_centres(syllables, options.clusters, seed, known)
   expected = plain.k_means(syllables, plain_centres(start), held, options.max_rounds)
   scatter = plain.scatter(syllables, expected)
   var work = Set<Size>()
   for threads in [1, 2, 3, 7, 1000] {
     found = birdsong.cluster(syllables, Options { ..copy options, threads, with_scatter: true })
-    if answer_of(found) != expected or found.scatter != scatter { fail Mismatch { name, threads } }
+    if answer_of(found) != expected or found.scatter != scatter or found.seed != seed {
+      fail Mismatch { name, threads }
+    }
+
     work.add(found.measured)
     if work.size > 1 { fail DifferentWork { name, threads } }
   }
@@ -102,6 +106,15 @@ fn check_varied() {
     check("{clusters} partly known clusters of a song", simulated.song(300_007), partly_known)
     check_sorted("{clusters} partly known clusters of crowded cells", crowded, partly_known)
   }
+
+  // Most of these tries are still moving at the cap.
+  tries = Options { clusters: 7, seed: Int.max_value() - 1, max_rounds: 2, tries: 4 }
+  check("several tries with ties", coarse_song(300_007), tries)
+  check("several tries of a song", simulated.song(150_007), tries)
+  check_sorted("several tries of crowded cells", crowded, Options {
+    ..tries,
+    known: mixed_known(crowded, 3),
+  })
 
   // The spare clusters keep moving, and the song is long enough to be sorted in several sections.
   long = simulated.song(2_100_003, seed: 1)

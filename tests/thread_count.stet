@@ -22,8 +22,9 @@ fn main() {
   song: List<Syllable> = List.filled_by(4_000_000, _ => (u32.wrap(rng.next()) & mask).le_bytes())
   if grid.is_worth_sorting(song, 12) != is_sorted { fail WrongPath {} }
 
-  // The first count below also shows that measuring the scatter started no thread.
+  // The first count below also shows that scatter and several tries started no thread.
   _ = birdsong.cluster(song, Options { max_rounds: 0, threads: 1, with_scatter: true })
+  _ = birdsong.cluster(song, Options { clusters: 1, threads: 1, tries: 2 })
 
   for limit in 1..=3 {
     _ = birdsong.cluster(song, Options { clusters: 12, max_rounds: 10, threads: limit })
