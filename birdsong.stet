@@ -4,7 +4,7 @@
 pub module
 
 import ./core/geometry
-import ./core/model { is_scatter }
+import ./core/model { final_scatter, is_scatter, nth_seed }
 import ./core/rounds
 import ./core/scatter
 import ./core/search
@@ -86,6 +86,25 @@ pub fn cluster(syllables: [Syllable], options: Options = Options {}) -> Repertoi
       options.known.map(each => each.is_held),
       options.max_rounds,
     )
+  }
+
+  // The seed is one of the tries. None of them ends with less scatter, and no earlier one with as
+  // little.
+  claim if succeeds {
+    winner = result.seed -% options.seed
+    0 <= winner < options.tries and result.seed == nth_seed(options.seed, winner)
+  }
+
+  claim if succeeds {
+    known = options.known.map(each => each.centre)
+    held = options.known.map(each => each.is_held)
+    own = seeding.starting_centres(syllables, options.clusters, result.seed, known)
+    every nth in 0..options.tries {
+      rival =
+        seeding.starting_centres(syllables, options.clusters, nth_seed(options.seed, nth), known)
+      final_scatter(syllables, own, held) + Int(nth < (result.seed -% options.seed))
+        <= final_scatter(syllables, rival, held)
+    }
   }
 
   // Scatter is exact, and one try doesn't measure it for a caller who doesn't ask.

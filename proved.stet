@@ -3,8 +3,8 @@
 
 import ./birdsong { Centre, Options, Repertoire, Syllable, ThreadCount, cluster }
 import ./core/model {
-  are_labelled, beats, centres_after, count_part, is_held, is_settled_after, label_of, next_centre,
-  scatter_of, total,
+  are_labelled, beats, centres_after, count_part, final_scatter, is_held, is_settled_after,
+  label_of, next_centre, nth_seed, scatter_of, settled_centres_stay, total,
 }
 import ./core/seeding { starting_centres }
 
@@ -21,18 +21,65 @@ pub proof fn threads_change_nothing(
       and a.rounds == b.rounds
       and a.is_settled == b.is_settled
       and a.scatter == b.scatter
+      and a.seed == b.seed
   }
 
   if cluster(syllables, options) returns a
       and cluster(syllables, Options { ..options, threads }) returns b {
+    the_same_seed_wins(syllables, options, Options { ..options, threads })
     there_is_one_answer(
       a,
       b,
       syllables,
-      starting_centres(syllables, options.clusters, options.seed, known_of(options)),
+      starting_centres(syllables, options.clusters, a.seed, known_of(options)),
       held_of(options),
       options.max_rounds,
     )
+  }
+}
+
+// The whole answer is the winning seed's own, even the count of distances measured.
+pub proof fn the_answer_is_that_of_one_try(syllables: [Syllable], options: Options) {
+  claim if cluster(syllables, options) returns best
+      and cluster(syllables, Options { ..options, seed: best.seed, tries: 1 }) returns alone {
+    best == alone
+  }
+}
+
+// The two runs may differ in their threads and caps, and in whether they ask for scatter.
+pub proof fn the_same_seed_wins(syllables: [Syllable], first: Options, second: Options) {
+  require first.clusters == second.clusters, first.known == second.known
+  require first.seed == second.seed, first.tries == second.tries
+  claim if cluster(syllables, first) returns a and cluster(syllables, second) returns b {
+    a.seed == b.seed
+  }
+}
+
+// Running one of the tries by hand until it settles never finds a better fit than a settled answer
+// has, and finds a worse one if that try came before the winner.
+pub proof fn no_try_fits_better(
+  syllables: [Syllable],
+  options: Options,
+  nth: Int,
+  max_rounds: Size,
+) {
+  spec by_hand = Options { ..options, seed: options.seed +% nth, tries: 1, max_rounds }
+
+  require 0 <= nth < options.tries
+
+  claim if cluster(syllables, options) returns best
+      and cluster(syllables, by_hand) returns other
+      and best.is_settled
+      and other.is_settled
+      and best.scatter is some(own)
+      and other.scatter is some(rival) {
+    own.sum() < rival.sum() or (own.sum() == rival.sum() and (best.seed -% options.seed) <= nth)
+  }
+
+  if cluster(syllables, options) returns _ and cluster(syllables, by_hand) returns other {
+    settled_scatter_is_final(syllables, options)
+    settled_scatter_is_final(syllables, by_hand)
+    prove other.seed == nth_seed(options.seed, nth)
   }
 }
 
@@ -113,7 +160,7 @@ pub proof fn held_centres_come_back(syllables: [Syllable], options: Options, lab
   }
 
   if cluster(syllables, options) returns found and holds(options, label) {
-    start = starting_centres(syllables, options.clusters, options.seed, known_of(options))
+    start = starting_centres(syllables, options.clusters, found.seed, known_of(options))
     held_centres_stay(syllables, start, held_of(options), found.rounds, label)
   }
 }
@@ -122,14 +169,14 @@ pub proof fn holding_all_takes_no_rounds(syllables: [Syllable], options: Options
   require every label in 0..options.clusters { holds(options, label) }
   claim if cluster(syllables, options) returns found { found.is_settled and found.rounds == 0 }
 
-  if cluster(syllables, options) returns _ {
-    start = starting_centres(syllables, options.clusters, options.seed, known_of(options))
+  if cluster(syllables, options) returns found {
+    start = starting_centres(syllables, options.clusters, found.seed, known_of(options))
     prove is_settled_after(syllables, start, held_of(options), 0)
   }
 }
 
 // Giving all of a run's centres back, with the same ones held, is as good as never having stopped.
-// The second run may have any seed and any number of threads.
+// The second run may have any seed, and any number of tries and threads.
 pub proof fn stopping_loses_nothing(
   syllables: [Syllable],
   first: Options,
@@ -153,7 +200,8 @@ pub proof fn stopping_loses_nothing(
       and known_of(second) == stopped.centres
       and cluster(syllables, second) returns resumed
       and cluster(syllables, Options { ..first, max_rounds }) returns whole {
-    start = starting_centres(syllables, first.clusters, first.seed, known_of(first))
+    the_same_seed_wins(syllables, first, Options { ..first, max_rounds })
+    start = starting_centres(syllables, first.clusters, stopped.seed, known_of(first))
     runs_join(
       stopped,
       resumed,
@@ -276,6 +324,20 @@ proof fn scatter_goes_by_label(syllables: [Syllable], centres: [Centre], labels:
   if last >= 0 {
     scatter_goes_by_label(syllables[..last], centres, labels[..last], label)
     unfold model.squared(syllables[last], centres[label])
+  }
+}
+
+proof fn settled_scatter_is_final(syllables: [Syllable], options: Options) {
+  claim if cluster(syllables, options) returns found
+      and found.is_settled
+      and found.scatter is some(sums) {
+    start = starting_centres(syllables, options.clusters, found.seed, known_of(options))
+    sums.sum() == final_scatter(syllables, start, held_of(options))
+  }
+
+  if cluster(syllables, options) returns found and found.is_settled {
+    start = starting_centres(syllables, options.clusters, found.seed, known_of(options))
+    settled_centres_stay(syllables, start, held_of(options), found.rounds, 1 << 56)
   }
 }
 

@@ -177,6 +177,22 @@ pub spec fn is_settled_after(
   centres_after(syllables, start, held, rounds + 1) == centres_after(syllables, start, held, rounds)
 }
 
+pub proof fn settled_centres_stay(
+  syllables: [Syllable],
+  start: [Point],
+  held: [Bool],
+  done: Int,
+  later: Int,
+) {
+  require 0 <= done <= later, is_settled_after(syllables, start, held, done)
+  decreases later
+  claim centres_after(syllables, start, held, later) == centres_after(syllables, start, held, done)
+
+  if later > done {
+    settled_centres_stay(syllables, start, held, done, later - 1)
+  }
+}
+
 // The sum of the squared distances from a centre to the syllables that have its label.
 pub spec fn scatter_of(syllables: [Syllable], centres: [Point], label: Int) -> Int {
   syllables.sum(syllable => misfit(syllable, centres, label))
@@ -191,4 +207,29 @@ pub spec fn misfit(syllable: Syllable, centres: [Point], label: Int) -> Int {
 pub spec fn is_scatter(sums: [i128], syllables: [Syllable], centres: [Point]) -> Bool {
   sums.size == centres.size
     and every label in 0..centres.size { sums[label] == scatter_of(syllables, centres, label) }
+}
+
+// The scatter of all the clusters together.
+pub spec fn total_scatter(syllables: [Syllable], centres: [Point]) -> Int {
+  opaque
+
+  range_list(0, centres.size).sum(label => scatter_of(syllables, centres, label))
+}
+
+// How well the centres fit in the end, at the largest cap that a run can have.
+pub spec fn final_scatter(syllables: [Syllable], start: [Point], held: [Bool]) -> Int {
+  opaque
+
+  total_scatter(syllables, centres_after(syllables, start, held, 1 << 56))
+}
+
+// The tries' seeds count up from the first, and after the largest comes the smallest.
+pub spec fn nth_seed(first: Int, nth: Int) -> Int {
+  opaque
+
+  require Int.min_value() <= first <= Int.max_value(), 0 <= nth <= Int.max_value()
+  claim Int.min_value() <= result <= Int.max_value()
+
+  excess = first + nth - Int.max_value()
+  if excess > 0 { Int.min_value() + excess - 1 } else { first + nth }
 }

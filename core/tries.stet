@@ -2,6 +2,7 @@
 // kept, so many tries need no more memory at once than the largest of them.
 
 import ./geometry { Point, Syllable }
+import ./model { final_scatter, nth_seed, settled_centres_stay }
 import ./rounds
 import ./scatter
 import ./seeding { starting_centres }
@@ -20,7 +21,17 @@ pub fn best_seed(
   count: Size,
   share_size: Size,
 ) -> Int {
-  require count >= 1
+  require syllables.size >= 1, clusters >= 1, known.size <= clusters, count >= 1
+  claim 0 <= (result -% first) < count and result == nth_seed(first, result -% first)
+  claim every nth in 0..count {
+    final_scatter(syllables, starting_centres(syllables, clusters, result, known), held)
+        + Int(nth < (result -% first))
+      <= final_scatter(
+        syllables,
+        starting_centres(syllables, clusters, nth_seed(first, nth), known),
+        held,
+      )
+  }
 
   // With no new clusters, every try would tie.
   if count == 1 or known.size == clusters { return first }
@@ -35,7 +46,12 @@ pub fn best_seed(
 
 fn settled_scatter(syllables: [Syllable], start: [Point], held: [Bool], share_size: Size) -> i128 {
   proved require start.size >= 1
+  claim result == final_scatter(syllables, start, held)
 
   found = rounds.run(syllables, start, held, no_cap, share_size)
+  proof if found.is_settled {
+    settled_centres_stay(syllables, start, held, found.rounds, no_cap)
+  }
+
   scatter.by_cluster(syllables, found.centres, found.labels, share_size).sum()
 }
