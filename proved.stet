@@ -26,6 +26,7 @@ pub proof fn threads_change_nothing(
 
   if cluster(syllables, options) returns a
       and cluster(syllables, Options { ..options, threads }) returns b {
+    // Both runs start from the same centres.
     the_same_seed_wins(syllables, options, Options { ..options, threads })
     there_is_one_answer(
       a,
