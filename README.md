@@ -23,12 +23,34 @@ fn main() {
 |-|-|-|
 | `clusters` | 12 | How many centres there are in all, from 1 to 256 |
 | `seed` | 0 | Decides where the new clusters start |
-| `max_rounds` | 50 | The most times that the centres may move |
+| `tries` | 1 | How many seeds to try, from 1 to 100. The best fit wins |
+| `max_rounds` | 50 | The most times that the answer's centres may move |
 | `threads` | One for each core | The most threads to work at once, which never changes the answer |
 | `known` | None | Centres to start from, each held or free |
-| `with_scatter` | false | Whether to measure how well each centre fits |
+| `with_scatter` | false | Whether to return how well each centre fits |
 
-`cluster` returns each syllable's label, the centres in 64ths of a unit, the clusters' sizes, how many rounds it ran and whether it settled. It fails with `NoSyllables` if there are none, and otherwise with `TooManyKnown { known, clusters }` if there are more known centres than clusters. Like any k-means it finds a local best, so another seed may find a better repertoire. To make up some data, `import lab/birdsong/simulated` and call `simulated.song(count)`.
+`cluster` returns each syllable's label, the centres in 64ths of a unit, the clusters' sizes, how many rounds it ran, whether it settled and which seed it came from. It fails with `NoSyllables` if there are none, and otherwise with `TooManyKnown { known, clusters }` if there are more known centres than clusters. Like any k-means it finds a local best, so another seed may find a better repertoire. To make up some data, `import lab/birdsong/simulated` and call `simulated.song(count)`.
+
+## Trying several seeds
+One seed often splits a common kind and loses a rarer one. With `tries`, `cluster` also tries the next seeds up, with the same known centres, and says which one won. After the largest seed comes the smallest.
+
+```stet
+import lab/birdsong { Options, Syllable }
+
+fn main() {
+  song: List<Syllable> = [[0, 90, 30, 5], [20, 90, 30, 5], [30, 90, 30, 5], [50, 90, 30, 5]]
+  best = birdsong.cluster(song, Options { clusters: 2, tries: 10 })
+  Console.print("seed {best.seed} won, with sizes {best.sizes}")
+
+  // Anyone can repeat that in one try.
+  again = birdsong.cluster(song, Options { clusters: 2, seed: best.seed })
+  Console.print("the same again: {again == best}")
+}
+```
+
+The winner has the least scatter over all the clusters, held ones too, and a tie goes to the earliest try. The answer is exactly that of one try with its seed, so `rounds` and `measured` leave out the other tries.
+
+**Seeds are compared once they've settled, even if that's past `max_rounds`.** The cap applies only to the answer. That way the same seed wins at any cap, and stopping still loses nothing. But a low cap won't make the tries quick, and an answer that stops at its cap may fit worse there than a losing seed's would.
 
 ## From one season to the next
 Known centres take labels 0, 1, 2 and so on in your order, and keep them. `Known.free(centre)` starts there and moves like any other, and `Known.held(centre)` never moves. Any remaining clusters are new, and start where the known ones fit badly.
@@ -78,14 +100,17 @@ This clusters fifty million made-up syllables. `--help` lists its options.
     tmp/demo
     tmp/demo --threads 1
     tmp/demo --learn 100000 --fit
+    tmp/demo --tries 10
 
-`--learn N` learns a repertoire from the first N syllables, and then labels the whole song with all of it held. `--fit` adds each cluster's root mean square distance in units, or a dash if it's empty.
+`--learn N` learns a repertoire from the first N syllables, and then labels the whole song with all of it held. `--fit` adds each cluster's root mean square distance in units, or a dash if it's empty. `--tries N` keeps the best of N seeds, and if N is more than 1, the output begins with a line such as "seed 7 was the best of 10 tries". `--seed` still decides the song, and with `--learn` the tries are for the learning.
 
 On four cores with AVX-512, twelve clusters take 0.05 to 0.15 seconds, depending on the seed, and 256 clusters take about 1.1. Each syllable needs two or three bytes beside its own four, so the demo peaks at 310 to 360 MB, or 405 with 256 clusters. Songs with more syllables near a boundary, or with background noise, take about four. The grid's tables add to that, which shows on shorter songs: in twelve clusters, 300,000 syllables can take ten bytes each, and the demo peaks at about 12 MB for a million.
 
 Known centres take about the same time and memory. Scatter takes one more pass over the song, about 0.2 seconds of one core's time, and no bytes for each syllable. Of 55 mixes of song and known centres, with scatter, the slowest took 2.2 seconds, with every syllable in one cell and twelve centres within a step or two of each other. The largest peaked at 392 MB.
 
-bench/main.stet times eight such songs in twelve clusters, and one of them in 8, 14, 20 and 24. That clustering takes about 1.1 seconds in all.
+Each of several tries takes a whole run and its scatter, and the winner is then run again. Ten tries of the demo's song take about 2 seconds (6.5 on one thread) and peak at 325 MB, and a hundred take 17 seconds and 330 MB. Songs that are slow to settle take longer: ten tries took 16 seconds and 410 MB with one kind in twelve clusters, and just two took 22 seconds with 256 clusters. Learning from the start of the song is far quicker.
+
+bench/main.stet times eight simulated songs in twelve clusters, and one of them in 8, 14, 20 and 24. That clustering takes about 1.1 seconds in all.
 
 ## How it works
 The starting centres come from k-means++ on a sample. Each is the best of 8 candidates, or of 256 if there are known centres, so that a rare kind is among them. As in Hamerly's algorithm, a syllable has an upper bound on the distance to its own centre and a lower bound on the distance to any rival. They're kept as their difference, a *margin*. A round narrows the margins by how far the centres moved, and measures only the syllables whose margins have run out, sixteen at a time. Each thread keeps integer sums for its share, which are merged when the round ends.
@@ -98,27 +123,31 @@ Syllables stay unsorted if there are fewer than 65,536, if they average fewer th
 These hold for any syllables and options, sorted or not, whenever `cluster` returns:
 - The labels, centres, sizes, rounds and `is_settled` are those of plain k-means from the same starting centres, with the same ones held, which measures every distance and adds up every cluster in each round. core/model.stet and `Repertoire.is_k_means` define that.
 - They and the scatter are the same for any value of `threads`.
+- The winning seed is one of the tries. No try ends with less scatter in all, and no earlier one with as little. "Ends" means settles or reaches the largest cap, 2^56 rounds, since it isn't proved that every run settles.
+- The whole answer, including `measured`, is that of one try with the winning seed and the other options unchanged.
+- The same seed wins whatever `threads`, `with_scatter` and `max_rounds` are.
 - Each syllable has the label of its nearest centre, and the lowest in a tie. There are as many centres as you asked for, and each size is the count of its label.
 - Once a run has settled, each centre that has syllables and isn't held is their mean to the nearest 64th, with halves going up. A run that hasn't settled has stopped exactly at its cap.
 - Known centres start where you put them, under labels in your order, and a held one comes back unchanged. With every centre held, a run settles after no rounds.
-- A run capped at A, whose centres are all given back with the same ones held for a cap of B, ends with the labels, centres, sizes and `is_settled` of one run capped at A + B. The rounds add up.
-- If you ask for scatter, each cluster's is the sum of the squared distances to its returned centre from the syllables with its label. If you don't, it isn't measured.
+- A run capped at A, whose centres are all given back with the same ones held for a cap of B, ends with the labels, centres, sizes and `is_settled` of one run capped at A + B. The rounds add up. That holds for any number of tries.
+- If you ask for scatter, each cluster's is the sum of the squared distances to its returned centre from the syllables with its label. If you don't, you get none, and with one try it isn't measured.
 - Every sum is exact. None wraps, and where several are packed in a word, none carries into the next.
 - It fails exactly if there are no syllables or, failing that, more known centres than clusters, and then gives both numbers.
 
-The first is `cluster`'s own claim, and proved.stet has the next six. The proof goes through the code that runs: the sort, each cell's contenders and margin, the one-byte margins and watch lists, the vector loops, and the merging of the threads' sums. `stet doc FILE --code` prints a module without its proofs.
+The claims are on `cluster` and in proved.stet. The proof goes through the code that runs: the sort, each cell's contenders and margin, the one-byte margins and watch lists, the vector loops, and the merging of the threads' sums. `stet doc FILE --code` prints a module without its proofs.
 
 Margins are rounded with a little slack, in `margin_for` and `last_in_doubt`. It's proved to be enough. Tests show that with less, a margin could be wider than the gap between its bounds in whole steps, though none of them shows a label changing.
 
 ### Where the proofs stop
 - **They don't show that a call returns.** Many indexes and counts are checked at run time, and so are the limits of a patch's 32-bit sums and of 2^48 syllables in a cluster. If one were passed, the call would panic, and not give a wrong answer. That none is passed is only tested. The arithmetic within those limits, in the packed sums and a cluster's sums and mean, is proved not to panic.
-- **The starting centres** are proved only to be as many as you asked for, to begin with the known ones, and to depend on nothing but those, the syllables, `clusters` and `seed`. How the new ones are chosen is only tested, including that they differ and how often they find a rare kind.
-- **Threads.** The proofs take it that a parallel loop gives an ordinary loop's result, which Stet promises. `cluster` is proved to pick the smallest share of at least 65,536 syllables that keeps to `threads`. That the loops then use that many threads is only tested, and for scatter only at a limit of 1.
-- **Speed and memory aren't proved.** Code that skipped no distances would meet every claim. The check on whether to sort is proved to refuse syllables that average fewer than 128 to a cell. The rest of that choice, `measured` and `simulated.song` are only tested.
+- **The starting centres** are proved only to be as many as you asked for, to begin with the known ones, and to depend on nothing but those, the syllables, `clusters` and the winning seed. How the new ones are chosen is only tested, including that they differ and how often they find a rare kind.
+- **Threads.** The proofs take it that a parallel loop gives an ordinary loop's result, which Stet promises. `cluster` is proved to pick the smallest share of at least 65,536 syllables that keeps to `threads`. That the loops then use that many threads is only tested, and for scatter and several tries only at a limit of 1.
+- **Speed and memory aren't proved.** Code that skipped no distances would meet every claim. The check on whether to sort is proved to refuse syllables that average fewer than 128 to a cell. The rest of that choice, what `measured` counts and `simulated.song` are only tested.
 
 ## What's tested
 - Labels, centres, sizes, rounds and scatter equal those of a plain version that measures every distance (tests/plain.stet), and shares no code with the package or its model. That's tried both sorted and unsorted, on generated inputs, ties, empty clusters, mixes of held, free and new centres, and many ways of sharing the work, and on fifty million syllables with real threads.
-- The starting centres equal those of a plain version too (tests/plain_seeding.stet). New ones are syllables that differ from each other and from the known ones, unless the song has too few. With none, the seed changes nothing.
+- The starting centres equal those of a plain version too (tests/plain_seeding.stet). New ones are syllables that differ from each other and from the known ones, unless the song has too few. With none, the seed changes nothing but the answer's `seed`.
+- The winning seed is the one that the plain versions pick, on generated inputs and on up to 300,000 syllables with real threads. Ten tries of the demo's song peak at no more than four extra bytes a syllable (test/peak_memory.sh).
 - A new kind at one syllable in 200 is found in at least 95 runs of 100.
 - Nothing panics on a full patch or fifty million of the loudest syllables, with centres at opposite corners, or with the widest options.
 - The built package starts no other thread when `threads` is 1, and has at least two or three when it's allowed them and has the cores.

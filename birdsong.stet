@@ -37,10 +37,10 @@ pub fn Known.free(centre: Centre) -> Known { Known { centre, is_held: false } }
 pub data Options {
   clusters: ClusterCount = 12,  // The total, including the known ones.
   seed: Int = 0,
-  max_rounds: Size = 50,
+  max_rounds: Size = 50,         // Limits the answer. Several tries are compared once settled.
   threads: ThreadCount? = none,  // The most to work at once. By default it's one for each core.
   known: List<Known> = [],       // These take the first labels, in this order.
-  with_scatter: Bool = false,    // Whether to measure how well each centre fits.
+  with_scatter: Bool = false,    // Whether to return how well each centre fits.
   tries: TryCount = 1,           // How many seeds to try, from `seed` up. The best fit wins.
 }
 

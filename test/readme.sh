@@ -1,5 +1,6 @@
 #!/bin/sh
-# The examples in README.md run, and the second keeps its labels from one season to the next.
+# The examples in README.md run. The second repeats its winner, and the third keeps its labels from
+# one season to the next.
 set -e
 
 # Inside this project, the package is imported without the scope that a user gives it.
@@ -12,6 +13,12 @@ run_example() {
 mkdir -p tmp
 run_example 1
 run_example 2 > tmp/readme_found
+diff - tmp/readme_found <<END
+seed 8 won, with sizes [2, 2]
+the same again: true
+END
+
+run_example 3 > tmp/readme_found
 diff - tmp/readme_found <<END
 sizes [1, 2], scatter [147456, 179785728]
 kind 0 now has a pitch of 208
