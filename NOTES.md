@@ -1,7 +1,7 @@
 # Notes
 
 ## Open questions
-Should a try that hasn't settled by `max_rounds` be judged there, or by the fit that it goes on to? I took the second, to keep rule 8. Judged at the cap, syllables 0, 10, 20, 30, 40 and 50 in two clusters, with seed 2 and two tries, would go to seed 3 at a cap of 1 and to seed 2 at a cap of 2, so stopping and going on would swap the labels. The cost is that the cap doesn't limit the time spent comparing seeds, and that an answer which stops at its cap may fit worse there than a losing seed's would. Judging at the cap would mean keeping rule 8 only for one try.
+Should a try that hasn't settled by `max_rounds` be judged there, or by the fit that it goes on to? I took the second, to keep rule 8. Judged at the cap, syllables 0, 10, 20, 30, 40 and 50 in two clusters, with seed 2 and two tries, would go to seed 3 at a cap of 1 and to seed 2 at a cap of 2, so stopping and going on would swap the labels. The cost is that the cap doesn't limit the time spent comparing seeds, and that an answer which stops at its cap may fit worse there than a losing seed's would. The demo's default song takes about the same time either way, but ten tries of fifty million syllables of one kind, in twelve clusters, took 16 seconds. I read rule 6's "seconds" as the time for each try. Judging at the cap would mean keeping rule 8 only for one try.
 
 ## What must always hold
 1. The same syllables, known centres and seed give me the same labels, centres and scatter, however many threads I use.
