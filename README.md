@@ -120,29 +120,34 @@ A long song is first sorted into the cells of a grid, 16 units wide. A cell's sy
 Syllables stay unsorted if there are fewer than 65,536, if they average fewer than 128 to each cell that has any, or if a sample of them fills fewer cells than there are clusters. Each then keeps a label and a two-byte margin.
 
 ## What's proved
-These hold for any syllables and options, sorted or not, whenever `cluster` returns:
-- The labels, centres, sizes, rounds and `is_settled` are those of plain k-means from the same starting centres, with the same ones held, which measures every distance and adds up every cluster in each round. core/model.stet and `Repertoire.is_k_means` define that.
+These hold for any syllables and options, whenever `cluster` returns.
+
+**The answer**
+- The labels, centres, sizes, rounds and `is_settled` are those that plain k-means gives by measuring every distance, from the same starting centres and with the same ones held.
 - They and the scatter are the same for any value of `threads`.
-- The winning seed is one of the tries. No try ends with less scatter in all, and no earlier one with as little. "Ends" means settles or reaches the largest cap, 2^56 rounds, since it isn't proved that every run settles.
-- The whole answer, including `measured`, is that of one try with the winning seed and the other options unchanged.
-- The same seed wins whatever `threads`, `with_scatter` and `max_rounds` are.
 - Each syllable has the label of its nearest centre, and the lowest in a tie. There are as many centres as you asked for, and each size is the count of its label.
-- Once a run has settled, each centre that has syllables and isn't held is their mean to the nearest 64th, with halves going up. A run that hasn't settled has stopped exactly at its cap.
-- Known centres start where you put them, under labels in your order, and a held one comes back unchanged. With every centre held, a run settles after no rounds.
-- A run capped at A, whose centres are all given back with the same ones held for a cap of B, ends with the labels, centres, sizes and `is_settled` of one run capped at A + B. The rounds add up. That holds for any number of tries.
-- If you ask for scatter, each cluster's is the sum of the squared distances to its returned centre from the syllables with its label. If you don't, you get none, and with one try it isn't measured.
-- Every sum is exact. None wraps, and where several are packed in a word, none carries into the next.
-- It fails exactly if there are no syllables or, failing that, more known centres than clusters, and then gives both numbers.
+- Once a run has settled, each centre that has syllables and isn't held is their mean to the nearest 64th, with halves going up. A run that hasn't settled has stopped exactly at its cap, `max_rounds`.
+- If you ask for scatter, each cluster's is the sum of its syllables' squared distances to its returned centre. If you don't, you get none, and with one try it isn't measured.
+- Every sum is exact, so an overflow can't give a wrong answer.
+- It fails in exactly two cases: with `NoSyllables` if there are none, or else with `TooManyKnown`, which gives both numbers, if there are more known centres than clusters.
 
-The claims are on `cluster` and in proved.stet. The proof goes through the code that runs: the sort, each cell's contenders and margin, the one-byte margins and watch lists, the vector loops, and the merging of the threads' sums. `stet doc FILE --code` prints a module without its proofs.
+**Several tries**
+- The winning seed is the try that would have the least total scatter if every try ran until it settled, ignoring `max_rounds`. A tie goes to the earliest. **So the answer is proved to fit best only if `is_settled` is true.** One that stopped at its cap can fit worse than a single try's, even at the default cap.
+- The whole answer, including `measured`, its count of distances measured, is that of one try with the winning seed and the other options unchanged.
+- The same seed wins whatever `threads`, `with_scatter` and `max_rounds` are.
 
-Margins are rounded with a little slack, in `margin_for` and `last_in_doubt`. It's proved to be enough. Tests show that with less, a margin could be wider than the gap between its bounds in whole steps, though none of them shows a label changing.
+**Known centres**
+- They start where you put them, under labels in your order, and a held one comes back unchanged. With every centre held, a run settles after no rounds.
+- Stopping loses nothing, with any number of tries. Run with a cap of A, and give all the centres back, with the same ones held, for a cap of B. You get the labels, centres, sizes and `is_settled` of one run capped at A + B, and the rounds add up.
+
+The claims are on `cluster` and in proved.stet, and core/model.stet and `Repertoire.is_k_means` define plain k-means. The proof goes through the code that runs: the sort, the margins and their rounding, the watch lists, the vector loops, and the merging of the threads' sums. `stet doc FILE --code` prints a module without its proofs.
 
 ### Where the proofs stop
-- **They don't show that a call returns.** Many indexes and counts are checked at run time, and so are the limits of a patch's 32-bit sums and of 2^48 syllables in a cluster. If one were passed, the call would panic, and not give a wrong answer. That none is passed is only tested. The arithmetic within those limits, in the packed sums and a cluster's sums and mean, is proved not to panic.
-- **The starting centres** are proved only to be as many as you asked for, to begin with the known ones, and to depend on nothing but those, the syllables, `clusters` and the winning seed. How the new ones are chosen is only tested, including that they differ and how often they find a rare kind.
-- **Threads.** The proofs take it that a parallel loop gives an ordinary loop's result, which Stet promises. `cluster` is proved to pick the smallest share of at least 65,536 syllables that keeps to `threads`. That the loops then use that many threads is only tested, and for scatter and several tries only at a limit of 1.
-- **Speed and memory aren't proved.** Code that skipped no distances would meet every claim. The check on whether to sort is proved to refuse syllables that average fewer than 128 to a cell. The rest of that choice, what `measured` counts and `simulated.song` are only tested.
+- **They don't show that a call returns.** Many indexes, counts and limits on sums are checked at run time. If a check failed, the call would panic, and not give a wrong answer. That none fails is only tested.
+- **They don't show that every run settles.** A try that never did would run for 2^56 rounds, whatever your cap, and be judged there.
+- **Where new clusters start** is proved only to depend on nothing but the syllables and their order, the known centres, `clusters` and the winning seed. So the same syllables in another order may give another repertoire. The rest is only tested: that new centres differ from each other, that another seed starts them elsewhere, and how often they find a rare kind.
+- **Threads.** The proofs take it that a parallel loop gives an ordinary loop's result, which Stet promises. `cluster` is proved to size its shares of the song so that they don't outnumber `threads`. How many threads then run is only tested, and for scatter and several tries only at a limit of 1.
+- **Speed and memory aren't proved.** Code that skipped no distances would meet every claim. The check on whether to sort is proved to refuse syllables that average fewer than 128 to a cell. The rest of that choice, what `measured` counts, `simulated.song` and the demo are only tested.
 
 ## What's tested
 - Labels, centres, sizes, rounds and scatter equal those of a plain version that measures every distance (tests/plain.stet), and shares no code with the package or its model. That's tried both sorted and unsorted, on generated inputs, ties, empty clusters, mixes of held, free and new centres, and many ways of sharing the work, and on fifty million syllables with real threads.
@@ -152,6 +157,7 @@ Margins are rounded with a little slack, in `margin_for` and `last_in_doubt`. It
 - Nothing panics on a full patch or fifty million of the loudest syllables, with centres at opposite corners, or with the widest options.
 - The built package starts no other thread when `threads` is 1, and has at least two or three when it's allowed them and has the cores.
 - Fifty million syllables give the same repertoire on one core as on several, with or without AVX-512. `measured` is the same at each thread count.
+- With less slack in `margin_for` and `last_in_doubt`, a margin could be wider than the gap between its bounds in whole steps, though no test shows a label changing.
 - A simulated song is the same whether it's made up in vector lanes or a syllable at a time.
 - The share of distances that are skipped, and the bytes for each syllable: two for sorting, one for a label, and one for a margin with at most half of a cell on its watch list, unless the cell has only a few dozen. An unsorted syllable takes three.
 - With any mix of crowded and stray syllables, twelve clusters and a cap of one round, a call allocates at most a megabyte and ten bytes a syllable in all. Two such songs are also tried with known centres and scatter.
