@@ -1,5 +1,39 @@
 # Reviews
 
+## 2027-01-07, at 423acf6 (a second look)
+I found two bugs, and the second is small. Times are on four cores.
+
+### Bugs
+1. **A distinct new kind at one syllable in 200 is often missed if one known kind is common.** NOTES.md says that it's "nearly always found", as the owner asked in the ticket on known repertoires (0101af2). That ticket's case and tests/new_kinds.stet share the known kinds evenly, but neither NOTES.md nor README.md gives that as a condition, and the owner's own birds have "uneven kinds".
+   - **Input:** on line 41 of tests/new_kinds.stet, change `at % known_kinds` to `max(at % 20 - 9, 0)`. Half of the song is then one kind, and all else is the same.
+   - **Right answer:** the new kind is found in at least 95 runs of 100, as it is with even kinds.
+   - **What it did** at one in 200, in runs of 100:
+
+     | The new kind is | Even kinds, from README.md | Half of the song is one kind |
+     |-|-|-|
+     | At least 60 units from the others | 100 | 81 |
+     | Just 60 units from the nearest | 100 | 5 |
+     | At least 60, with free centres 10 units out | 100 | 1 |
+     | Just 60, after README.md's advice on drift | 100 | 0 |
+
+   - **A simpler input:** of 100,000 syllables, every 200th is about [180, 100, 100, 100] and the rest are about [100, 100, 100, 100], with a standard deviation of 10, so the two kinds don't overlap. Hold `[6400; 4]`, and ask for two clusters. None of seeds 0 to 99 finds the new kind. Seed 0 settles with a "new" cluster of 23,996 syllables, just 14 units from the known centre, and gives no warning. The right answer has about 500, near 180. Starting a free centre there settles with 503.
+   - On 100 other birds, it was found in 37% of runs when one kind was four fifths of the song. With a milder skew, where the nth kind's share goes as 1/n, it was found in 99%.
+
+2. **The demo runs a label into its size once a cluster has 100 million syllables.** `demo --syllables 200000000 --kinds 2 --clusters 2` should show label 1 and a size of 100,008,990 in two columns. It prints `1100,008,990`, which reads as one number. The package's answer is right.
+
+### For the owner to decide
+1. **Should finding a new kind come before the least scatter?** In most of bug 1's misses, the wrong answer has less scatter than the right one, by 4.5% for the simpler input. So the rule for tries prefers it, and more tries can lose a new kind. With free known centres, and half of the song one kind, one try found it in 81% of runs and ten tries in 65%. At four fifths, that was 37% and 23%.
+2. **Should a new kind be found among stray noises?** README.md's rates are for songs with none. With even kinds, and 1%, 2% or 5% of the syllables anywhere in the range, the new centre ended within 10 units of a kind at one in 200 in 91%, 48% and 9% of runs. At 2%, it was nearly always within 30.
+3. **Tries go on after a perfect fit,** though no later one could win. Fifty million syllables with only eight different values, in twelve clusters, took 1 second with one try and 106 with a hundred. Seed 0 won both.
+
+### What I tried
+Apart from the above, nothing panicked or differed.
+- New kinds beside 1 to 30 known ones, several at once, in one burst, in short songs, and beside wider, uneven or noisy kinds.
+- 1,000 generated songs run until they settled, which took up to 444 rounds, with and without AVX-512, against the plain version. They had lines, ramps, long tails, strays, and known centres huddled together or at the corners. Another 30 had 2 to 9 million syllables, with `STET_CORES=64`. Each song was also clustered from a parallel loop, by three callers with different limits on threads.
+- Twelve shapes of fifty million syllables in twelve clusters, with scatter, and with all the centres new, held or free. One try took at most 1.4 seconds and 5.0 extra bytes a syllable. For two of the shapes, 1, 64 and 256 cores took about the same memory.
+- 2.2 billion syllables, which is past 2^31, both sorted and unsorted. The demo's song of that length had the same labels on three threads as on four.
+- Another project that adds the package, saves a capped run's centres as JSON and goes on from them. It got one longer run's labels, centres and scatter, the same in a plain, a development and a JavaScript build. I couldn't try ARM, as this toolchain has no runtime for it.
+
 ## 2027-01-06, at 2df2a50 (several tries)
 I found no bug. Times are on four cores.
 
