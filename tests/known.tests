@@ -1,5 +1,6 @@
 // Runs that start from a known repertoire, as a caller sees them.
 
+import arrays
 import birdsong { Centre, Known, NoSyllables, Options, Repertoire, Syllable, TooManyKnown, cluster }
 import random
 import birdsong/simulated
@@ -62,6 +63,20 @@ test "the one unknown syllable is found after a million known ones" {
   set_time_limit(120s)
   song = song_of(List.filled(1_000_000, u8(10)) + [200])
   expect_centres(cluster(song, Options { clusters: 3, known: [held(640)] }), [640, 12_800, 640])
+}
+
+test "a new kind at one syllable in 200 is found beside a common one" {
+  set_time_limit(120s)
+  var rng = random.new(1)
+  song: List<Syllable> = List.filled_by(100_000, at => {
+    middle = [if at % 200 == 0 { 180.0 } else { 100.0 }, 100.0, 100.0, 100.0]
+    arrays.map(middle, units => u8((units + 10.0 * rng.normal()).round().to_int_clamped(0, 255)))
+  })
+
+  known = [Known { centre: [6400; 4], is_held: each(true, false) }]
+  found = cluster(song, Options { clusters: 2, known })
+  expect 480 <= found.sizes[1] <= 530
+  expect (found.centres[1][0] - 180 * 64).abs() <= 64
 }
 
 test "there can't be more known centres than clusters, but an empty song fails first" {
