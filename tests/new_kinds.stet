@@ -1,50 +1,111 @@
-// Measures how often one new cluster finds a rare kind that the known centres lack. README.md gives
-// the rates that this prints. test/new_kinds.sh runs it.
+// Measures how often new clusters find the kinds that the known centres lack. README.md gives the
+// rates that this prints. test/new_kinds.sh runs it, and with the argument `limits` it also
+// measures the songs for which nothing is promised.
 
-import birdsong { Centre, Known, Options, Syllable }
+import birdsong { Centre, Known, Options, Syllable, TryCount }
 import random
 import ../core/geometry { point_of, squared_distance, steps_per_unit }
 
-const known_kinds = 11
 const song_size = 100_000
 
 data Trial {
-  one_in: Int = 200,
-  is_near: Bool = false,
-  drift: u8 = 0,  // If this isn't 0, the known centres are free, and this many units out.
+  known_kinds: Int = 11,
+  shares: Shares = :even,
+  new_kinds: Int = 1,
+  one_in: Int = 200,  // How rare each new kind is.
+  place: Place = :apart,
+  strays_per_1000: Int = 0,  // These may be anywhere in the features' range.
+  is_free: Bool = false,
+  drift: u8 = 0,                // How many units the known centres are from their kinds' middles.
   follows_first: Bool = false,  // Whether a run with no new cluster follows that drift first.
+  tries: TryCount = 1,
 }
 
+// How the known kinds share their part of the song. The first kind is the commonest.
+type Shares = even | percent_first(Int) | drawn
+
+// A new kind is at least 60 units from the others, and 80 from the first if that's the commonest.
+// Or it's just so many units from its nearest, or from the first, whatever those limits are.
+type Place = apart | from_nearest(Int) | from_first(Int)
+
 data TooSeldom { trial: Trial, found: Int }
+data CaseOneMissed { is_held: Bool, found: Int }
 
 fn units_apart(a: Centre, b: Centre) -> F64 {
   F64(squared_distance(a, b)).sqrt() / F64(steps_per_unit)
 }
 
-// The middles are at least 60 units apart. The last is the rare kind's, and if `is_near`, it's less
-// than 61 from another.
-fn draw_middles(is_near: Bool, edit rng: random.Rng) -> List<Syllable> {
+// `gaps` are the whole units from a new kind to each kind before it.
+fn Trial.allows(self, gaps: [Int]) -> Bool {
+  is_clear_of_first = @shares is :even or gaps[0] >= 80
+  match @place {
+    :apart => is_clear_of_first and gaps.all(gap => gap >= 60)
+    :from_nearest(units) => is_clear_of_first and gaps.min() == units
+    :from_first(units) => gaps[0] == units and gaps[1..].all(gap => gap >= 60)
+  }
+}
+
+// The known kinds come first, and are at least 60 units apart.
+fn draw_middles(trial: Trial, edit rng: random.Rng) -> List<Syllable> {
   var middles = List<Syllable>()
-  while middles.size <= known_kinds {
+  while middles.size < trial.known_kinds + trial.new_kinds {
     var middle: Syllable = [0; 4]
     for edit feature in middle { feature = u8(rng.between(40, 215)) }
-    gaps = middles.map(other => units_apart(point_of(middle), point_of(other)))
-    is_too_far = is_near and middles.size == known_kinds and gaps.all(gap => gap >= 61.0)
-    if gaps.all(gap => gap >= 60.0) and not is_too_far { middles.push(middle) }
+    gaps = middles.map(other => {
+      Int(squared_distance(point_of(middle), point_of(other))).isqrt() / steps_per_unit
+    })
+
+    is_known = middles.size < trial.known_kinds
+    is_allowed = if is_known { gaps.all(gap => gap >= 60) } else { trial.allows(gaps) }
+    if is_allowed { middles.push(middle) }
   }
 
   middles
 }
 
-fn sing(middles: [Syllable], one_in: Int, edit rng: random.Rng) -> List<Syllable> {
-  var song = List.filled_by(song_size, at => {
-    var syllable = middles[if at < song_size / one_in { known_kinds } else { at % known_kinds }]
-    for edit feature in syllable {
-      feature = u8((F64(feature) + 10.0 * rng.normal()).round().to_int_clamped(0, 255))
+fn draw_weights(trial: Trial, edit rng: random.Rng) -> List<F64> {
+  count = trial.known_kinds
+  match trial.shares {
+    :even => List.filled(count, 1.0)
+    :percent_first(percent) =>
+      [F64(percent * (count - 1))] + List.filled(count - 1, F64(100 - percent))
+    :drawn => {
+      // These run from all but even to all but one kind.
+      skew = 4.0 * rng.float()
+      List.filled_by(count, _ => (skew * rng.normal()).exp()).sorted().reversed()
+    }
+  }
+}
+
+fn sing_near(middle: Syllable, edit rng: random.Rng) -> Syllable {
+  var syllable = middle
+  for edit feature in syllable {
+    feature = u8((F64(feature) + 10.0 * rng.normal()).round().to_int_clamped(0, 255))
+  }
+
+  syllable
+}
+
+fn sing(middles: [Syllable], trial: Trial, edit rng: random.Rng) -> List<Syllable> {
+  weights = draw_weights(trial, edit rng)
+  var song = List<Syllable>()
+  for middle in middles[trial.known_kinds..] {
+    for _ in 0..song_size / trial.one_in { song.push(sing_near(middle, edit rng)) }
+  }
+
+  for _ in 0..song_size * trial.strays_per_1000 / 1000 {
+    song.push(u32.wrap(rng.next()).le_bytes())
+  }
+
+  while song.size < song_size {
+    kind = if trial.shares is :even {
+      song.size % trial.known_kinds
+    } else {
+      rng.weighted(weights) else never
     }
 
-    syllable
-  })
+    song.push(sing_near(middles[kind], edit rng))
+  }
 
   rng.shuffle(edit song)
   song
@@ -60,45 +121,125 @@ fn drifted(middle: Syllable, units: u8, edit rng: random.Rng) -> Centre {
   centre
 }
 
-// Tries ten seeds on each of ten birds, and counts the runs that end within 10 units of the kind.
+fn finds(new_centres: [Centre], middle: Syllable) -> Bool {
+  new_centres.any(centre => units_apart(centre, point_of(middle)) <= 10.0)
+}
+
+// Runs ten times on each of ten birds, and counts the runs that find every new kind.
 fn times_found(trial: Trial) -> Int {
   var count = 0
   for bird in 0..10 {
     var rng = random.stream(1, bird)
-    middles = draw_middles(trial.is_near, edit rng)
-    song = sing(middles, trial.one_in, edit rng)
-    var options = Options { clusters: known_kinds }
-    for middle in middles[..known_kinds] {
+    middles = draw_middles(trial, edit rng)
+    song = sing(middles, trial, edit rng)
+    var options = Options { clusters: trial.known_kinds, tries: trial.tries }
+    for middle in middles[..trial.known_kinds] {
       centre = drifted(middle, trial.drift, edit rng)
-      options.known.push(Known { centre, is_held: trial.drift == 0 })
+      options.known.push(Known { centre, is_held: not trial.is_free })
     }
 
     if trial.follows_first {
       options.known = birdsong.cluster(song, options).centres.map(Known.free)
     }
 
-    options.clusters += 1
-    for seed in 0..10 {
-      options.seed = seed
-      found = birdsong.cluster(song, options)
-      count += Int(units_apart(found.centres[known_kinds], point_of(middles[known_kinds])) <= 10.0)
+    options.clusters += trial.new_kinds
+    for run in 0..10 {
+      options.seed = run * trial.tries
+      centres = birdsong.cluster(song, options).centres
+      new_middles = middles[trial.known_kinds..]
+      count += Int(new_middles.all(middle => finds(centres[trial.known_kinds..], middle)))
     }
   }
 
   count
 }
 
-fn report(trial: Trial, at_least: Int = 0) {
+fn report(trial: Trial) -> Int {
   found = times_found(trial)
   Console.print("{trial}: found in {found} of 100 runs")
-  if found < at_least { fail TooSeldom { trial, found } }
+  found
+}
+
+fn expect_found(trial: Trial) {
+  found = report(trial)
+  if found < 95 { fail TooSeldom { trial, found } }
+}
+
+// Every 200th syllable is of the new kind, and all the rest are of one known kind.
+fn expect_found_beside_one_kind(is_held: Bool) {
+  common: Syllable = [100; 4]
+  rare: Syllable = [180, 100, 100, 100]
+  var rng = random.new(1), found = 0
+  song = List.filled_by(song_size, at => {
+    sing_near(if at % 200 == 0 { rare } else { common }, edit rng)
+  })
+
+  for seed in 0..100 {
+    known = [Known { centre: point_of(common), is_held }]
+    answer = birdsong.cluster(song, Options { clusters: 2, seed, known })
+    found += Int(finds(answer.centres[1..], rare) and 480 <= answer.sizes[1] <= 530)
+  }
+
+  Console.print("beside one kind, is_held: {is_held}: found in {found} of 100 runs")
+  if found < 95 { fail CaseOneMissed { is_held, found } }
+}
+
+const usual_shares: List<Shares> = [:even, :percent_first(50), :percent_first(80)]
+const usual_places: List<Place> = [:apart, :from_nearest(60)]
+
+fn check_even_kinds() {
+  expect_found(Trial { one_in: 500 })
+  expect_found(Trial { is_free: true, drift: 5 })
+  expect_found(Trial { is_free: true, drift: 10 })
+  expect_found(Trial { is_free: true, drift: 5, place: :from_nearest(60) })
+  expect_found(Trial { strays_per_1000: 5 })
+
+  // These overlap a known kind, but are common enough to be found, even among strays.
+  for strays_per_1000 in [0, 10] {
+    expect_found(Trial { one_in: 10, place: :from_nearest(20), strays_per_1000 })
+    expect_found(Trial { one_in: 20, place: :from_nearest(30), strays_per_1000 })
+  }
+
+  expect_found(Trial { place: :from_first(50) })
+  expect_found(Trial { one_in: 50, place: :from_nearest(40) })
+  expect_found(Trial { new_kinds: 3 })
+  expect_found(Trial { known_kinds: 1, new_kinds: 11, one_in: 12 })
+}
+
+fn check_any_shares() {
+  for shares in usual_shares {
+    for place in usual_places {
+      expect_found(Trial { shares, place })
+      expect_found(Trial { shares, place, is_free: true, tries: 10 })
+      expect_found(Trial { shares, place, is_free: true, drift: 20, follows_first: true })
+    }
+  }
+
+  for known_kinds in [2, 3, 6, 11, 20] {
+    for place in [Place.apart, :from_nearest(60), :from_first(80)] {
+      expect_found(Trial { known_kinds, shares: :drawn, place })
+      expect_found(Trial { known_kinds, shares: :drawn, place, is_free: true, tries: 10 })
+    }
+  }
+
+  expect_found(Trial { shares: :drawn, new_kinds: 3 })
+  for is_held in [true, false] { expect_found_beside_one_kind(is_held) }
+}
+
+fn report_limits() {
+  for shares in usual_shares {
+    for place in usual_places {
+      for one_in in [500, 1000, 2000, 5000] { _ = report(Trial { shares, place, one_in }) }
+      for drift in [u8(5), 10, 20] { _ = report(Trial { shares, place, is_free: true, drift }) }
+    }
+
+    for units in [70, 60, 50, 40] { _ = report(Trial { shares, place: :from_first(units) }) }
+    for strays_per_1000 in [5, 10, 20, 50] { _ = report(Trial { shares, strays_per_1000 }) }
+  }
 }
 
 fn main() {
-  for is_near in [false, true] {
-    report(Trial { is_near }, at_least: 95)
-    report(Trial { is_near, drift: 20, follows_first: true }, at_least: 95)
-    for one_in in [500, 1000, 2000, 5000] { report(Trial { one_in, is_near }) }
-    for drift in [u8(5), 10, 20] { report(Trial { is_near, drift }) }
-  }
+  check_even_kinds()
+  check_any_shares()
+  if Env.args() is ["limits"] { report_limits() }
 }
