@@ -1,6 +1,8 @@
 # Notes
 
 ## Open questions
+Should rule 12 ask for 80 units from every kind that's over a third of the song, and not just from the commonest? A second kind that common drags a centre off a new kind 60 units away, even one that starts on its middle. With two known kinds at half each, no start finds it. Only a centre that isn't the mean of its syllables could stay, so I kept rule 4, and README.md gives this limit with the others.
+
 Should a try that hasn't settled by `max_rounds` be judged there, or by the fit that it goes on to? I took the second, to keep rule 8. Judged at the cap, syllables 0, 10, 20, 30, 40 and 50 in two clusters, with seed 2 and two tries, would go to seed 3 at a cap of 1 and to seed 2 at a cap of 2, so stopping and going on would swap the labels. The cost is that the cap doesn't limit the time spent comparing seeds, and that an answer which stops at its cap may fit worse there than a losing seed's would. The demo's default song takes about the same time either way, but ten tries of fifty million syllables of one kind, in twelve clusters, took 16 seconds. I read rule 6's "seconds" as the time for each try. Judging at the cap would mean keeping rule 8 only for one try.
 
 ## What must always hold
@@ -15,6 +17,8 @@ Should a try that hasn't settled by `max_rounds` be judged there, or by the fit 
 9. With several tries, my answer is exactly that of one try with the winning seed, and my other options unchanged.
 10. The same seed wins at any thread count, whether or not I ask for scatter.
 11. Ten tries of the demo's default song take seconds at most, and still only a few extra bytes a syllable.
+12. A distinct new kind at one syllable in 200 is nearly always found, even beside a very common kind, and with several tries as with one. Distinct means at least 80 units from the commonest known kind, and 60 from the rest.
+13. A run with no known centres, or no new clusters, keeps its answer, speed and memory. Seeds are published.
 
 ## Other rules
 - The labels are always those of the returned centres. If a run stops at its cap before it has settled, the free centres are the means of the round before, and `is_settled` is false.
@@ -24,7 +28,7 @@ Should a try that hasn't settled by `max_rounds` be judged there, or by the fit 
 - Known centres take the first labels, in the order given, and count toward `clusters`. They may repeat, and needn't be near a syllable. With no new clusters, the seed changes nothing but the answer's `seed`, and mine wins without any others being tried.
 - More known centres than clusters is a failure that gives both numbers. An empty song's failure comes first.
 - A held centre wins syllables and ties like any other. With every centre held, a run settles after no rounds.
-- New clusters go where the known centres fit badly as they were given, before any free one has moved, as the owner has confirmed. A distinct new kind is nearly always found, even at one syllable in 200.
+- New clusters go where the known centres fit badly as they were given, before any free one has moved, as the owner has confirmed. One goes to a distinct kind sooner than split another, even if the split would leave less scatter. So if there are too few new clusters for the new kinds, a rare distinct one comes before a commoner one that merges into a known kind.
 - Scatter is measured to the returned centres, whether or not the run has settled. It's returned only if it's asked for, and with one try it isn't otherwise measured. An empty cluster's is 0.
 - There are 1 to 100 tries, with the same known centres. Their seeds count up from mine, and after the largest comes the smallest.
 - The winning seed has the least scatter once its run has settled, summed exactly over all the clusters, held ones too. A tie goes to the earliest try. `max_rounds` limits the answer, and has no part in which seed wins.

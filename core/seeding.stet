@@ -18,6 +18,13 @@ const squared_steps_per_cost = steps_per_unit * steps_per_unit
 type Cost = i32 where 0 <= it <= max_cost
 type Gap = i16 where -255 <= it <= 255
 
+// Splitting a common kind can save more cost than a rare new kind has in all. So beside known
+// centres, a candidate in a distinct kind comes before one that would only split another. These say
+// how far from every centre such a kind is, and how much of the sample shows that it's there.
+const distant_cost = 40 * 40
+const sample_per_witness = 1000
+const min_witnesses = 3
+
 // A draw passes over this many costs at a time.
 const block_size = 128
 
@@ -79,18 +86,92 @@ fn spread_over(
 
   draws = if known.is_empty() { candidates_per_centre } else { candidates_beside_known }
   while centres.size < count {
-    block_costs = costs.chunks(block_size).map(block => block.sum(cost => Int(cost)))
-    if block_costs.sum() == 0 { break }
+    candidates = draw_candidates(costs, draws, edit rng)
+    if candidates.is_empty() { break }
 
-    candidates = List.filled_by(draws, _ => { sample[draw_by_cost(costs, block_costs, edit rng)] })
+    var best = candidates.min_by(at => total_cost_with(sample[at], sample, costs)) else never
+    if not known.is_empty() and only_splits_a_kind(best, sample, costs) {
+      best = in_distinct_kind(sample, costs, drawn, edit rng) else best
+    }
 
-    newest = candidates.min_by(each => total_cost_with(each, sample, costs)) else never
-    centres.push(point_of(newest))
-    lower_costs(newest, sample, edit costs)
+    centres.push(point_of(sample[best]))
+    lower_costs(sample[best], sample, edit costs)
   }
 
   centres
 }
+
+fn only_splits_a_kind(candidate: Int, sample: [Syllable], costs: [Cost]) -> Bool {
+  costs[candidate] < distant_cost and not catch_of(candidate, sample, costs).is_past_a_gap()
+}
+
+// Draws distant candidates, and returns the one that best fits a distinct kind, if any is in one.
+fn in_distinct_kind(sample: [Syllable], costs: [Cost], drawn: Size, edit rng: random.Rng) -> Int? {
+  distant: List<Cost> = costs.map(cost => if cost >= distant_cost { cost } else { 0 })
+  witnesses = max(min_witnesses, drawn.ceil_div(sample_per_witness))
+  var best: Int? = none, most = 0
+  for candidate in draw_candidates(distant, candidates_beside_known, edit rng) {
+    caught = catch_of(candidate, sample, costs)
+    is_distinct = caught.is_past_a_gap() and caught.is_compact() and caught.nearby >= witnesses
+    if is_distinct and caught.close_saving > most {
+      (best, most) = (candidate, caught.close_saving)
+    }
+  }
+
+  best
+}
+
+// The syllables that a candidate would take from the centres so far. What each saves tells how far
+// it is along the way from its centre to the candidate: nothing at half way, and the candidate's
+// own cost once it's level with it.
+data Catch {
+  midway: Int,  // How many are in the third quarter of the way.
+  nearby: Int,  // How many are in the last quarter.
+  saving: Int,  // The cost that they all save.
+
+  // The cost that they'd save if they were twice as far from the candidate. This is greatest at a
+  // kind's middle, where `saving` leans toward the fringe of a common neighbour.
+  close_saving: Int,
+}
+
+// A kind thins out away from its centre, whatever its size and shape. If the syllables get thicker
+// again, by more than the luck of the sample explains, they're of another.
+fn Catch.is_past_a_gap(self) -> Bool { 3 * @nearby > 4 * @midway }
+
+// Stray noises are too spread out for this.
+fn Catch.is_compact(self) -> Bool { 3 * @close_saving > @saving }
+
+simd fn catch_of(candidate: Int, sample: [Syllable], costs: [Cost]) -> Catch {
+  require costs.size == sample.size, sample.size <= sample_size
+
+  (centre, own_cost) = (sample[candidate], costs[candidate])
+  var midway = [i32(0); lanes], nearby = [i32(0); lanes]
+  var saving = [i32(0); lanes], close_saving = [i32(0); lanes], at: Size = 0
+  while at + lanes <= sample.size {
+    // This is why a lane's totals fit in an i32.
+    invariant every k in 0..lanes { 0 <= midway[k] <= at and 0 <= nearby[k] <= at }
+    invariant every k in 0..lanes { 0 <= saving[k] <= at / lanes * max_cost }
+    invariant every k in 0..lanes { 0 <= close_saving[k] <= at / lanes * max_cost }
+
+    squares = squared_distances(row_at(sample, at), centre)
+    var saved: [Cost; lanes] = [0; lanes]
+    for k in 0..lanes { saved[k] = max(costs[at + k] - squares[k], 0) }
+    for k in 0..lanes { midway[k] += i32(0 < 2 * saved[k] <= own_cost) }
+    for k in 0..lanes { nearby[k] += i32(saved[k] <= own_cost < 2 * saved[k]) }
+    for k in 0..lanes { saving[k] += saved[k] }
+    for k in 0..lanes { close_saving[k] += max(saved[k] - 3 * squares[k], 0) }
+    at += lanes
+  }
+
+  Catch {
+    midway: sum_of(midway),
+    nearby: sum_of(nearby),
+    saving: sum_of(saving),
+    close_saving: sum_of(close_saving),
+  }
+}
+
+inline fn sum_of(totals: [i32; lanes]) -> Int { totals.sum(total => Int(total)) }
 
 // A known centre may lie between whole units. Rounding up means that a syllable costs nothing only
 // if it's exactly at one.
@@ -102,6 +183,13 @@ fn cost_from(known: [Point], syllable: Syllable) -> Cost {
   }
 
   cost
+}
+
+// Returns this many indexes, or an empty list if nothing has a cost.
+fn draw_candidates(costs: [Cost], count: Size, edit rng: random.Rng) -> List<Int> {
+  block_costs = costs.chunks(block_size).map(block => block.sum(cost => Int(cost)))
+  if block_costs.sum() == 0 { return [] }
+  List.filled_by(count, _ => draw_by_cost(costs, block_costs, edit rng))
 }
 
 // Returns an index, with a chance in proportion to its cost.
@@ -134,7 +222,7 @@ simd fn total_cost_with(centre: Syllable, sample: [Syllable], costs: [Cost]) -> 
     at += lanes
   }
 
-  totals.sum(total => Int(total))
+  sum_of(totals)
 }
 
 simd fn lower_costs(centre: Syllable, sample: [Syllable], edit costs: [Cost]) {

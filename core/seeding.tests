@@ -100,3 +100,35 @@ test "any known centres get the plain version's new ones" (
   expect starting_centres(syllables, known.size + spare, seed, known)
     == plain_seeding.starting_centres(syllables, known.size + spare, seed, known)
 }
+
+// The last of each 200 syllables is of a rare kind, 80 units from the rest. Both are boxes.
+fn song_with_rare_kind(count: Size, rare_width: Int, strays: Size) -> List<Syllable> {
+  var rng = random.new(count)
+  List.filled_by(count, at => {
+    if at < strays { return u32.wrap(rng.next()).le_bytes() }
+    is_rare = at % 200 == 199
+    var syllable: Syllable = [if is_rare { 180 } else { 100 }, 100, 100, 100]
+    width = if is_rare { rare_width } else { 20 }
+    for edit feature in syllable { feature = u8(feature + rng.between(-width, width)) }
+    syllable
+  })
+}
+
+test "a rare kind comes before a split of a common one, even if it never varies" {
+  set_time_limit(120s)
+  song = song_with_rare_kind(each(2001, sample_size + 1), each(0, 15), strays: 0)
+  expect starting_centres(song, 2, 1, [[6400; 4]])[1][0] >= 165 * 64
+}
+
+test "a stray or two don't come before a split of a common kind" {
+  song = song_with_rare_kind(1001, 0, strays: 2).filter(syllable => syllable[0] != 180)
+  expect squared_distance(starting_centres(song, 2, 1, [[6400; 4]])[1], [6400; 4])
+    < (40 * 64).pow(2)
+}
+
+test "a song with a rare kind gets the plain version's new centres" {
+  set_time_limit(120s)
+  song = song_with_rare_kind(2001, each(0, 15), strays: each(0, 10))
+  known: List<Point> = [[6400, 6417, 6380, 6400]]
+  expect starting_centres(song, 3, 2, known) == plain_seeding.starting_centres(song, 3, 2, known)
+}

@@ -1,8 +1,9 @@
 // Measures how often new clusters find the kinds that the known centres lack. README.md gives the
-// rates that this prints. test/new_kinds.sh runs it, and with the argument `limits` it also
-// measures the songs for which nothing is promised.
+// rates that this prints. test/new_kinds.sh runs it, and test/new_kinds_drawn.sh runs it with the
+// argument `drawn`. With `limits`, it measures the songs for which nothing is promised.
 
 import birdsong { Centre, Known, Options, Syllable, TryCount }
+import parallel
 import random
 import ../core/geometry { point_of, squared_distance, steps_per_unit }
 
@@ -19,6 +20,7 @@ data Trial {
   drift: u8 = 0,                // How many units the known centres are from their kinds' middles.
   follows_first: Bool = false,  // Whether a run with no new cluster follows that drift first.
   tries: TryCount = 1,
+  is_told: Bool = false,  // Whether the new centres are started on the new kinds' middles.
 }
 
 // How the known kinds share their part of the song. The first kind is the commonest.
@@ -125,44 +127,48 @@ fn finds(new_centres: [Centre], middle: Syllable) -> Bool {
   new_centres.any(centre => units_apart(centre, point_of(middle)) <= 10.0)
 }
 
-// Runs ten times on each of ten birds, and counts the runs that find every new kind.
-fn times_found(trial: Trial) -> Int {
+// Runs ten times, and counts the runs that find every new kind.
+fn times_found(trial: Trial, bird: Int) -> Int {
+  var rng = random.stream(1, bird)
+  middles = draw_middles(trial, edit rng)
+  song = sing(middles, trial, edit rng)
+  var options = Options { clusters: trial.known_kinds, tries: trial.tries }
+  for middle in middles[..trial.known_kinds] {
+    centre = drifted(middle, trial.drift, edit rng)
+    options.known.push(Known { centre, is_held: not trial.is_free })
+  }
+
+  if trial.follows_first {
+    options.known = birdsong.cluster(song, options).centres.map(Known.free)
+  }
+
+  new_middles = middles[trial.known_kinds..]
+  if trial.is_told {
+    options.known += new_middles.map(middle => Known.free(point_of(middle)))
+  }
+
+  options.clusters += trial.new_kinds
   var count = 0
-  for bird in 0..10 {
-    var rng = random.stream(1, bird)
-    middles = draw_middles(trial, edit rng)
-    song = sing(middles, trial, edit rng)
-    var options = Options { clusters: trial.known_kinds, tries: trial.tries }
-    for middle in middles[..trial.known_kinds] {
-      centre = drifted(middle, trial.drift, edit rng)
-      options.known.push(Known { centre, is_held: not trial.is_free })
-    }
-
-    if trial.follows_first {
-      options.known = birdsong.cluster(song, options).centres.map(Known.free)
-    }
-
-    options.clusters += trial.new_kinds
-    for run in 0..10 {
-      options.seed = run * trial.tries
-      centres = birdsong.cluster(song, options).centres
-      new_middles = middles[trial.known_kinds..]
-      count += Int(new_middles.all(middle => finds(centres[trial.known_kinds..], middle)))
-    }
+  for run in 0..10 {
+    options.seed = run * trial.tries
+    centres = birdsong.cluster(song, options).centres
+    count += Int(new_middles.all(middle => finds(centres[trial.known_kinds..], middle)))
   }
 
   count
 }
 
 fn report(trial: Trial) -> Int {
-  found = times_found(trial)
+  var counts = List.filled(10, 0)
+  parallel.each_index(counts.size, bird => { counts[bird] = times_found(trial, bird) })
+  found = counts.sum()
   Console.print("{trial}: found in {found} of 100 runs")
   found
 }
 
-fn expect_found(trial: Trial) {
+fn expect_found(trial: Trial, at_least: Int = 95) {
   found = report(trial)
-  if found < 95 { fail TooSeldom { trial, found } }
+  if found < at_least { fail TooSeldom { trial, found } }
 }
 
 // Every 200th syllable is of the new kind, and all the rest are of one known kind.
@@ -206,7 +212,7 @@ fn check_even_kinds() {
   expect_found(Trial { known_kinds: 1, new_kinds: 11, one_in: 12 })
 }
 
-fn check_any_shares() {
+fn check_usual_shares() {
   for shares in usual_shares {
     for place in usual_places {
       expect_found(Trial { shares, place })
@@ -215,15 +221,27 @@ fn check_any_shares() {
     }
   }
 
+  for is_held in [true, false] { expect_found_beside_one_kind(is_held) }
+}
+
+fn check_drawn_shares() {
   for known_kinds in [2, 3, 6, 11, 20] {
     for place in [Place.apart, :from_nearest(60), :from_first(80)] {
-      expect_found(Trial { known_kinds, shares: :drawn, place })
-      expect_found(Trial { known_kinds, shares: :drawn, place, is_free: true, tries: 10 })
+      held = Trial { known_kinds, shares: :drawn, place }
+      for trial in [held, Trial { ..held, is_free: true, tries: 10 }] {
+        // The second of two kinds may be common enough to drag any centre off one 60 units away.
+        may_be_dragged = known_kinds == 2 and place == :from_nearest(60)
+        possible = if may_be_dragged { report(Trial { ..trial, is_told: true }) } else { 100 }
+        expect_found(trial, at_least: possible - 5)
+      }
     }
   }
 
   expect_found(Trial { shares: :drawn, new_kinds: 3 })
-  for is_held in [true, false] { expect_found_beside_one_kind(is_held) }
+}
+
+fn report_drag(trial: Trial) {
+  for is_told in [false, true] { _ = report(Trial { ..trial, is_told }) }
 }
 
 fn report_limits() {
@@ -233,13 +251,22 @@ fn report_limits() {
       for drift in [u8(5), 10, 20] { _ = report(Trial { shares, place, is_free: true, drift }) }
     }
 
-    for units in [70, 60, 50, 40] { _ = report(Trial { shares, place: :from_first(units) }) }
-    for strays_per_1000 in [5, 10, 20, 50] { _ = report(Trial { shares, strays_per_1000 }) }
+    for units in [80, 70, 65, 60, 50] { report_drag(Trial { shares, place: :from_first(units) }) }
+    for strays_per_1000 in [5, 10, 20, 50] { report_drag(Trial { shares, strays_per_1000 }) }
+  }
+
+  for percent in [70, 65, 60, 55, 50] {
+    report_drag(Trial { known_kinds: 2, shares: :percent_first(percent), place: :from_nearest(60) })
   }
 }
 
 fn main() {
-  check_even_kinds()
-  check_any_shares()
-  if Env.args() is ["limits"] { report_limits() }
+  match Env.args() {
+    ["drawn"] => check_drawn_shares()
+    ["limits"] => report_limits()
+    else => {
+      check_even_kinds()
+      check_usual_shares()
+    }
+  }
 }

@@ -44,13 +44,51 @@ fn spread_over(sample: [Point], count: Size, known: [Point], edit rng: random.Rn
   costs = costs.map(cost => cost.round_up(64 * 64))
   draws = if known.is_empty() { candidates_per_centre } else { candidates_beside_known }
   while centres.size < count and costs.any(cost => cost > 0) {
-    candidates = List.filled_by(draws, _ => sample[draw_by_cost(costs, edit rng)])
-    best = candidates.min_by(each => costs_with(each, sample, costs).sum()) else never
-    centres.push(best)
-    costs = costs_with(best, sample, costs)
+    candidates = List.filled_by(draws, _ => draw_by_cost(costs, edit rng))
+    cheapest = candidates.min_by(at => costs_with(sample[at], sample, costs).sum()) else never
+    best = if known.is_empty() { cheapest } else { distinct_or(cheapest, sample, costs, edit rng) }
+    centres.push(sample[best])
+    costs = costs_with(sample[best], sample, costs)
   }
 
   centres
+}
+
+// The cheapest stands if it's far from the centres, or has a gap before it. Otherwise it gives way
+// to the closest fit among those that are both, and that have a compact group of syllables.
+fn distinct_or(cheapest: Int, sample: [Point], costs: [Int], edit rng: random.Rng) -> Int {
+  if is_far(costs[cheapest]) or is_past_a_gap(cheapest, sample, costs) { return cheapest }
+  if not costs.any(is_far) { return cheapest }
+
+  far_costs = costs.map(cost => if is_far(cost) { cost } else { 0 })
+  candidates = List.filled_by(candidates_beside_known, _ => draw_by_cost(far_costs, edit rng))
+  distinct = candidates.filter(at => {
+    is_past_a_gap(at, sample, costs)
+      and is_enough(count_in_last_quarter(at, sample, costs), sample.size)
+      and 3 * savings(at, sample, costs, stretch: 2).sum() > savings(at, sample, costs).sum()
+  })
+
+  distinct.min_by(at => -savings(at, sample, costs, stretch: 2).sum()) else cheapest
+}
+
+fn is_far(cost: Int) -> Bool { cost >= (40 * 64).pow(2) }
+fn is_enough(count: Int, total: Int) -> Bool { count >= 3 and 1000 * count >= total }
+
+fn is_past_a_gap(candidate: Int, sample: [Point], costs: [Int]) -> Bool {
+  before = savings(candidate, sample, costs).count(saved => 0 < saved <= costs[candidate] / 2)
+  count_in_last_quarter(candidate, sample, costs) > before + before / 3
+}
+
+fn count_in_last_quarter(candidate: Int, sample: [Point], costs: [Int]) -> Int {
+  savings(candidate, sample, costs).count(saved => costs[candidate] / 2 < saved <= costs[candidate])
+}
+
+// What each point would save by a centre at the candidate, with its distance multiplied by
+// `stretch`.
+fn savings(candidate: Int, sample: [Point], costs: [Int], stretch: Int = 1) -> List<Int> {
+  List.filled_by(sample.size, at => {
+    max(costs[at] - stretch * stretch * squared_distance(sample[at], sample[candidate]), 0)
+  })
 }
 
 // Returns an index, with a chance in proportion to its cost.
