@@ -81,17 +81,46 @@ A cluster's scatter is the exact sum of its syllables' squared distances to its 
 
 To go on with a run that reached its cap, give all of its centres back, with the same ones held. That loses nothing.
 
-### How rare a kind can be found
-test/new_kinds.sh holds eleven kinds and asks for a twelfth, with ten seeds on each of ten birds. Each sings 100,000 syllables, and its kinds are at least 60 units apart, with a standard deviation of 10 in each feature. These are the runs in 100 that ended within 10 units of the new kind:
+### Which new kinds are found
+A new kind at one syllable in 200 is nearly always found, with one try or ten, if it's at least 80 units from the commonest known kind and 60 from the rest. The known kinds may be very uneven, within the limits below. A miss gives no warning: the new cluster just takes a side of a known kind.
+
+tests/new_kinds.stet holds eleven kinds and asks for a twelfth, with ten seeds on each of ten birds. Each sings 100,000 syllables, and its kinds are at least 60 units apart, with a standard deviation of 10 in each feature. The known kinds are even, or one of them is half or four fifths of the song. The tables give the runs in 100 that ended within 10 units of the new kind. Unless they say otherwise, that's one syllable in 200, and at least 80 units from a common kind.
 
 | The new kind is one syllable in | 200 | 500 | 1,000 | 2,000 | 5,000 |
 |-|-|-|-|-|-|
-| Anywhere at least 60 units from the others | 100 | 100 | 67 | 31 | 0 |
-| Just 60 units from the nearest | 100 | 81 | 6 | 0 | 0 |
+| Even kinds | 100 | 100 | 69 | 31 | 0 |
+| Even, and just 60 units from the nearest | 100 | 94 | 7 | 0 | 0 |
+| One is half or four fifths | 100 | 100 | 23 | 0 | 0 |
+| The same, and just 60 units from another | 100 | 88 | 7 | 0 | 0 |
 
-So **one in 1,000 is too rare** to count on, and so is one in 500 beside a known kind. Splitting a common kind then improves the fit about as much. A longer song doesn't help, since the choice is made on a sample of 16,384.
+So **one in 1,000 is too rare** to count on, and so is one in 500 beside a known kind. A longer song doesn't help, since the choice is made on a sample of 16,384.
 
-A known kind that has drifted far fits badly too, and may draw the new cluster. With every known centre free and 5, 10 or 20 units out, a kind at one in 200 was found in 100, 100 and 71 runs, or in 100, 78 and 44 at just 60 units away. If you expect that much drift, first run with the known centres free and no new cluster, and then give those centres back and ask for more. At 20 units out, that found it in all 100 runs of both rows.
+**A very common kind drags a centre off a new kind that's too close.** The new cluster wins the common kind's fringe, moves toward it, and wins more.
+
+| Units from one known kind | 80 | 70 | 65 | 60 | 50 |
+|-|-|-|-|-|-|
+| Even kinds | 100 | 100 | 100 | 100 | 100 |
+| That kind is half | 100 | 100 | 100 | 0 | 0 |
+| That kind is four fifths | 100 | 100 | 30 | 0 | 0 |
+
+It needn't be the commonest, so allow 80 units from **any kind that's over a third of the song**. With just two known kinds, a new one 60 units from the rarer was found in 100, 80 and 0 runs when that had 35%, 40% and 45%.
+
+**Stray noises drag it off too,** since the new cluster wins those around it. These strays may be anywhere in the features' range:
+
+| Strays are this much of the song | 0.5% | 1% | 2% | 5% |
+|-|-|-|-|-|
+| Even kinds | 100 | 90 | 30 | 0 |
+| One is half or four fifths | 100 | 90 | 30 | 0 |
+
+For both of these limits, a centre that was started on the new kind's middle had just the same rates, so more tries won't help. If you know where the kind is, hold a centre there.
+
+A known kind that has drifted far fits badly too, and may draw the new cluster. With every known centre free, the new kind was found in all 100 runs at 5 or 10 units out, and in at least 97 at 20, in each row of the first table. If you expect that much drift or more, first run with the known centres free and no new cluster, and then give those centres back and ask for more. At 20 units out, that found it in all 100 runs of each row.
+
+To measure these again:
+
+    stet build tests/new_kinds.stet -o tmp/new_kinds
+    tmp/new_kinds
+    tmp/new_kinds limits
 
 ## The demo
 This clusters fifty million made-up syllables. `--help` lists its options.
@@ -113,7 +142,9 @@ Each of several tries takes a whole run and its scatter, and the winner is then 
 bench/main.stet times eight simulated songs in twelve clusters, and one of them in 8, 14, 20 and 24. That clustering takes about 1.1 seconds in all.
 
 ## How it works
-The starting centres come from k-means++ on a sample. Each is the best of 8 candidates, or of 256 if there are known centres, so that a rare kind is among them. As in Hamerly's algorithm, a syllable has an upper bound on the distance to its own centre and a lower bound on the distance to any rival. They're kept as their difference, a *margin*. A round narrows the margins by how far the centres moved, and measures only the syllables whose margins have run out, sixteen at a time. Each thread keeps integer sums for its share, which are merged when the round ends.
+The starting centres come from k-means++ on a sample. Each is the best of 8 candidates, or of 256 if there are known centres, so that a rare kind is among them. Splitting a common kind can improve the fit more than finding a rare one does. So beside known centres, a best candidate that would only split a kind gives way to one in a distinct kind: a compact group, at least 40 units from every centre, with a gap before it.
+
+As in Hamerly's algorithm, a syllable has an upper bound on the distance to its own centre and a lower bound on the distance to any rival. They're kept as their difference, a *margin*. A round narrows the margins by how far the centres moved, and measures only the syllables whose margins have run out, sixteen at a time. Each thread keeps integer sums for its share, which are merged when the round ends.
 
 A long song is first sorted into the cells of a grid, 16 units wide. A cell's syllables share one margin against the centres that can't reach them. Where several centres contend for a cell, each syllable has a one-byte margin of its own too, unless the centres are moving too fast for it to last. The doubtful ones are copied to a watch list, so that a round needn't read the rest. The labels are measured once, at the end.
 
@@ -153,7 +184,7 @@ The claims are on `cluster` and in proved.stet, and core/model.stet and `Reperto
 - Labels, centres, sizes, rounds and scatter equal those of a plain version that measures every distance (tests/plain.stet), and shares no code with the package or its model. That's tried both sorted and unsorted, on generated inputs, ties, empty clusters, mixes of held, free and new centres, and many ways of sharing the work, and on fifty million syllables with real threads.
 - The starting centres equal those of a plain version too (tests/plain_seeding.stet). New ones are syllables that differ from each other and from the known ones, unless the song has too few. With none, the seed changes nothing but the answer's `seed`.
 - The winning seed is the one that the plain versions pick, on generated inputs and on up to 300,000 syllables with real threads. Ten tries of the demo's song peak at no more than four extra bytes a syllable (test/peak_memory.sh).
-- A new kind at one syllable in 200 is found in at least 95 runs of 100.
+- A new kind at one syllable in 200 is found in at least 95 runs of 100, with one try and with ten, beside 1 to 20 known kinds in even, very uneven and drawn shares. Where the second of two kinds may drag a centre off it, that's within 5 runs of a centre started on it. Several new kinds at once are found too, and so are commoner ones that overlap a known kind.
 - Nothing panics on a full patch or fifty million of the loudest syllables, with centres at opposite corners, or with the widest options.
 - The built package starts no other thread when `threads` is 1, and has at least two or three when it's allowed them and has the cores.
 - Fifty million syllables give the same repertoire on one core as on several, with or without AVX-512. `measured` is the same at each thread count.
