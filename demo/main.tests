@@ -82,3 +82,16 @@ test "the tries are for the learning" {
     expect whole[row + 1].words().list()[2..] == start[row].words().list()[2..]
   }
 }
+
+const cap_warning = " once settled, but stopped at the cap, where it may fit worse than one try"
+
+test "it says when the winner stopped at the cap" {
+  set_time_limit(120s)
+  (_, capped) = run_demo("--syllables 20000 --seed 436 --tries 10")
+  expect capped[0] == "seed 438 was the best of 10 tries{cap_warning}"
+  expect capped[14] == "still moving after 50 rounds"
+
+  (_, settled) = run_demo("--syllables 20000 --seed 436 --tries 10 --rounds 200")
+  expect settled[0] == "seed 438 was the best of 10 tries"
+  expect settled[14] == "settled after 85 rounds"
+}
