@@ -95,3 +95,30 @@ test "it says when the winner stopped at the cap" {
   expect settled[0] == "seed 438 was the best of 10 tries"
   expect settled[14] == "settled after 85 rounds"
 }
+
+type Cap = Int where 0 <= it <= 5
+type Tries = Int where 2 <= it <= 6
+
+test "a winner has a warning just when it's still moving, and without one it fits best" (
+  seed: u16,
+  max_rounds: Cap,
+  tries: Tries,
+  does_learn: Bool,
+) {
+  length = if does_learn { "200 --learn 80" } else { "80" }
+  (_, lines) = run_demo(
+    "--syllables {length} --clusters 5 --seed {seed} --rounds {max_rounds} --tries {tries}"
+  )
+
+  song = simulated.song(80, seed: seed)
+  options = Options { clusters: 5, seed, max_rounds, with_scatter: true }
+  best = birdsong.cluster(song, Options { ..options, tries })
+  praise = "seed {best.seed} was the best of {tries} tries"
+  if lines[0] == praise {
+    one = birdsong.cluster(song, options)
+    expect (best.scatter else never).sum() <= (one.scatter else never).sum()
+  }
+
+  is_moving = lines.any(line => line.contains("still moving"))
+  expect lines[0] == if is_moving { praise + cap_warning } else { praise }
+}
