@@ -1,9 +1,7 @@
 # Notes
 
 ## Open questions
-Should rule 12 ask for 80 units from every kind that's over a third of the song, and not just from the commonest? A second kind that common drags a centre off a new kind 60 units away, even one that starts on its middle. With two known kinds at half each, no start finds it. Only a centre that isn't the mean of its syllables could stay, so I kept rule 4, and README.md gives this limit with the others.
-
-Should a try that hasn't settled by `max_rounds` be judged there, or by the fit that it goes on to? I took the second, to keep rule 8. Judged at the cap, syllables 0, 10, 20, 30, 40 and 50 in two clusters, with seed 2 and two tries, would go to seed 3 at a cap of 1 and to seed 2 at a cap of 2, so stopping and going on would swap the labels. The cost is that the cap doesn't limit the time spent comparing seeds, and that an answer which stops at its cap may fit worse there than a losing seed's would. The demo's default song takes about the same time either way, but ten tries of fifty million syllables of one kind, in twelve clusters, took 16 seconds. I read rule 6's "seconds" as the time for each try. Judging at the cap would mean keeping rule 8 only for one try.
+Should rule 12 ask for 80 units from every kind that's over a third of the song, and not just from the commonest? A second kind that common drags a centre off a new kind 60 units away, even one that starts on its middle. With two known kinds at half each, it's all but never found, even from there. Only a centre that isn't the mean of its syllables could stay, so I kept rule 4, and README.md gives this limit with the others.
 
 ## What must always hold
 1. The same syllables, known centres and seed give me the same labels, centres and scatter, however many threads I use.
@@ -11,7 +9,7 @@ Should a try that hasn't settled by `max_rounds` be judged there, or by the fit 
 3. Each syllable is labelled with its nearest centre, and a tie goes to the lowest label.
 4. Once a run has settled, each centre that isn't held is the mean of its syllables, to the nearest step.
 5. No sum overflows, however many syllables I have and however extreme they are.
-6. Fifty million syllables in about a dozen clusters take seconds at most, and only a few extra bytes each, with any mix of held, free and new, and with scatter.
+6. Fifty million syllables in about a dozen clusters take seconds at most for each try, and only a few extra bytes each, with any mix of held, free and new, and with scatter.
 7. A held centre comes back exactly as I gave it, under the same label.
 8. Stopping loses nothing. If I run with a cap of A, and give all its centres back, with the same ones held, for a cap of B, I get the labels, centres, sizes and settledness of one run capped at A + B. The rounds add up.
 9. With several tries, my answer is exactly that of one try with the winning seed, and my other options unchanged.
@@ -31,9 +29,9 @@ Should a try that hasn't settled by `max_rounds` be judged there, or by the fit 
 - New clusters go where the known centres fit badly as they were given, before any free one has moved, as the owner has confirmed. One goes to a distinct kind sooner than split another, even if the split would leave less scatter. So if there are too few new clusters for the new kinds, a rare distinct one comes before a commoner one that merges into a known kind.
 - Scatter is measured to the returned centres, whether or not the run has settled. It's returned only if it's asked for, and with one try it isn't otherwise measured. An empty cluster's is 0.
 - There are 1 to 100 tries, with the same known centres. Their seeds count up from mine, and after the largest comes the smallest.
-- The winning seed has the least scatter once its run has settled, summed exactly over all the clusters, held ones too. A tie goes to the earliest try. `max_rounds` limits the answer, and has no part in which seed wins.
+- The winning seed has the least scatter once its run has settled, summed exactly over all the clusters, held ones too. A tie goes to the earliest try. `max_rounds` limits the answer, and has no part in which seed wins, as the owner has confirmed.
 - The answer's `rounds` and `measured` are the winning seed's own, and leave out the work of comparing seeds.
-- The demo's own seed decides its song, whichever wins. With `--learn`, its tries are for the learning. With more than one try, its first line names the winner.
+- The demo's own seed decides its song, whichever wins. With `--learn`, its tries are for the learning. With more than one try, its first line names the winner, and says so if that run stopped at its cap.
 - A syllable's two bounds are kept as their difference, and neighbours may share it. The owner allows that, so long as the answers are the plain version's and the bytes stay few.
 - There's at most one thread for every 65,536 syllables, rounded up, so a short list uses fewer threads than it's allowed.
 - `threads` limits how many threads work at once. With a limit above 1, Stet's runtime may also start a spare.

@@ -50,7 +50,24 @@ fn main() {
 
 The winner has the least scatter over all the clusters, held ones too, and a tie goes to the earliest try. The answer is exactly that of one try with its seed, so `rounds` and `measured` leave out the other tries.
 
-**Seeds are compared once they've settled, even if that's past `max_rounds`.** The cap applies only to the answer. That way the same seed wins at any cap, and stopping still loses nothing. But a low cap won't make the tries quick, and an answer that stops at its cap may fit worse there than a losing seed's would.
+**Seeds are compared once they've settled, even if that's past `max_rounds`.** The cap applies only to the answer. That way the same seed wins at any cap, and stopping still loses nothing. But an answer that stops at its cap may fit worse there than one try would, even at the default cap. **So after several tries, check `is_settled`, and go on if it's false.** Give all the centres back, with the same ones held, which doesn't repeat the tries:
+
+```stet
+import lab/birdsong { Known, Options }
+import lab/birdsong/simulated
+
+fn main() {
+  song = simulated.song(20_000, seed: 436)
+  var best = birdsong.cluster(song, Options { seed: 436, tries: 10 })
+  Console.print("seed {best.seed} won, and ran for {best.rounds} rounds")
+  while not best.is_settled {
+    best = birdsong.cluster(song, Options { known: best.centres.map(Known.free) })
+    Console.print("it went on for {best.rounds} more")
+  }
+}
+```
+
+**A low cap won't make the tries quick.** Fifty million syllables of one kind, in 256 clusters and capped at 5 rounds, take under a second for one try, and 90 to 100 seconds for two.
 
 ## From one season to the next
 Known centres take labels 0, 1, 2 and so on in your order, and keep them. `Known.free(centre)` starts there and moves like any other, and `Known.held(centre)` never moves. Any remaining clusters are new, and start where the known ones fit badly.
@@ -131,13 +148,13 @@ This clusters fifty million made-up syllables. `--help` lists its options.
     tmp/demo --learn 100000 --fit
     tmp/demo --tries 10
 
-`--learn N` learns a repertoire from the first N syllables, and then labels the whole song with all of it held. `--fit` adds each cluster's root mean square distance in units, or a dash if it's empty. `--tries N` keeps the best of N seeds, and if N is more than 1, the output begins with a line such as "seed 7 was the best of 10 tries". `--seed` still decides the song, and with `--learn` the tries are for the learning.
+`--learn N` learns a repertoire from the first N syllables, and then labels the whole song with all of it held. `--fit` adds each cluster's root mean square distance in units, or a dash if it's empty. `--tries N` keeps the best of N seeds, and if N is more than 1, the output begins with a line such as "seed 7 was the best of 10 tries". If the winner hasn't settled, that line goes on "once settled, but stopped at the cap, where it may fit worse than one try", and a higher `--rounds` lets it finish. `--seed` still decides the song, and with `--learn` the tries and that warning are for the learning.
 
 On four cores with AVX-512, twelve clusters take 0.05 to 0.15 seconds, depending on the seed, and 256 clusters take about 1.1. Each syllable needs two or three bytes beside its own four, so the demo peaks at 310 to 360 MB, or 405 with 256 clusters. Songs with more syllables near a boundary, or with background noise, take about four. The grid's tables add to that, which shows on shorter songs: in twelve clusters, 300,000 syllables can take ten bytes each, and the demo peaks at about 12 MB for a million.
 
 Known centres take about the same time and memory. Scatter takes one more pass over the song, about 0.2 seconds of one core's time, and no bytes for each syllable. Of 55 mixes of song and known centres, with scatter, the slowest took 2.2 seconds, with every syllable in one cell and twelve centres within a step or two of each other. The largest peaked at 392 MB.
 
-Each of several tries takes a whole run and its scatter, and the winner is then run again. Ten tries of the demo's song take about 2 seconds (6.5 on one thread) and peak at 325 MB, and a hundred take 17 seconds and 330 MB. Songs that are slow to settle take longer: ten tries took 16 seconds and 410 MB with one kind in twelve clusters, and just two took 22 seconds with 256 clusters. Learning from the start of the song is far quicker.
+Each of several tries takes a whole run and its scatter, and the winner is then run again. Ten tries of the demo's song take about 2 seconds (6.5 on one thread) and peak at 325 MB, and a hundred take 17 seconds and 330 MB. Songs that are slow to settle take longer: ten tries took 16 seconds and 410 MB with one kind in twelve clusters, and just two took 22 seconds with 256 clusters, or 90 to 100 with one kind in 256, whatever the cap. Learning from the start of the song is far quicker.
 
 bench/main.stet times eight simulated songs in twelve clusters, and one of them in 8, 14, 20 and 24. That clustering takes about 1.1 seconds in all.
 

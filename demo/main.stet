@@ -42,7 +42,7 @@ fn main() -> u8 {
   start = Clock.monotonic()
   if demo.learn is some(count) {
     learned = birdsong.cluster(syllables[..count], options)
-    print_winner(learned.seed, options.tries)
+    print_winner(learned, options.tries)
     Console.print("learned from the first {count.with_commas()}: {outcome(learned)}")
     options.known = learned.centres.map(Known.held)
     options.tries = 1
@@ -50,13 +50,19 @@ fn main() -> u8 {
 
   found = birdsong.cluster(syllables, Options { ..options, with_scatter: demo.fit })
   Log.line("clustered in {(Clock.monotonic() - start).ms()} ms")
-  print_winner(found.seed, options.tries)
+  print_winner(found, options.tries)
   print_repertoire(found)
   0
 }
 
-fn print_winner(seed: Int, tries: TryCount) {
-  if tries > 1 { Console.print("seed {seed} was the best of {tries} tries") }
+fn print_winner(found: Repertoire, tries: TryCount) {
+  if tries == 1 { return }
+  var line = "seed {found.seed} was the best of {tries} tries"
+  if not found.is_settled {
+    line += " once settled, but stopped at the cap, where it may fit worse than one try"
+  }
+
+  Console.print(line)
 }
 
 fn print_repertoire(found: Repertoire) {

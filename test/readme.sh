@@ -1,6 +1,6 @@
 #!/bin/sh
-# The examples in README.md run. The second repeats its winner, and the third keeps its labels from
-# one season to the next.
+# The examples in README.md run. The second repeats its winner, the third goes on until it settles,
+# and the fourth keeps its labels from one season to the next.
 set -e
 
 # Inside this project, the package is imported without the scope that a user gives it.
@@ -19,6 +19,12 @@ the same again: true
 END
 
 run_example 3 > tmp/readme_found
+diff - tmp/readme_found <<END
+seed 438 won, and ran for 50 rounds
+it went on for 35 more
+END
+
+run_example 4 > tmp/readme_found
 diff - tmp/readme_found <<END
 sizes [1, 2], scatter [147456, 179785728]
 kind 0 now has a pitch of 208
