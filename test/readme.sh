@@ -1,6 +1,6 @@
 #!/bin/sh
 # The examples in README.md run. The second repeats its winner, the third goes on until it settles,
-# and the fourth keeps its labels from one season to the next.
+# the fourth keeps its labels from one season to the next, and the fifth agrees on an order.
 set -e
 
 # Inside this project, the package is imported without the scope that a user gives it.
@@ -30,4 +30,10 @@ sizes [1, 2], scatter [147456, 179785728]
 kind 0 now has a pitch of 208
 kind 1 now has a pitch of 43
 kind 2 now has a pitch of 90
+END
+
+run_example 5 > tmp/readme_found
+diff - tmp/readme_found <<END
+the same as they came: false
+the same in order: true
 END
