@@ -4,7 +4,7 @@
 Should rule 12 ask for 80 units from every kind that's over a third of the song, and not just from the commonest? A second kind that common drags a centre off a new kind 60 units away, even one that starts on its middle. With two known kinds at half each, it's all but never found, even from there. Only a centre that isn't the mean of its syllables could stay, so I kept rule 4, and README.md gives this limit with the others.
 
 ## What must always hold
-1. The same syllables, known centres and seed give me the same labels, centres and scatter, however many threads I use.
+1. The same syllables in the same order, with the same known centres and seed, give me the same labels, centres and scatter, however many threads I use.
 2. Skipping distances never changes my answer or its scatter: they're those that measuring every distance gives, with known centres too.
 3. Each syllable is labelled with its nearest centre, and a tie goes to the lowest label.
 4. Once a run has settled, each centre that isn't held is the mean of its syllables, to the nearest step.

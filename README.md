@@ -1,5 +1,5 @@
 # birdsong
-Groups birdsong syllables into a repertoire by k-means. The same syllables and seed give exactly the same labels and centres on a laptop as on a server.
+Groups birdsong syllables into a repertoire by k-means. The same syllables in the same order, with the same seed, give exactly the same labels and centres on a laptop as on a server.
 
 Add it to your project with `stet add PATH/TO/THIS/FOLDER lab/birdsong`, and then:
 
@@ -139,6 +139,29 @@ To measure these again:
     tmp/new_kinds
     tmp/new_kinds limits
 
+## Agreeing on an order
+New clusters start at syllables that the seed picks by their places in the list, so **another order may give another repertoire**. If two people may have listed their recordings differently, each should sort them first.
+
+```stet
+import lab/birdsong { Options }
+import lab/birdsong/simulated
+
+fn main() {
+  var mine = simulated.song(20_000), yours = mine.reversed()
+  options = Options { seed: 7 }
+  same_centres = birdsong.cluster(mine, options).centres == birdsong.cluster(yours, options).centres
+  Console.print("the same as they came: {same_centres}")
+
+  // This orders them by their first feature, then by their second, and so on.
+  mine.sort()
+  yours.sort()
+  same_answer = birdsong.cluster(mine, options) == birdsong.cluster(yours, options)
+  Console.print("the same in order: {same_answer}")
+}
+```
+
+Sorting fifty million takes about 3.5 seconds, which is far longer than clustering them, and 200 MB beside their own 200 while it runs. The labels are then in the sorted order. To label your recordings as they came, keep a copy of them, and cluster that with all the centres held. A seed that was published for an unsorted song still needs that song's order.
+
 ## The demo
 This clusters fifty million made-up syllables. `--help` lists its options.
 
@@ -168,7 +191,7 @@ A long song is first sorted into the cells of a grid, 16 units wide. A cell's sy
 Syllables stay unsorted if there are fewer than 65,536, if they average fewer than 128 to each cell that has any, or if a sample of them fills fewer cells than there are clusters. Each then keeps a label and a two-byte margin.
 
 ## What's proved
-These hold for any syllables and options, whenever `cluster` returns.
+These hold for any syllables and options, whenever `cluster` returns. Where two runs are compared, they have the same syllables in the same order.
 
 **The answer**
 - The labels, centres, sizes, rounds and `is_settled` are those that plain k-means gives by measuring every distance, from the same starting centres and with the same ones held.
@@ -209,6 +232,6 @@ The claims are on `cluster` and in proved.stet, and core/model.stet and `Reperto
 - A simulated song is the same whether it's made up in vector lanes or a syllable at a time.
 - The share of distances that are skipped, and the bytes for each syllable: two for sorting, one for a label, and one for a margin with at most half of a cell on its watch list, unless the cell has only a few dozen. An unsorted syllable takes three.
 - With any mix of crowded and stray syllables, twelve clusters and a cap of one round, a call allocates at most a megabyte and ten bytes a syllable in all. Two such songs are also tried with known centres and scatter.
-- The examples on this page run (test/readme.sh).
+- The examples on this page run (test/readme.sh), and a song and its reverse give the same answer once they're sorted.
 
 The times and peak memory above were measured by hand.

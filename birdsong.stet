@@ -1,5 +1,5 @@
-// Groups birdsong syllables by k-means. The same syllables, known centres and seed give the same
-// repertoire on any number of threads.
+// Groups birdsong syllables by k-means. The same syllables in the same order, with the same known
+// centres and seed, give the same repertoire on any number of threads.
 
 pub module
 

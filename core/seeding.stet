@@ -1,5 +1,6 @@
 // Chooses the starting centres by greedy k-means++ on a sample. It runs on one thread and uses only
-// integers, so the choice depends on nothing but the syllables, the known centres and the seed.
+// integers, so the choice depends on nothing but the syllables and their order, the known centres
+// and the seed.
 
 import random
 import ./geometry { Point, Syllable, point_of, squared_distance, steps_per_unit }
