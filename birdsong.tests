@@ -100,6 +100,12 @@ test "with no new clusters, more tries cost nothing" {
     == bytes_for(two_calls, Options { ..options, tries: 1 })
 }
 
+test "the tries after a perfect fit cost nothing" {
+  options = Options { clusters: 6 }
+  expect bytes_for(two_calls, Options { ..options, tries: 100 })
+    == bytes_for(two_calls, Options { ..options, tries: 2 })
+}
+
 type SongSize = Int where 60_000 <= it <= 140_000
 type CellCount = Int where 1 <= it <= 1200
 type Period = Int where 1 <= it <= 400
