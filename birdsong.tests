@@ -106,6 +106,32 @@ test "the tries after a perfect fit cost nothing" {
     == bytes_for(two_calls, Options { ..options, tries: 2 })
 }
 
+type FewUnits = List<u8> where 1 <= it.size <= 5
+type FewClusters = Int where 1 <= it <= 4
+
+// A free known centre makes some seeds miss a perfect fit that a later one finds.
+test "whichever try first fits perfectly is the last to cost anything" (
+  units: FewUnits,
+  known_units: u8?,
+  added: FewClusters,
+  seed: Int,
+) {
+  song: List<Syllable> = units.map(unit => [unit, 0, 0, 0])
+  known: List<Known> = if known_units is some(unit) {
+    [Known.free(geometry.point_of([unit, 0, 0, 0]))]
+  } else {
+    []
+  }
+
+  options = Options { clusters: known.size + added, seed, known, with_scatter: true, tries: 6 }
+  best = cluster(song, options)
+
+  // One try isn't compared with any other, so it costs less than the first of several.
+  needed = max((best.seed -% seed) + 1, 2)
+  is_free = bytes_for(song, options) == bytes_for(song, Options { ..options, tries: needed })
+  expect is_free == (best.scatter?.sum() == 0 or needed == options.tries)
+}
+
 type SongSize = Int where 60_000 <= it <= 140_000
 type CellCount = Int where 1 <= it <= 1200
 type Period = Int where 1 <= it <= 400
