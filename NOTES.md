@@ -30,6 +30,7 @@ Should rule 12 ask for 80 units from every kind that's over a third of the song,
 - Scatter is measured to the returned centres, whether or not the run has settled. It's returned only if it's asked for, and with one try it isn't otherwise measured. An empty cluster's is 0.
 - There are 1 to 100 tries, with the same known centres. Their seeds count up from mine, and after the largest comes the smallest.
 - The winning seed has the least scatter once its run has settled, summed exactly over all the clusters, held ones too. A tie goes to the earliest try. `max_rounds` limits the answer, and has no part in which seed wins, as the owner has confirmed.
+- Once a try fits perfectly, the tries after it add no time.
 - The answer's `rounds` and `measured` are the winning seed's own, and leave out the work of comparing seeds.
 - The demo's own seed decides its song, whichever wins. With `--learn`, its tries are for the learning. With more than one try, its first line names the winner, and says so if that run stopped at its cap.
 - A syllable's two bounds are kept as their difference, and neighbours may share it. The owner allows that, so long as the answers are the plain version's and the bytes stay few.

@@ -177,7 +177,7 @@ On four cores with AVX-512, twelve clusters take 0.05 to 0.15 seconds, depending
 
 Known centres take about the same time and memory. Scatter takes one more pass over the song, about 0.2 seconds of one core's time, and no bytes for each syllable. Of 55 mixes of song and known centres, with scatter, the slowest took 2.2 seconds, with every syllable in one cell and twelve centres within a step or two of each other. The largest peaked at 392 MB.
 
-Each of several tries takes a whole run and its scatter, and the winner is then run again. Ten tries of the demo's song take about 2 seconds (6.5 on one thread) and peak at 325 MB, and a hundred take 17 seconds and 330 MB. Songs that are slow to settle take longer: ten tries took 16 seconds and 410 MB with one kind in twelve clusters, and just two took 22 seconds with 256 clusters, or 90 to 100 with one kind in 256, whatever the cap. Learning from the start of the song is far quicker.
+Each of several tries takes a whole run and its scatter, and the winner is then run again. The tries stop at one that leaves no scatter, since none could beat it. Ten tries of the demo's song take about 2 seconds (6.5 on one thread) and peak at 325 MB, and a hundred take 17 seconds and 330 MB. Songs that are slow to settle take longer: ten tries took 16 seconds and 410 MB with one kind in twelve clusters, and just two took 22 seconds with 256 clusters, or 90 to 100 with one kind in 256, whatever the cap. Learning from the start of the song is far quicker.
 
 bench/main.stet times eight simulated songs in twelve clusters, and one of them in 8, 14, 20 and 24. That clustering takes about 1.1 seconds in all.
 
@@ -223,6 +223,7 @@ The claims are on `cluster` and in proved.stet, and core/model.stet and `Reperto
 ## What's tested
 - Labels, centres, sizes, rounds and scatter equal those of a plain version that measures every distance (tests/plain.stet), and shares no code with the package or its model. That's tried both sorted and unsorted, on generated inputs, ties, empty clusters, mixes of held, free and new centres, and many ways of sharing the work, and on fifty million syllables with real threads.
 - The starting centres equal those of a plain version too (tests/plain_seeding.stet). New ones are syllables that differ from each other and from the known ones, unless the song has too few. With none, the seed changes nothing but the answer's `seed`.
+- The tries after a perfect fit allocate nothing, and a hundred tries of fifty million such syllables take about as long as two (test/perfect_fit.sh).
 - The winning seed is the one that the plain versions pick, on generated inputs and on up to 300,000 syllables with real threads. Ten tries of the demo's song peak at no more than four extra bytes a syllable (test/peak_memory.sh).
 - A new kind at one syllable in 200 is found in at least 95 runs of 100, with one try and with ten, beside 1 to 20 known kinds in even, very uneven and drawn shares. Where the second of two kinds may drag a centre off it, that's within 5 runs of a centre started on it. Several new kinds at once are found too, and so are commoner ones that overlap a known kind.
 - Nothing panics on a full patch or fifty million of the loudest syllables, with centres at opposite corners, or with the widest options.

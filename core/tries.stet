@@ -1,4 +1,4 @@
-// Tries several seeds, to find the one that leads to the best fit. Only a try's total scatter is
+// Tries several seeds, to find the one that leads to the best fit. Only the least total scatter is
 // kept, so many tries need no more memory at once than the largest of them.
 
 import ./geometry { Point, Syllable }
@@ -36,12 +36,17 @@ pub fn best_seed(
   // With no new clusters, every try would tie.
   if count == 1 or known.size == clusters { return first }
 
-  fits = List.filled_by(count, nth => {
+  var best: Size = 0, least = i128.max_value()
+  for nth in 0..count {
     start = starting_centres(syllables, clusters, first +% nth, known)
-    settled_scatter(syllables, start, held, share_size)
-  })
+    fit = settled_scatter(syllables, start, held, share_size)
+    if fit < least { (best, least) = (nth, fit) }
 
-  first +% (fits.find_min_by(fit => fit) else never)
+    // No later try could beat a perfect fit.
+    if fit == 0 { break }
+  }
+
+  first +% best
 }
 
 fn settled_scatter(syllables: [Syllable], start: [Point], held: [Bool], share_size: Size) -> i128 {
