@@ -213,12 +213,16 @@ pub spec fn is_scatter(sums: [i128], syllables: [Syllable], centres: [Point]) ->
 pub spec fn total_scatter(syllables: [Syllable], centres: [Point]) -> Int {
   opaque
 
+  claim result >= 0
+
   range_list(0, centres.size).sum(label => scatter_of(syllables, centres, label))
 }
 
 // How well the centres fit in the end, at the largest cap that a run can have.
 pub spec fn final_scatter(syllables: [Syllable], start: [Point], held: [Bool]) -> Int {
   opaque
+
+  claim result >= 0
 
   total_scatter(syllables, centres_after(syllables, start, held, 1 << 56))
 }

@@ -38,6 +38,21 @@ pub fn best_seed(
 
   var best: Size = 0, least = i128.max_value()
   for nth in 0..count {
+    invariant if nth == 0 { best == 0 and least == i128.max_value() } else { best < nth }
+    invariant nth == 0
+      or least == final_scatter(
+        syllables,
+        starting_centres(syllables, clusters, nth_seed(first, best), known),
+        held,
+      )
+    invariant every earlier in 0..nth {
+      least + Int(earlier < best) <= final_scatter(
+        syllables,
+        starting_centres(syllables, clusters, nth_seed(first, earlier), known),
+        held,
+      )
+    }
+
     start = starting_centres(syllables, clusters, first +% nth, known)
     fit = settled_scatter(syllables, start, held, share_size)
     if fit < least { (best, least) = (nth, fit) }
