@@ -122,3 +122,47 @@ test "a winner has a warning just when it's still moving, and without one it fit
   is_moving = lines.any(line => line.contains("still moving"))
   expect lines[0] == if is_moving { praise + cap_warning } else { praise }
 }
+
+// Where each word of the line ends.
+fn word_ends(line: Str) -> List<Int> {
+  var ends = List<Int>()
+  for at, byte in line.bytes {
+    if byte != ' ' and (line.get(at + 1) else ' ') == ' ' { ends.push(at + 1) }
+  }
+
+  ends
+}
+
+type Digits = Int where 1 <= it <= 16
+type SizeDigits = List<Digits> where 1 <= it.size <= 12
+
+test "any table's cells stand apart, and end under their headings" (
+  digits: SizeDigits,
+  centre: birdsong.Centre,
+  has_fit: Bool,
+) {
+  sizes: List<Size> = digits.map(count => Int(10).pow(count) - 1)
+  found = Repertoire {
+    labels: [0],
+    centres: sizes.map(_ => centre),
+    sizes,
+    rounds: 0,
+    is_settled: true,
+    measured: 1,
+    scatter: if has_fit { sizes.map(size => i128(size) * 32_640 * 32_640) } else { none },
+  }
+
+  var stdout = FakeStdout.new()
+  with Console = edit stdout { print_repertoire(found) }
+  text = stdout.out.utf8_lossy()
+  lines = text.lines()
+  for label, size in sizes {
+    row = lines[label + 1]
+    expect row.words().list()[..2] == ["{label}", size.with_commas()]
+    expect word_ends(row) == word_ends(lines[0])
+  }
+
+  if sizes.all(size => size < 100_000_000) {
+    expect word_ends(lines[0]) == List.filled_by(6 + Int(has_fit), column => 11 * (column + 1))
+  }
+}
