@@ -33,6 +33,7 @@ Should rule 12 ask for 80 units from every kind that's over a third of the song,
 - Once a try fits perfectly, the tries after it add no time.
 - The answer's `rounds` and `measured` are the winning seed's own, and leave out the work of comparing seeds.
 - The demo's own seed decides its song, whichever wins. With `--learn`, its tries are for the learning. With more than one try, its first line names the winner, and says so if that run stopped at its cap.
+- The demo's columns are eleven wide, and line up on the right. One widens if a cell would leave no space before it.
 - A syllable's two bounds are kept as their difference, and neighbours may share it. The owner allows that, so long as the answers are the plain version's and the bytes stay few.
 - There's at most one thread for every 65,536 syllables, rounded up, so a short list uses fewer threads than it's allowed.
 - `threads` limits how many threads work at once. With a limit above 1, Stet's runtime may also start a spare.

@@ -68,7 +68,7 @@ fn print_winner(found: Repertoire, tries: TryCount) {
 fn print_repertoire(found: Repertoire) {
   var headings: List<Text> = ["label", "syllables", "duration", "pitch", "sweep", "noisiness"]
   if found.scatter is not none { headings.push("rms") }
-  print_row(headings)
+  var rows: List<List<Text>> = [headings]
   for label, centre in found.centres {
     features = centre.map(steps => (F64(steps) / F64(birdsong.steps_per_unit)).to_fixed(2))
     var cells = ["{label}", found.sizes[label].with_commas()] + features
@@ -76,9 +76,10 @@ fn print_repertoire(found: Repertoire) {
       cells.push(rms_distance(scatter[label], found.sizes[label]))
     }
 
-    print_row(cells)
+    rows.push(cells)
   }
 
+  print_table(rows)
   Console.print(outcome(found))
   skipped = 1.0 - F64(found.measured) / F64(found.labels.size * (found.rounds + 1))
   Console.print("{(100.0 * skipped).to_fixed(1)}% of the distances were skipped")
@@ -95,6 +96,16 @@ fn rms_distance(scatter: i128, size: Size) -> Text {
   ((F64(scatter) / F64(size)).sqrt() / F64(birdsong.steps_per_unit)).to_fixed(2)
 }
 
-fn print_row(cells: [Text]) {
-  Console.print(cells.map(cell => cell.pad_start(11)).join(""))
+const min_column_width = 11
+
+// A column widens if it has to, to keep a space before each of its cells.
+fn print_table(rows: [List<Text>]) {
+  var widths = List.filled(rows[0].size, min_column_width)
+  for row in rows {
+    for column, cell in row { widths[column] = max(widths[column], cell.size + 1) }
+  }
+
+  for row in rows {
+    Console.print(List.filled_by(row.size, at => row[at].pad_start(widths[at])).join(""))
+  }
 }
