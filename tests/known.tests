@@ -1,6 +1,5 @@
 // Runs that start from a known repertoire, as a caller sees them.
 
-import arrays
 import birdsong { Centre, Known, NoSyllables, Options, Repertoire, Syllable, TooManyKnown, cluster }
 import random
 import birdsong/simulated
@@ -69,8 +68,12 @@ test "a new kind at one syllable in 200 is found beside a common one" {
   set_time_limit(120s)
   var rng = random.new(1)
   song: List<Syllable> = List.filled_by(100_000, at => {
-    middle = [if at % 200 == 0 { 180.0 } else { 100.0 }, 100.0, 100.0, 100.0]
-    arrays.map(middle, units => u8((units + 10.0 * rng.normal()).round().to_int_clamped(0, 255)))
+    var syllable: Syllable = [if at % 200 == 0 { 180 } else { 100 }, 100, 100, 100]
+    for edit feature in syllable {
+      feature = u8((F64(feature) + 10.0 * rng.normal()).round().to_int_clamped(0, 255))
+    }
+
+    syllable
   })
 
   known = [Known { centre: [6400; 4], is_held: each(true, false) }]
