@@ -3,6 +3,8 @@
 ## Open questions
 Should rule 12 ask for 80 units from every kind that's over a third of the song, and not just from the commonest? A second kind that common drags a centre off a new kind 60 units away, even one that starts on its middle. With two known kinds at half each, it's all but never found, even from there. Only a centre that isn't the mean of its syllables could stay, so I kept rule 4, and README.md gives this limit with the others.
 
+Which new kind should come first, if a song has a rare distinct one and also a commoner one that overlaps a known kind? I took the distinct one, to keep rule 12. So the overlapping one, which used to be found, may now need another cluster. Of about 1,100 new kinds that used to be found in odd mixes of kinds, widths, drift and strays, about one in 100 no longer was in a prototype of this rule. Most were 15 to 30 units from a known kind, in songs with several new ones.
+
 ## What must always hold
 1. The same syllables in the same order, with the same known centres and seed, give me the same labels, centres and scatter, however many threads I use.
 2. Skipping distances never changes my answer or its scatter: they're those that measuring every distance gives, with known centres too.
@@ -26,7 +28,7 @@ Should rule 12 ask for 80 units from every kind that's over a third of the song,
 - Known centres take the first labels, in the order given, and count toward `clusters`. They may repeat, and needn't be near a syllable. With no new clusters, the seed changes nothing but the answer's `seed`, and mine wins without any others being tried.
 - More known centres than clusters is a failure that gives both numbers. An empty song's failure comes first.
 - A held centre wins syllables and ties like any other. With every centre held, a run settles after no rounds.
-- New clusters go where the known centres fit badly as they were given, before any free one has moved, as the owner has confirmed. One goes to a distinct kind sooner than split another, even if the split would leave less scatter. So if there are too few new clusters for the new kinds, a rare distinct one comes before a commoner one that merges into a known kind.
+- New clusters go where the known centres fit badly as they were given, before any free one has moved, as the owner has confirmed. One goes to a distinct kind sooner than split another, even if the split would leave less scatter.
 - Scatter is measured to the returned centres, whether or not the run has settled. It's returned only if it's asked for, and with one try it isn't otherwise measured. An empty cluster's is 0.
 - There are 1 to 100 tries, with the same known centres. Their seeds count up from mine, and after the largest comes the smallest.
 - The winning seed has the least scatter once its run has settled, summed exactly over all the clusters, held ones too. A tie goes to the earliest try. `max_rounds` limits the answer, and has no part in which seed wins, as the owner has confirmed.

@@ -99,7 +99,7 @@ A cluster's scatter is the exact sum of its syllables' squared distances to its 
 To go on with a run that reached its cap, give all of its centres back, with the same ones held. That loses nothing.
 
 ### Which new kinds are found
-A new kind at one syllable in 200 is nearly always found, with one try or ten, if it's at least 80 units from the commonest known kind and 60 from the rest. The known kinds may be very uneven, within the limits below. A miss gives no warning: the new cluster just takes a side of a known kind.
+A new kind at one syllable in 200 is nearly always found, with one try or ten, if it's at least 80 units from the commonest known kind and 60 from the rest. The known kinds may be very uneven, within the limits below. A miss gives no warning: the new cluster just takes a side of a known kind. Distinct kinds are served first, so ask for more clusters if you also expect one that overlaps a known kind.
 
 tests/new_kinds.stet holds eleven kinds and asks for a twelfth, with ten seeds on each of ten birds. Each sings 100,000 syllables, and its kinds are at least 60 units apart, with a standard deviation of 10 in each feature. The known kinds are even, or one of them is half or four fifths of the song. The tables give the runs in 100 that ended within 10 units of the new kind. Unless they say otherwise, that's one syllable in 200, and at least 80 units from a common kind.
 
@@ -225,7 +225,7 @@ The claims are on `cluster` and in proved.stet, and core/model.stet and `Reperto
 - The starting centres equal those of a plain version too (tests/plain_seeding.stet). New ones are syllables that differ from each other and from the known ones, unless the song has too few. With none, the seed changes nothing but the answer's `seed`.
 - The tries after a perfect fit allocate nothing, and a hundred tries of fifty million such syllables take about as long as two (test/perfect_fit.sh).
 - The winning seed is the one that the plain versions pick, on generated inputs and on up to 300,000 syllables with real threads. Ten tries of the demo's song peak at no more than four extra bytes a syllable (test/peak_memory.sh).
-- A new kind at one syllable in 200 is found in at least 95 runs of 100, with one try and with ten, beside 1 to 20 known kinds in even, very uneven and drawn shares. Where the second of two kinds may drag a centre off it, that's within 5 runs of a centre started on it. Several new kinds at once are found too, and so are commoner ones that overlap a known kind.
+- A new kind at one syllable in 200 is found in at least 95 runs of 100, with one try and with ten, beside 2 to 20 known kinds in even, very uneven and drawn shares, and with one try beside a single kind. Where the second of two kinds may drag a centre off it, that's within 5 runs of a centre started on it. Several new kinds at once are found too, and so are commoner ones that overlap a known kind.
 - Nothing panics on a full patch or fifty million of the loudest syllables, with centres at opposite corners, or with the widest options.
 - The built package starts no other thread when `threads` is 1, and has at least two or three when it's allowed them and has the cores.
 - Fifty million syllables give the same repertoire on one core as on several, with or without AVX-512. `measured` is the same at each thread count.
