@@ -32,6 +32,7 @@ type Place = apart | from_nearest(Int) | from_first(Int)
 
 data TooSeldom { trial: Trial, found: Int }
 data CaseOneMissed { is_held: Bool, found: Int }
+data MissedBesideOverlap { clusters: Int, found: Int }
 
 fn units_apart(a: Centre, b: Centre) -> F64 {
   F64(squared_distance(a, b)).sqrt() / F64(steps_per_unit)
@@ -190,6 +191,31 @@ fn expect_found_beside_one_kind(is_held: Bool) {
   if found < 95 { fail CaseOneMissed { is_held, found } }
 }
 
+// One new cluster goes to a rare distinct kind, and only a second to a commoner one that overlaps
+// the known kind.
+fn expect_distinct_kind_first() {
+  common: Syllable = [100; 4]
+  distinct: Syllable = [100, 180, 100, 100]
+  overlapping: Syllable = [125, 100, 100, 100]
+  var rng = random.new(1)
+  song = List.filled_by(song_size, at => {
+    middle = if at % 200 == 0 { distinct } else if at % 10 == 1 { overlapping } else { common }
+    sing_near(middle, edit rng)
+  })
+
+  for clusters in 2..=3 {
+    var found = 0
+    for seed in 0..100 {
+      known = [Known.held(point_of(common))]
+      centres = birdsong.cluster(song, Options { clusters, seed, known }).centres[1..]
+      found += Int(finds(centres, distinct) and (clusters == 2 or finds(centres, overlapping)))
+    }
+
+    Console.print("beside an overlap, in {clusters} clusters: found in {found} of 100 runs")
+    if found < 95 { fail MissedBesideOverlap { clusters, found } }
+  }
+}
+
 const usual_shares: List<Shares> = [:even, :percent_first(50), :percent_first(80)]
 const usual_places: List<Place> = [:apart, :from_nearest(60)]
 
@@ -267,6 +293,7 @@ fn main() {
     else => {
       check_even_kinds()
       check_usual_shares()
+      expect_distinct_kind_first()
     }
   }
 }
