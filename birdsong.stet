@@ -8,7 +8,7 @@ import ./core/model { final_scatter, is_scatter, nth_seed }
 import ./core/rounds
 import ./core/scatter
 import ./core/search
-import ./core/seeding
+import ./core/seeding/seeding
 import ./core/tries { best_seed }
 
 // Four features, each from 0 to 255, such as duration, pitch, sweep and noisiness. They have equal

@@ -6,7 +6,7 @@ import ./core/model {
   are_labelled, beats, centres_after, count_part, final_scatter, is_held, is_settled_after,
   label_of, next_centre, nth_seed, scatter_of, settled_centres_stay, total,
 }
-import ./core/seeding { starting_centres }
+import ./core/seeding/seeding { starting_centres }
 
 pub proof fn threads_change_nothing(
   syllables: [Syllable],

@@ -5,7 +5,7 @@ import ./geometry { Point, Syllable }
 import ./model { final_scatter, nth_seed, settled_centres_stay }
 import ./rounds
 import ./scatter
-import ./seeding { starting_centres }
+import ./seeding/seeding { starting_centres }
 
 // A try is judged once it has settled. If it were judged at the caller's cap, the cap would decide
 // the winner, and stopping and going on could end somewhere other than one longer run does.

@@ -1,4 +1,4 @@
-// The plain version of greedy k-means++ on a sample, which core/seeding.stet is tested against.
+// The plain version of greedy k-means++ on a sample, which core/seeding/ is tested against.
 
 import random
 import ../core/geometry { Point, SquaredDistance, Syllable, point_of, squared_distance }

@@ -1,5 +1,7 @@
-import ../simulated
-import ../tests/plain_seeding
+import ../geometry { squared_distance }
+import ./sample { max_sample_size, weights_per_stride }
+import ../../simulated
+import ../../tests/plain_seeding
 
 type Few = Int where 1 <= it <= 6
 
@@ -24,10 +26,10 @@ test "groups that are far apart get a centre each" (seed: Int) {
 }
 
 test "a rare syllable is found even if the sample misses it" {
-  var syllables = List<Syllable>.filled(10 * sample_size, [1, 1, 1, 1])
+  var syllables = List<Syllable>.filled(10 * max_sample_size, [1, 1, 1, 1])
   syllables[77] = [9, 9, 9, 9]
   var rng = random.new(1)
-  expect not draw_sample(syllables, edit rng).has([9, 9, 9, 9])
+  expect not Sample.draw(syllables, [], edit rng).syllables.has([9, 9, 9, 9])
   expect starting_centres(syllables, 2, 1) == [point_of([1, 1, 1, 1]), point_of([9, 9, 9, 9])]
 }
 
@@ -49,7 +51,7 @@ test "any syllables get the plain version's centres" (
 }
 
 test "a song gets the plain version's centres, whether or not it's sampled" {
-  song = simulated.song(each(3 * block_size + 1, sample_size + 1), seed: 3)
+  song = simulated.song(each(3 * weights_per_stride + 1, max_sample_size + 1), seed: 3)
   expect starting_centres(song, 4, 5) == plain_seeding.starting_centres(song, 4, 5)
 }
 
@@ -116,7 +118,7 @@ fn song_with_rare_kind(count: Size, rare_width: Int, strays: Size) -> List<Sylla
 
 test "a rare kind comes before a split of a common one, even if it never varies" {
   set_time_limit(120s)
-  song = song_with_rare_kind(each(2001, sample_size + 1), each(0, 15), strays: 0)
+  song = song_with_rare_kind(each(2001, max_sample_size + 1), each(0, 15), strays: 0)
   expect starting_centres(song, 2, 1, [[6400; 4]])[1][0] >= 165 * 64
 }
 
