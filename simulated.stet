@@ -4,9 +4,9 @@ pub module
 
 import random
 import ./birdsong { Syllable }
-import ./core/chorus { sing_together }
-import ./core/kinds { Kind, invent_kind, max_kinds, sing_block }
-import ./core/streams { stream_count }
+import ./core/simulator/chorus { sing_together }
+import ./core/simulator/kinds { Kind, invent_kind, max_kinds, sing_block }
+import ./core/simulator/streams { stream_count }
 
 pub type KindCount = Int where 1 <= it <= max_kinds
 

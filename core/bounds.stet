@@ -5,9 +5,9 @@
 
 must only panic explicitly
 
-import ./gaps { root_down, root_up, squares_keep_order }
+import ./proofs/gaps { root_down, root_up, squares_keep_order }
 import ./geometry { Point, max_distance, squared_distance }
-import ./triangle { is_within }
+import ./proofs/triangle { is_within }
 
 // A float only guesses the root. The guess is checked in integers, and if it's on the wrong side
 // the bound falls back to one that always holds. These take any i32, since testing for a

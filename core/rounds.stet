@@ -6,16 +6,16 @@ part proofs/rounds
 import parallel
 import ./bounds { drift_of }
 import ./geometry { Point, Syllable }
-import ./grid { Grid }
-import ./measuring { are_marked, is_marked }
+import ./sorted/grid { Grid }
+import ./unsorted/measuring { are_marked, is_marked }
 import ./model { earlier_total, label_of, part_count, share_of, total }
-import ./moves { Moves }
-import ./scoring
+import ./unsorted/moves { Moves }
+import ./sorted/scoring
 import ./search { Repertoire, Search }
-import ./share { Share }
+import ./sorted/share { Share }
 import ./tally { Tally, are_totals }
-import ./territory { Round }
-import ./unsorted
+import ./sorted/territory { Round }
+import ./unsorted/unsorted
 
 // `held` says which of the first centres never move.
 pub fn run(

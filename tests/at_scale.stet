@@ -6,7 +6,7 @@ import birdsong { Known, Options, Syllable }
 import random
 import birdsong/simulated
 import ../core/geometry { max_coordinate, point_of }
-import ../core/grid
+import ../core/sorted/grid
 import ./compare { answer_of, plain_best_seed, plain_centres }
 import ./plain
 import ./plain_seeding

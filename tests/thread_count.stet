@@ -5,7 +5,7 @@ import birdsong { Options, Syllable }
 import cores
 import io
 import random
-import ../core/grid
+import ../core/sorted/grid
 
 data Usage {}
 data WrongPath {}

@@ -1,5 +1,5 @@
 import random
-import ./geometry { squared_distance }
+import ../geometry { squared_distance }
 
 fn expect_nearest(syllables: [Syllable], centres: [Point]) {
   var labels = List.filled(syllables.size, u8(99))

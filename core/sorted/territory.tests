@@ -1,4 +1,4 @@
-import ./geometry { Syllable }
+import ../geometry { Syllable }
 import ./grid
 
 test "at most half of a patch is copied to its watch list, however many rounds there are" {

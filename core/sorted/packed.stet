@@ -2,9 +2,9 @@
 // feature's sum is exact, so none carries into the next.
 
 import ./blocks { block_rows }
-import ./geometry { feature_count }
-import ./model { count_part, part_count }
-import ./rows { Row, byte, lanes }
+import ../geometry { feature_count }
+import ../model { count_part, part_count }
+import ../rows { Row, byte, lanes }
 
 // An offset with a byte for each feature.
 pub const max_word = 0x0f0f_0f0f

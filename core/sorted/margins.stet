@@ -6,7 +6,7 @@ part proofs/margins
 
 import masks
 import cpu/filters
-import ./bounds { last_in_doubt }
+import ../bounds { last_in_doubt }
 import ./contest { Contest, MarginShift, are_distinct, are_margins, is_margin }
 import ./grid { Patch, PatchSize, Run, gathered, padding, piece, runs_fit, word_at }
 import ./scoring { Scorer }

@@ -1,8 +1,8 @@
 // What a margin means, for proofs. Distances are rounded outward to whole steps, so the gap between
 // two of them is never wider than it really is.
 
-import ./geometry { Point, Syllable, point_of, pythagoras }
-import ./model { squared }
+import ../geometry { Point, Syllable, point_of, pythagoras }
+import ../model { squared }
 import ./triangle { is_within, no_further, no_nearer }
 
 pub spec fn root_down(squared_distance: Int) -> Int {

@@ -1,7 +1,7 @@
 // Sings several blocks of a simulated song at once, with one in each lane of a vector.
 
 import random
-import ./geometry { Syllable, feature_count }
+import ../geometry { Syllable, feature_count }
 import ./kinds { Kind, max_kinds }
 import ./streams { Draws, Streams, stream_count }
 

@@ -1,5 +1,5 @@
 import sim
-import ./geometry { Syllable, point_of }
+import ../geometry { Syllable, point_of }
 import ./grid { Grid }
 import ./scoring { Scorers }
 

@@ -1,5 +1,5 @@
 import random
-import ./geometry { max_coordinate, nearest, point_of, squared_distance }
+import ../geometry { max_coordinate, nearest, point_of, squared_distance }
 
 // How much further the rival is, with both distances rounded outward to whole steps.
 fn whole_gap(point: Point, own: Point, rival: Point) -> Int {

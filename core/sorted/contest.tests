@@ -1,7 +1,7 @@
 import random
-import ./geometry { Point, max_coordinate, nearest, point_of, squared_distance }
+import ../geometry { Point, max_coordinate, nearest, point_of, squared_distance }
 import ./grid { max_patch_size, padding }
-import ./rows { word_of }
+import ../rows { word_of }
 import ./scoring { Scorers }
 
 fn expect_measured(corner: Syllable, offsets: [u16], runs: [Run], centres: [Point]) {

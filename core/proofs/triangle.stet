@@ -1,6 +1,6 @@
 // The triangle inequality, for proofs. It's stated with squares, so that it needs no roots.
 
-import ./geometry { Point, pythagoras }
+import ../geometry { Point, pythagoras }
 
 pub spec fn is_within(a: Point, b: Point, distance: Int) -> Bool {
   distance >= 0 and pythagoras(a, b) <= distance * distance

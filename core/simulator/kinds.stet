@@ -1,7 +1,7 @@
 // The kinds of syllable that a simulated bird sings.
 
 import random
-import ./geometry { Syllable }
+import ../geometry { Syllable }
 
 pub const max_kinds = 256
 

@@ -1,4 +1,4 @@
-import ../simulated
+import ../../simulated
 
 fn Grid.syllables_by_patch(self) -> List<List<Syllable>> {
   @patches.map(patch => {

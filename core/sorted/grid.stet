@@ -6,8 +6,8 @@
 part proofs/grid
 
 import parallel
-import ./geometry { Syllable }
-import ./rows { byte, lanes, word_of }
+import ../geometry { Syllable }
+import ../rows { byte, lanes, word_of }
 
 pub const cell_width = 16
 const cell_count = 1 << 16

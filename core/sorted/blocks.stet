@@ -2,7 +2,7 @@
 // they're read in blocks, and each is prefetched a few blocks early.
 
 import ./grid { Run, fits, gathered, piece, runs_fit }
-import ./rows { lanes }
+import ../rows { lanes }
 
 // An offset's features are at most 15, so their sums over this many rows fit in bytes.
 pub const block_rows = 16

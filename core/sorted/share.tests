@@ -1,5 +1,5 @@
 import random
-import ./geometry { Point, Syllable, max_coordinate, nearest, point_of }
+import ../geometry { Point, Syllable, max_coordinate, nearest, point_of }
 import ./grid
 
 // Follows the centres through each of these places, and returns how many syllables were measured.

@@ -1,6 +1,6 @@
 import random
-import ./bounds { lower_bound }
-import ./geometry { nearest, point_of, squared_distance }
+import ../bounds { lower_bound }
+import ../geometry { nearest, point_of, squared_distance }
 
 fn expect_nearest(syllables: [Syllable], centres: [Point]) {
   var labels = List.filled(syllables.size, u8(99))

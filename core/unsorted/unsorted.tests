@@ -1,6 +1,6 @@
 import random
-import ./bounds { drift_of }
-import ./geometry { max_coordinate, nearest, point_of, squared_distance }
+import ../bounds { drift_of }
+import ../geometry { max_coordinate, nearest, point_of, squared_distance }
 
 type Clusters = Int where 1 <= it <= 20
 

@@ -1,9 +1,9 @@
 // The syllables that changed cluster in one thread's share of a round. Late rounds move few, so
 // adjusting the totals by these is much cheaper than adding everything up again.
 
-import ./geometry { Syllable }
-import ./model { part_count }
-import ./tally { Tally }
+import ../geometry { Syllable }
+import ../model { part_count }
+import ../tally { Tally }
 
 pub type Moves { joined: List<Tally>, left: List<Tally>, pub measured: Size = 0 }
 
