@@ -13,8 +13,8 @@ fn expect_plain_answer(
   held: [Bool] = [],
 ) {
   expected = plain.k_means(syllables, plain_centres(start), held, max_rounds)
-  expect answer_of(run_sorted(syllables, start, held, max_rounds, share_size)) == expected
-  expect answer_of(run_unsorted(syllables, start, held, max_rounds, share_size)) == expected
+  expect answer_of(sorted.run(syllables, start, held, max_rounds, share_size)) == expected
+  expect answer_of(unsorted.run(syllables, start, held, max_rounds, share_size)) == expected
 }
 
 // Each feature is one of `levels` evenly spaced values from 0 to 255, so few levels give many ties.
@@ -106,7 +106,7 @@ test "shares of several batches get the plain answer" {
 test "most distances are skipped once the centres settle" {
   syllables = simulated.song(2000, kinds: 4, seed: 2)
   start = syllables[..4].map(point_of)
-  method = each(run_sorted, run_unsorted)
+  method = each(sorted.run, unsorted.run)
   (early, late) = (method(syllables, start, [], 3, 2000), method(syllables, start, [], 50, 2000))
   expect method(syllables, start, [], 0, 2000).measured == 2000
   expect late.is_settled and late.rounds > early.rounds
@@ -117,8 +117,8 @@ test "sorting and labelling take three bytes for each syllable" {
   syllables: List<Syllable> = List.filled_by(8192, i => [u8(i % 16), 0, 0, 0])
   start = syllables[..2].map(point_of)
   twice = syllables + syllables
-  small = sim.bytes_allocated(() => { _ = run_sorted(syllables, start, [], 0, twice.size) })
-  large = sim.bytes_allocated(() => { _ = run_sorted(twice, start, [], 0, twice.size) })
+  small = sim.bytes_allocated(() => { _ = sorted.run(syllables, start, [], 0, twice.size) })
+  large = sim.bytes_allocated(() => { _ = sorted.run(twice, start, [], 0, twice.size) })
   expect large - small == 3 * syllables.size
 }
 
@@ -126,7 +126,7 @@ test "each unsorted syllable takes three bytes, however many rounds there are" {
   syllables = simulated.song(2000, kinds: 4, seed: 2)
   start = syllables[..4].map(point_of)
   twice = syllables + syllables
-  small = sim.bytes_allocated(() => { _ = run_unsorted(syllables, start, [], 5, 4000) })
-  large = sim.bytes_allocated(() => { _ = run_unsorted(twice, start, [], 5, 4000) })
+  small = sim.bytes_allocated(() => { _ = unsorted.run(syllables, start, [], 5, 4000) })
+  large = sim.bytes_allocated(() => { _ = unsorted.run(twice, start, [], 5, 4000) })
   expect large - small == 3 * 2000
 }
