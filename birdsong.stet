@@ -5,9 +5,9 @@ pub module
 
 import ./core/geometry
 import ./core/model { final_scatter, is_scatter, nth_seed }
+import ./core/repertoire { repertoire_of }
 import ./core/rounds
 import ./core/scatter
-import ./core/search
 import ./core/seeding/seeding
 import ./core/tries { best_seed }
 
@@ -21,7 +21,7 @@ pub type Coordinate = geometry.Coordinate
 
 pub const steps_per_unit = geometry.steps_per_unit
 
-pub type Repertoire = search.Repertoire
+pub type Repertoire = repertoire.Repertoire
 
 pub type ClusterCount = Int where 1 <= it <= geometry.max_clusters
 pub type ThreadCount = Int where it >= 1
@@ -110,8 +110,8 @@ pub fn cluster(syllables: [Syllable], options: Options = Options {}) -> Repertoi
   // Scatter is exact, and one try doesn't measure it for a caller who doesn't ask.
   claim if options.tries == 1 and not options.with_scatter { scatter.by_cluster never called }
   claim if succeeds {
-    if result.scatter is some(sums) {
-      options.with_scatter and is_scatter(sums, syllables, result.centres)
+    if result.scatter is some(each) {
+      options.with_scatter and is_scatter(each, syllables, result.centres)
     } else {
       not options.with_scatter
     }
@@ -138,15 +138,14 @@ pub fn cluster(syllables: [Syllable], options: Options = Options {}) -> Repertoi
   per_share = share_size(syllables.size, options.threads)
   seed = best_seed(syllables, options.clusters, known, held, options.seed, options.tries, per_share)
   start = seeding.starting_centres(syllables, options.clusters, seed, known)
-  var found = rounds.run(syllables, start, held, options.max_rounds, per_share)
-  found.seed = seed
-  found.scatter = if options.with_scatter {
-    scatter.by_cluster(syllables, found.centres, found.labels, per_share)
+  found = rounds.run(syllables, start, held, options.max_rounds, per_share)
+  sums: List<i128>? = if options.with_scatter {
+    scatter.by_cluster(syllables, found.outcome.centres, found.labels, per_share)
   } else {
     none
   }
 
-  found
+  repertoire_of(found, seed, sums)
 }
 
 // A share is done by one thread, so limiting the shares limits the threads.

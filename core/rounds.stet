@@ -2,7 +2,7 @@
 // keeps its own sums for its share of the syllables, and they're merged when the round ends.
 
 import ./geometry { Point, Syllable }
-import ./search { Repertoire }
+import ./search { Clustering }
 import ./sorted/grid
 import ./sorted/sorted
 import ./unsorted/unsorted
@@ -14,7 +14,7 @@ pub fn run(
   held: [Bool],
   max_rounds: Size,
   share_size: Size,
-) -> Repertoire {
+) -> Clustering {
   require share_size >= 1
   proved require start.size >= 1
   claim result.is_k_means(syllables, start, held, max_rounds)

@@ -1,6 +1,7 @@
 import random
 import sim
 import ./geometry { point_of }
+import ./repertoire { repertoire_of }
 import ../simulated
 import ../tests/compare { answer_of, plain_centres }
 import ../tests/plain
@@ -13,8 +14,9 @@ fn expect_plain_answer(
   held: [Bool] = [],
 ) {
   expected = plain.k_means(syllables, plain_centres(start), held, max_rounds)
-  expect answer_of(sorted.run(syllables, start, held, max_rounds, share_size)) == expected
-  expect answer_of(unsorted.run(syllables, start, held, max_rounds, share_size)) == expected
+  by_cell = sorted.run(syllables, start, held, max_rounds, share_size)
+  as_it_came = unsorted.run(syllables, start, held, max_rounds, share_size)
+  for found in [by_cell, as_it_came] { expect answer_of(repertoire_of(found, 0, none)) == expected }
 }
 
 // Each feature is one of `levels` evenly spaced values from 0 to 255, so few levels give many ties.
@@ -78,8 +80,9 @@ test "held centres with many ties get the plain answer" (
 test "a held centre stays put while a free one moves" {
   syllables: List<Syllable> = [[10, 0, 0, 0], [90, 0, 0, 0]]
   start: List<Point> = [[1, 0, 0, 0], [6001, 0, 0, 0]]
-  expect run(syllables, start, [true], 9, 1).centres == [start[0], point_of(syllables[1])]
-  expect run(syllables, start, [false, true], 9, 1).centres == [point_of(syllables[0]), start[1]]
+  expect run(syllables, start, [true], 9, 1).outcome.centres == [start[0], point_of(syllables[1])]
+  expect run(syllables, start, [false, true], 9, 1).outcome.centres
+    == [point_of(syllables[0]), start[1]]
 }
 
 test "every label can be used" {
@@ -91,11 +94,11 @@ test "every label can be used" {
 test "an empty cluster keeps its centre, and can win syllables later" {
   syllables: List<Syllable> = [[10, 0, 0, 0], [90, 0, 0, 0]]
   start = [point_of([10, 0, 0, 0]), point_of([10, 0, 0, 0]), point_of([0, 0, 0, 255])]
-  expect run(syllables, start, [], 0, 1).sizes == [2, 0, 0]
+  expect run(syllables, start, [], 0, 1).outcome.sizes == [2, 0, 0]
 
   found = run(syllables, start, [], 9, 1)
   expect found.labels == [1, 0]
-  expect found.centres[2] == start[2]
+  expect found.outcome.centres[2] == start[2]
 }
 
 test "shares of several batches get the plain answer" {
@@ -107,8 +110,9 @@ test "most distances are skipped once the centres settle" {
   syllables = simulated.song(2000, kinds: 4, seed: 2)
   start = syllables[..4].map(point_of)
   method = each(sorted.run, unsorted.run)
-  (early, late) = (method(syllables, start, [], 3, 2000), method(syllables, start, [], 50, 2000))
-  expect method(syllables, start, [], 0, 2000).measured == 2000
+  early = method(syllables, start, [], 3, 2000).outcome
+  late = method(syllables, start, [], 50, 2000).outcome
+  expect method(syllables, start, [], 0, 2000).outcome.measured == 2000
   expect late.is_settled and late.rounds > early.rounds
   expect late.measured - early.measured < 2000 * (late.rounds - early.rounds) / 2
 }

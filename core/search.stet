@@ -4,33 +4,31 @@ import ./geometry { Point, Syllable }
 import ./model { are_labelled, centres_after, count_part, is_settled_after, next_centre, total }
 import ./tally { Tally, are_totals }
 
-pub data Repertoire {
-  labels: List<u8>,  // For each syllable, the index of its nearest centre.
+// Where the rounds ended. These fields become the Repertoire's of the same names.
+pub data Outcome {
   centres: List<Point>,
-  sizes: List<Size>,  // For each centre, how many syllables have its label.
-  rounds: Size,       // How many times the centres moved.
-  is_settled: Bool,   // False if another round would move them again.
-  measured: Size,     // How many times a syllable's distances were measured, and not skipped.
-  seed: Int = 0,      // One try with this seed gives this repertoire.
-
-  // For each centre, the sum of its syllables' squared distances from it, in squared steps. It's
-  // none unless it was asked for.
-  scatter: List<i128>? = none,
+  sizes: List<Size>,
+  rounds: Size,
+  is_settled: Bool,
+  measured: Size,
 }
 
+// What a method returns. The labels are those of the outcome's centres.
+pub data Clustering { outcome: Outcome, labels: List<u8> }
+
 // This is the answer that measuring every distance in every round gives.
-pub spec fn Repertoire.is_k_means(
+pub spec fn Clustering.is_k_means(
   self,
   syllables: [Syllable],
   start: [Point],
   held: [Bool],
   max_rounds: Int,
 ) -> Bool {
-  @has_true_centres(syllables, start, held, max_rounds)
-    and are_labelled(syllables, @centres, @labels)
+  @outcome.has_true_centres(syllables, start, held, max_rounds)
+    and are_labelled(syllables, @outcome.centres, @labels)
 }
 
-pub spec fn Repertoire.has_true_centres(
+pub spec fn Outcome.has_true_centres(
   self,
   syllables: [Syllable],
   start: [Point],
@@ -75,14 +73,14 @@ pub fn Search.new(start: [Point], held: [Bool], max_rounds: Size) -> Search {
 }
 
 // Moves the free centres to the means of their totals. If the search is over, it instead returns
-// all but the labels.
+// its outcome.
 pub fn Search.end_round(
   edit self,
   totals: [Tally],
   measured: Size,
   syllables: ProofOnly<List<Syllable>>,
   start: ProofOnly<List<Point>>,
-) -> Repertoire? {
+) -> Outcome? {
   proved require @is_on_course(syllables, start, @held, @max_rounds),
     are_totals(totals, syllables, @centres)
   claim @held == old @held, @max_rounds == old @max_rounds
@@ -110,14 +108,7 @@ pub fn Search.end_round(
   is_settled = next == @centres
   if is_settled or @rounds == @max_rounds {
     sizes: List<Size> = totals.map(each => each.count)
-    return Repertoire {
-      labels: [],
-      centres: @centres,
-      sizes,
-      rounds: @rounds,
-      is_settled,
-      measured: @measured,
-    }
+    return Outcome { centres: @centres, sizes, rounds: @rounds, is_settled, measured: @measured }
   }
 
   @before = replace(edit @centres, next)

@@ -5,6 +5,7 @@ import ./geometry { Point, Syllable }
 import ./model { final_scatter, nth_seed, settled_centres_stay }
 import ./rounds
 import ./scatter
+import ./search { Clustering }
 import ./seeding/seeding { starting_centres }
 
 // A try is judged once it has settled. If it were judged at the caller's cap, the cap would decide
@@ -68,10 +69,10 @@ fn settled_scatter(syllables: [Syllable], start: [Point], held: [Bool], share_si
   proved require start.size >= 1
   claim result == final_scatter(syllables, start, held)
 
-  found = rounds.run(syllables, start, held, no_cap, share_size)
-  proof if found.is_settled {
-    settled_centres_stay(syllables, start, held, found.rounds, no_cap)
+  Clustering { outcome, labels } = rounds.run(syllables, start, held, no_cap, share_size)
+  proof if outcome.is_settled {
+    settled_centres_stay(syllables, start, held, outcome.rounds, no_cap)
   }
 
-  scatter.by_cluster(syllables, found.centres, found.labels, share_size).sum()
+  scatter.by_cluster(syllables, outcome.centres, labels, share_size).sum()
 }

@@ -1,8 +1,7 @@
 // Puts the package's values in the plain version's terms.
 
-import birdsong { Options, Syllable }
+import birdsong { Options, Repertoire, Syllable }
 import ../core/geometry { Point }
-import ../core/search { Repertoire }
 import ./plain
 import ./plain_seeding
 

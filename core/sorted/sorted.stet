@@ -5,7 +5,7 @@ part proofs/sorted
 
 import ../geometry { Point, Syllable }
 import ../model { label_of, part_count, total }
-import ../search { Repertoire, Search }
+import ../search { Clustering, Outcome, Search }
 import ../tally { Tally, are_totals }
 import ./grid { Grid }
 import ./scoring
@@ -18,25 +18,24 @@ pub fn run(
   held: [Bool],
   max_rounds: Size,
   share_size: Size,
-) -> Repertoire {
+) -> Clustering {
   require share_size >= 1
   proved require start.size >= 1
   claim result.is_k_means(syllables, start, held, max_rounds)
 
   // The grid is freed before the labels are made, so the two never take memory together.
-  var found =
+  outcome =
     settle_on_grid(syllables, start, held, max_rounds, max(syllables.size.ceil_div(share_size), 1))
   var labels = blank_labels(syllables.size, share_size)
   labels.parallel_chunks(share_size, (at, edit own) => {
     invariant every i in 0..min(at, syllables.size) {
-      labels[i] == label_of(syllables[i], found.centres)
+      labels[i] == label_of(syllables[i], outcome.centres)
     }
 
-    scoring.label_all(syllables[at..at + own.size], found.centres, edit own)
+    scoring.label_all(syllables[at..at + own.size], outcome.centres, edit own)
   })
 
-  found.labels = labels
-  found
+  Clustering { outcome, labels }
 }
 
 fn settle_on_grid(
@@ -45,7 +44,7 @@ fn settle_on_grid(
   held: [Bool],
   max_rounds: Size,
   threads: Size,
-) -> Repertoire {
+) -> Outcome {
   proved require start.size >= 1
   claim result.has_true_centres(syllables, start, held, max_rounds)
 
@@ -70,7 +69,7 @@ fn settle_on_grid(
       shares.parallel_each((_, edit own) => own.clear())
 
       // Those that the last round skipped are about to be measured for their labels.
-      return Repertoire { ..found, measured: found.measured + syllables.size - measured }
+      return Outcome { ..found, measured: found.measured + syllables.size - measured }
     }
   }
 }

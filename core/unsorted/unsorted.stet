@@ -7,7 +7,7 @@ import parallel
 import ../bounds { drift_of }
 import ../geometry { Point, Syllable }
 import ../model { earlier_total, part_count, share_of, total }
-import ../search { Repertoire, Search }
+import ../search { Clustering, Search }
 import ../tally { Tally }
 import ./labelling
 import ./measuring { are_marked, is_marked }
@@ -19,7 +19,7 @@ pub fn run(
   held: [Bool],
   max_rounds: Size,
   share_size: Size,
-) -> Repertoire {
+) -> Clustering {
   require share_size >= 1
   proved require start.size >= 1
   claim result.is_k_means(syllables, start, held, max_rounds)
@@ -52,7 +52,7 @@ pub fn run(
 
     measured = all_moves.sum(moves => Int(moves.measured))
     if search.end_round(totals, measured, proof_only(syllables), proof_only(start)) is some(found) {
-      return Repertoire { ..found, labels }
+      return Clustering { outcome: found, labels }
     }
   }
 }
