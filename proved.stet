@@ -3,8 +3,8 @@
 
 import ./birdsong { Centre, Options, Repertoire, Syllable, ThreadCount, cluster }
 import ./core/model {
-  are_labelled, beats, centres_after, count_part, final_scatter, is_held, is_settled_after,
-  label_of, next_centre, nth_seed, scatter_of, settled_centres_stay, total,
+  are_labelled, beats, centres_after, centres_of, count_part, final_scatter, held_of, is_held,
+  is_settled_after, label_of, next_centre, nth_seed, scatter_of, settled_centres_stay, total,
 }
 import ./core/seeding/seeding { starting_centres }
 
@@ -32,8 +32,8 @@ pub proof fn threads_change_nothing(
       a,
       b,
       syllables,
-      starting_centres(syllables, options.clusters, a.seed, known_of(options)),
-      held_of(options),
+      starting_centres(syllables, options.clusters, a.seed, options.known),
+      held_of(options.known),
       options.max_rounds,
     )
   }
@@ -138,7 +138,7 @@ pub proof fn settled_centres_are_means(
 
   if cluster(syllables, options) returns found and found.is_settled and found.sizes[label] > 0 {
     totals_go_by_label(syllables, found.centres, found.labels, label, f)
-    held = held_of(options)
+    held = held_of(options.known)
     prove found.centres[label] == next_centre(syllables, found.centres, held, label)
     next_centre_is_rounded(syllables, found.centres, held, label, f)
   }
@@ -161,8 +161,8 @@ pub proof fn held_centres_come_back(syllables: [Syllable], options: Options, lab
   }
 
   if cluster(syllables, options) returns found and holds(options, label) {
-    start = starting_centres(syllables, options.clusters, found.seed, known_of(options))
-    held_centres_stay(syllables, start, held_of(options), found.rounds, label)
+    start = starting_centres(syllables, options.clusters, found.seed, options.known)
+    held_centres_stay(syllables, start, held_of(options.known), found.rounds, label)
   }
 }
 
@@ -171,8 +171,8 @@ pub proof fn holding_all_takes_no_rounds(syllables: [Syllable], options: Options
   claim if cluster(syllables, options) returns found { found.is_settled and found.rounds == 0 }
 
   if cluster(syllables, options) returns found {
-    start = starting_centres(syllables, options.clusters, found.seed, known_of(options))
-    prove is_settled_after(syllables, start, held_of(options), 0)
+    start = starting_centres(syllables, options.clusters, found.seed, options.known)
+    prove is_settled_after(syllables, start, held_of(options.known), 0)
   }
 }
 
@@ -187,7 +187,7 @@ pub proof fn stopping_loses_nothing(
   require max_rounds == first.max_rounds + second.max_rounds, second.clusters == first.clusters
   require every label in 0..first.clusters { holds(second, label) == holds(first, label) }
   claim if cluster(syllables, first) returns stopped
-      and known_of(second) == stopped.centres
+      and centres_of(second.known) == stopped.centres
       and cluster(syllables, second) returns resumed
       and cluster(syllables, Options { ..first, max_rounds }) returns whole {
     resumed.labels == whole.labels
@@ -198,19 +198,19 @@ pub proof fn stopping_loses_nothing(
   }
 
   if cluster(syllables, first) returns stopped
-      and known_of(second) == stopped.centres
+      and centres_of(second.known) == stopped.centres
       and cluster(syllables, second) returns resumed
       and cluster(syllables, Options { ..first, max_rounds }) returns whole {
     the_same_seed_wins(syllables, first, Options { ..first, max_rounds })
-    start = starting_centres(syllables, first.clusters, stopped.seed, known_of(first))
+    start = starting_centres(syllables, first.clusters, stopped.seed, first.known)
     runs_join(
       stopped,
       resumed,
       whole,
       syllables,
       start,
-      held_of(first),
-      held_of(second),
+      held_of(first.known),
+      held_of(second.known),
       first.max_rounds,
       second.max_rounds,
     )
@@ -231,9 +231,6 @@ pub proof fn scatter_is_exact(syllables: [Syllable], options: Options, label: Si
     scatter_goes_by_label(syllables, found.centres, found.labels, label)
   }
 }
-
-spec fn known_of(options: Options) -> [Centre] { options.known.map(each => each.centre) }
-spec fn held_of(options: Options) -> [Bool] { options.known.map(each => each.is_held) }
 
 spec fn holds(options: Options, label: Int) -> Bool {
   0 <= label < options.known.size and options.known[label].is_held
@@ -332,13 +329,13 @@ proof fn settled_scatter_is_final(syllables: [Syllable], options: Options) {
   claim if cluster(syllables, options) returns found
       and found.is_settled
       and found.scatter is some(sums) {
-    start = starting_centres(syllables, options.clusters, found.seed, known_of(options))
-    sums.sum() == final_scatter(syllables, start, held_of(options))
+    start = starting_centres(syllables, options.clusters, found.seed, options.known)
+    sums.sum() == final_scatter(syllables, start, held_of(options.known))
   }
 
   if cluster(syllables, options) returns found and found.is_settled {
-    start = starting_centres(syllables, options.clusters, found.seed, known_of(options))
-    settled_centres_stay(syllables, start, held_of(options), found.rounds, 1 << 56)
+    start = starting_centres(syllables, options.clusters, found.seed, options.known)
+    settled_centres_stay(syllables, start, held_of(options.known), found.rounds, 1 << 56)
   }
 }
 

@@ -2,6 +2,7 @@
 // here calls its code. Numbers are exact, so nothing here can overflow.
 
 import ./geometry { Coordinate, Point, Syllable }
+import ./request { Known }
 
 // The squared distance from a syllable to a centre, in 64ths of a unit.
 pub spec fn squared(syllable: Syllable, centre: Point) -> Int {
@@ -109,6 +110,10 @@ pub spec fn mean(syllables: [Syllable], centres: [Point], label: Int, f: Int) ->
   proof totals_are_limited(syllables, centres, label, f)
   i16((128 * total(syllables, centres, label, f) + count) / (2 * count))
 }
+
+// The model needs only where a run starts, and which of its first centres are held.
+pub spec fn centres_of(known: [Known]) -> [Point] { known.map(each => each.centre) }
+pub spec fn held_of(known: [Known]) -> [Bool] { known.map(each => each.is_held) }
 
 // The labels past the end of `held` are free.
 pub spec fn is_held(held: [Bool], label: Int) -> Bool { 0 <= label < held.size and held[label] }

@@ -6,6 +6,11 @@ import ../simulated
 import ../tests/compare { answer_of, plain_centres }
 import ../tests/plain
 
+// The first of these centres are known, and `held` says which of those are held.
+fn known_among(start: [Point], held: [Bool]) -> List<Known> {
+  List.filled_by(held.size, label => Known { centre: start[label], is_held: held[label] })
+}
+
 fn expect_plain_answer(
   syllables: [Syllable],
   start: [Point],
@@ -14,8 +19,9 @@ fn expect_plain_answer(
   held: [Bool] = [],
 ) {
   expected = plain.k_means(syllables, plain_centres(start), held, max_rounds)
-  by_cell = sorted.run(syllables, start, held, max_rounds, share_size)
-  as_it_came = unsorted.run(syllables, start, held, max_rounds, share_size)
+  known = known_among(start, held)
+  by_cell = sorted.run(syllables, start, known, max_rounds, share_size)
+  as_it_came = unsorted.run(syllables, start, known, max_rounds, share_size)
   for found in [by_cell, as_it_came] { expect answer_of(repertoire_of(found, 0, none)) == expected }
 }
 
@@ -80,9 +86,11 @@ test "held centres with many ties get the plain answer" (
 test "a held centre stays put while a free one moves" {
   syllables: List<Syllable> = [[10, 0, 0, 0], [90, 0, 0, 0]]
   start: List<Point> = [[1, 0, 0, 0], [6001, 0, 0, 0]]
-  expect run(syllables, start, [true], 9, 1).outcome.centres == [start[0], point_of(syllables[1])]
-  expect run(syllables, start, [false, true], 9, 1).outcome.centres
-    == [point_of(syllables[0]), start[1]]
+  first_held = run(syllables, start, known_among(start, [true]), 9, 1)
+  expect first_held.outcome.centres == [start[0], point_of(syllables[1])]
+
+  second_held = run(syllables, start, known_among(start, [false, true]), 9, 1)
+  expect second_held.outcome.centres == [point_of(syllables[0]), start[1]]
 }
 
 test "every label can be used" {

@@ -1,7 +1,10 @@
 // Moves the centres from round to round, until they settle or reach the cap.
 
 import ./geometry { Point, Syllable }
-import ./model { are_labelled, centres_after, count_part, is_settled_after, next_centre, total }
+import ./model {
+  are_labelled, centres_after, count_part, held_of, is_settled_after, next_centre, total,
+}
+import ./request { Known }
 import ./tally { Tally, are_totals }
 
 // Where the rounds ended. These fields become the Repertoire's of the same names.
@@ -48,7 +51,7 @@ pub spec fn Outcome.has_true_centres(
 pub type Search {
   pub readonly before: List<Point> = [],  // The last round's centres, if there was one.
   pub readonly centres: List<Point>,
-  held: List<Bool>,  // Whether each of the first centres is held. The rest are free.
+  known: List<Known>,  // The first centres, as they were given. The rest are free.
   max_rounds: Size,
   rounds: Size = 0,
   measured: Size = 0,
@@ -63,13 +66,13 @@ pub spec fn Search.is_on_course(
 ) -> Bool {
   @centres == centres_after(syllables, start, held, @rounds)
     and @rounds <= @max_rounds
-    and @held == held
+    and held_of(@known) == held
     and @max_rounds == max_rounds
     and every earlier in 0..@rounds { not is_settled_after(syllables, start, held, earlier) }
 }
 
-pub fn Search.new(start: [Point], held: [Bool], max_rounds: Size) -> Search {
-  Search { centres: start, held, max_rounds }
+pub fn Search.new(start: [Point], known: [Known], max_rounds: Size) -> Search {
+  Search { centres: start, known, max_rounds }
 }
 
 // Moves the free centres to the means of their totals. If the search is over, it instead returns
@@ -81,20 +84,21 @@ pub fn Search.end_round(
   syllables: ProofOnly<List<Syllable>>,
   start: ProofOnly<List<Point>>,
 ) -> Outcome? {
-  proved require @is_on_course(syllables, start, @held, @max_rounds),
+  proved require @is_on_course(syllables, start, held_of(@known), @max_rounds),
     are_totals(totals, syllables, @centres)
-  claim @held == old @held, @max_rounds == old @max_rounds
+  claim @known == old @known, @max_rounds == old @max_rounds
   claim if result is some(found) {
-    found.has_true_centres(syllables, start, @held, @max_rounds) and found.centres == old @centres
+    found.has_true_centres(syllables, start, held_of(@known), @max_rounds)
+      and found.centres == old @centres
   } else {
-    @is_on_course(syllables, start, @held, @max_rounds) and @before == old @centres
+    @is_on_course(syllables, start, held_of(@known), @max_rounds) and @before == old @centres
   }
 
   @measured += measured
 
   // A cluster with no syllables keeps its centre.
   next = List.filled_by(@centres.size, label => {
-    if @held.get(label) == true {
+    if @known.get(label)?.is_held == true {
       @centres[label]
     } else {
       totals[label].mean() else @centres[label]
@@ -102,7 +106,7 @@ pub fn Search.end_round(
   })
 
   prove every label in 0..next.size {
-    next[label] == next_centre(syllables, @centres, @held, label)
+    next[label] == next_centre(syllables, @centres, held_of(@known), label)
   }
 
   is_settled = next == @centres

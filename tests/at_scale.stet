@@ -7,9 +7,8 @@ import random
 import birdsong/simulated
 import ../core/geometry { max_coordinate, point_of }
 import ../core/sorted/grid
-import ./compare { answer_of, plain_best_seed, plain_centres }
+import ./compare { answer_of, plain_best_seed, plain_run }
 import ./plain
-import ./plain_seeding
 
 data Mismatch { name: Text, threads: Int }
 data DifferentWork { name: Text, threads: Int }
@@ -17,10 +16,8 @@ data NotSorted { name: Text }
 data DifferentSong { kinds: Int }
 
 fn check(name: Str, syllables: [Syllable], options: Options) {
-  (known, held) = (options.known.map(each => each.centre), options.known.map(each => each.is_held))
   seed = plain_best_seed(syllables, options)
-  start = plain_seeding.starting_centres(syllables, options.clusters, seed, known)
-  expected = plain.k_means(syllables, plain_centres(start), held, options.max_rounds)
+  expected = plain_run(syllables, options, seed, options.max_rounds)
   scatter = plain.scatter(syllables, expected)
   var work = Set<Size>()
   for threads in [1, 2, 3, 7, 1000] {

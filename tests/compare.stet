@@ -19,15 +19,20 @@ pub fn answer_of(found: Repertoire) -> plain.Answer {
   }
 }
 
+// What the plain versions give for one try with this seed and cap.
+pub fn plain_run(syllables: [Syllable], options: Options, seed: Int, cap: Int) -> plain.Answer {
+  (known, held) = (options.known.map(each => each.centre), options.known.map(each => each.is_held))
+  start = plain_seeding.starting_centres(syllables, options.clusters, seed, known)
+  plain.k_means(syllables, plain_centres(start), held, cap)
+}
+
 // The earliest of the tries' seeds whose plain run settles with the least scatter in all.
 pub fn plain_best_seed(syllables: [Syllable], options: Options) -> Int {
   if options.tries == 1 { return options.seed }
 
-  (known, held) = (options.known.map(each => each.centre), options.known.map(each => each.is_held))
   var seed = options.seed, best = options.seed, least = i128.max_value()
   for _ in 0..options.tries {
-    start = plain_seeding.starting_centres(syllables, options.clusters, seed, known)
-    settled = plain.k_means(syllables, plain_centres(start), held, Int.max_value())
+    settled = plain_run(syllables, options, seed, Int.max_value())
     total = plain.scatter(syllables, settled).sum()
     if total < least { (best, least) = (seed, total) }
     seed = if seed == Int.max_value() { Int.min_value() } else { seed + 1 }

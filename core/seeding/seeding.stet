@@ -7,6 +7,8 @@
 
 import random
 import ../geometry { Point, Syllable, point_of }
+import ../model { centres_of }
+import ../request { Known }
 import ./distinct { best_in_distinct_kind, distant_cost, only_splits_a_kind }
 import ./sample { Candidate, Sample }
 
@@ -22,15 +24,16 @@ pub fn starting_centres(
   syllables: [Syllable],
   count: Size,
   seed: Int,
-  known: [Point] = [],
+  known: [Known] = [],
 ) -> List<Point> {
   require syllables.size >= 1, count >= 1, known.size <= count
-  claim result.size == count, result[..known.size] == known
+  claim result.size == count, result[..known.size] == centres_of(known)
 
-  if known.size == count { return known }
+  var centres = known.map(each => each.centre)
+  if centres.size == count { return centres }
 
   var rng = random.new(seed)
-  var sample = Sample.draw(syllables, known, edit rng), centres = copy known
+  var sample = Sample.draw(syllables, centres, edit rng)
   while centres.size < count {
     next = if centres.is_empty() {
       sample.draw_any(edit rng)

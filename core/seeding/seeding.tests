@@ -79,7 +79,7 @@ test "new centres follow the known ones, and repeat only if they must" (
 ) {
   syllables = [first] + rest + rest
   known = known_among(syllables, steps_away, others)
-  centres = starting_centres(syllables, known.size + spare, seed, known)
+  centres = starting_centres(syllables, known.size + spare, seed, known.map(Known.free))
   expect centres.size == known.size + spare and centres[..known.size] == known
 
   unknown = Set.of(syllables.map(point_of)).difference(Set.of(known))
@@ -99,7 +99,7 @@ test "any known centres get the plain version's new ones" (
 ) {
   syllables = [first] + rest
   known = known_among(syllables, steps_away, [other])
-  expect starting_centres(syllables, known.size + spare, seed, known)
+  expect starting_centres(syllables, known.size + spare, seed, known.map(Known.held))
     == plain_seeding.starting_centres(syllables, known.size + spare, seed, known)
 }
 
@@ -119,12 +119,12 @@ fn song_with_rare_kind(count: Size, rare_width: Int, strays: Size) -> List<Sylla
 test "a rare kind comes before a split of a common one, even if it never varies" {
   set_time_limit(120s)
   song = song_with_rare_kind(each(2001, max_sample_size + 1), each(0, 15), strays: 0)
-  expect starting_centres(song, 2, 1, [[6400; 4]])[1][0] >= 165 * 64
+  expect starting_centres(song, 2, 1, [Known.held([6400; 4])])[1][0] >= 165 * 64
 }
 
 test "a stray or two don't come before a split of a common kind" {
   song = song_with_rare_kind(1001, 0, strays: 2).filter(syllable => syllable[0] != 180)
-  expect squared_distance(starting_centres(song, 2, 1, [[6400; 4]])[1], [6400; 4])
+  expect squared_distance(starting_centres(song, 2, 1, [Known.held([6400; 4])])[1], [6400; 4])
     < (40 * 64).pow(2)
 }
 
@@ -132,5 +132,6 @@ test "a song with a rare kind gets the plain version's new centres" {
   set_time_limit(120s)
   song = song_with_rare_kind(2001, each(0, 15), strays: each(0, 10))
   known: List<Point> = [[6400, 6417, 6380, 6400]]
-  expect starting_centres(song, 3, 2, known) == plain_seeding.starting_centres(song, 3, 2, known)
+  expect starting_centres(song, 3, 2, known.map(Known.free))
+    == plain_seeding.starting_centres(song, 3, 2, known)
 }

@@ -4,7 +4,8 @@
 part proofs/sorted
 
 import ../geometry { Point, Syllable }
-import ../model { label_of, part_count, total }
+import ../model { held_of, label_of, part_count, total }
+import ../request { Known }
 import ../search { Clustering, Outcome, Search }
 import ../tally { Tally, are_totals }
 import ./grid { Grid }
@@ -15,17 +16,17 @@ import ./territory { Round }
 pub fn run(
   syllables: [Syllable],
   start: [Point],
-  held: [Bool],
+  known: [Known],
   max_rounds: Size,
   share_size: Size,
 ) -> Clustering {
   require share_size >= 1
   proved require start.size >= 1
-  claim result.is_k_means(syllables, start, held, max_rounds)
+  claim result.is_k_means(syllables, start, held_of(known), max_rounds)
 
   // The grid is freed before the labels are made, so the two never take memory together.
   outcome =
-    settle_on_grid(syllables, start, held, max_rounds, max(syllables.size.ceil_div(share_size), 1))
+    settle_on_grid(syllables, start, known, max_rounds, max(syllables.size.ceil_div(share_size), 1))
   var labels = blank_labels(syllables.size, share_size)
   labels.parallel_chunks(share_size, (at, edit own) => {
     invariant every i in 0..min(at, syllables.size) {
@@ -41,19 +42,19 @@ pub fn run(
 fn settle_on_grid(
   syllables: [Syllable],
   start: [Point],
-  held: [Bool],
+  known: [Known],
   max_rounds: Size,
   threads: Size,
 ) -> Outcome {
   proved require start.size >= 1
-  claim result.has_true_centres(syllables, start, held, max_rounds)
+  claim result.has_true_centres(syllables, start, held_of(known), max_rounds)
 
   Grid { offsets, patches } = take grid.sort(syllables, threads)
 
   // More shares than this would cost more to merge than they'd gain by evening out the work.
   enough = min(max(64, syllables.size >> 20), patches.size / share.hand_size + 1)
   var shares = share.deal(patches, min(threads, enough), start.size, offsets)
-  var search = Search.new(start, held, max_rounds)
+  var search = Search.new(start, known, max_rounds)
   loop {
     // Between them the shares have the whole song, and each has true totals for the last round.
     invariant are_dealt(shares, offsets, syllables)

@@ -6,7 +6,8 @@ part proofs/unsorted
 import parallel
 import ../bounds { drift_of }
 import ../geometry { Point, Syllable }
-import ../model { earlier_total, part_count, share_of, total }
+import ../model { earlier_total, held_of, part_count, share_of, total }
+import ../request { Known }
 import ../search { Clustering, Search }
 import ../tally { Tally }
 import ./labelling
@@ -16,18 +17,19 @@ import ./moves { Moves }
 pub fn run(
   syllables: [Syllable],
   start: [Point],
-  held: [Bool],
+  known: [Known],
   max_rounds: Size,
   share_size: Size,
 ) -> Clustering {
   require share_size >= 1
   proved require start.size >= 1
-  claim result.is_k_means(syllables, start, held, max_rounds)
+  claim result.is_k_means(syllables, start, held_of(known), max_rounds)
 
   var labels = List.filled(syllables.size, u8(0)), margins = List.filled(syllables.size, u16(0))
-  var totals = List.filled(start.size, Tally.empty()), search = Search.new(start, held, max_rounds)
+  var totals = List.filled(start.size, Tally.empty()), search = Search.new(start, known, max_rounds)
   loop {
-    invariant search.is_on_course(syllables, start, held, max_rounds), totals.size == start.size
+    invariant search.is_on_course(syllables, start, held_of(known), max_rounds),
+      totals.size == start.size
 
     // The labels and margins are true for the last round's centres.
     invariant search.before.is_empty() or are_marked(syllables, search.before, labels, margins)
