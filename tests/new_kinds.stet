@@ -31,7 +31,7 @@ type Shares = even | percent_first(Int) | drawn
 type Place = apart | from_nearest(Int) | from_first(Int)
 
 data TooSeldom { trial: Trial, found: Int }
-data CaseOneMissed { is_held: Bool, found: Int }
+data MissedBesideOneKind { is_held: Bool, found: Int }
 data MissedBesideOverlap { clusters: Int, found: Int }
 
 fn units_apart(a: Centre, b: Centre) -> F64 {
@@ -188,7 +188,7 @@ fn expect_found_beside_one_kind(is_held: Bool) {
   }
 
   Console.print("beside one kind, is_held: {is_held}: found in {found} of 100 runs")
-  if found < 95 { fail CaseOneMissed { is_held, found } }
+  if found < 95 { fail MissedBesideOneKind { is_held, found } }
 }
 
 // One new cluster goes to a rare distinct kind, and only a second to a commoner one that overlaps

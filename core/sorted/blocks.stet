@@ -1,4 +1,4 @@
-// A patch's runs are scattered, and mostly too short for the processor to see them coming. So
+// A patch's runs are far apart, and mostly too short for the processor to see them coming. So
 // they're read in blocks, and each is prefetched a few blocks early.
 
 import ./grid { Run, fits, gathered, piece, runs_fit }
@@ -53,7 +53,7 @@ pub fn cut_into_blocks(runs: [Run], offsets: [u16], edit blocks: List<Block>) {
 }
 
 // Call this before reading `blocks[current]`.
-pub inline fn read_ahead(blocks: [Block], current: Size, offsets: [u16]) {
+pub inline fn prefetch_ahead(blocks: [Block], current: Size, offsets: [u16]) {
   if blocks.get(current + blocks_ahead) is some(block) { prefetch(block, offsets) }
 }
 

@@ -4,7 +4,7 @@
 part proofs/contest
 
 import ./blocks {
-  Block, BlockSize, block_rows, block_size, blocks_fit, cut_into_blocks, in_blocks, read_ahead,
+  Block, BlockSize, block_rows, block_size, blocks_fit, cut_into_blocks, in_blocks, prefetch_ahead,
   spare_lanes,
 }
 import ../bounds { shifts_keep_order }
@@ -220,7 +220,7 @@ simd fn measure_few<n, margin_bytes>(
       invariant margin_bytes == 0
         or are_margins(margins, shift, all_scorers, in_blocks(offsets, blocks[..b]))
 
-      read_ahead(blocks, b, offsets)
+      prefetch_ahead(blocks, b, offsets)
       Block { start, size } = blocks[b]
       own = offsets[start..start + size + lanes]
       edit own_margins = margins[written..written + margin_bytes * (size + lanes)]
@@ -372,7 +372,7 @@ simd fn measure_many<margin_bytes>(
     invariant margin_bytes == 0
       or are_margins(margins, shift, scorers, in_blocks(offsets, blocks[..b]))
 
-    read_ahead(blocks, b, offsets)
+    prefetch_ahead(blocks, b, offsets)
     Block { start, size } = blocks[b]
     own = offsets[start..start + size + lanes]
     edit own_margins = margins[written..written + margin_bytes * (size + lanes)]

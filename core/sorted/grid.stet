@@ -236,7 +236,7 @@ fn sort_stretch(
 }
 
 // Most cells are usually empty, so they're passed over this many at a time.
-const group_size = 16
+const cells_per_group = 16
 
 // Each thread finds the patches of some consecutive cells.
 fn find_patches(sections: [Section], threads: Size, sorted: ProofOnly<Sorted>) -> List<Patch> {
@@ -286,7 +286,7 @@ fn patches_between(
 
   var patches = List<Patch>(), group = first
   while group < end {
-    next = min(group + group_size, end)
+    next = min(group + cells_per_group, end)
     if sections.all(section => start_of(group, section.ends) == section.ends[next - 1]) {
       proof empty_cells_add_nothing(patches, first, group, next, sections, sorted)
     } else {
@@ -407,7 +407,7 @@ fn sort_section(syllables: [Syllable], edit offsets: [u16]) -> List<u32> {
     (place, start) = (start, start + place)
   }
 
-  scatter(syllables, edit places, edit offsets)
+  place_offsets(syllables, edit places, edit offsets)
   places
 }
 
@@ -441,19 +441,19 @@ simd fn count_cells(syllables: [Syllable], edit counts: [u32]) {
 }
 
 // Writes each offset at its cell's place, and moves that place on.
-simd fn scatter(syllables: [Syllable], edit places: [u32], edit offsets: [u16]) {
+simd fn place_offsets(syllables: [Syllable], edit places: [u32], edit offsets: [u16]) {
   require places.size == cell_count
   proved require every cell in 0..cell_count { places[cell] == before_cell(syllables, cell) }
-  claim are_scattered(places, offsets, syllables, syllables.size)
+  claim are_placed(places, offsets, syllables, syllables.size)
 
   var cells = [u16(0); batch_size + write_ahead], batch = [u16(0); batch_size], at: Size = 0
   while at + batch_size + write_ahead <= syllables.size {
-    invariant at <= syllables.size, are_scattered(places, offsets, syllables, at)
+    invariant at <= syllables.size, are_placed(places, offsets, syllables, at)
 
     for k in 0..batch_size + write_ahead { cells[k] = cell_of(syllables[at + k]) }
     for k in 0..batch_size { batch[k] = offset_of(syllables[at + k]) }
     for row in 0..batch_size / lanes {
-      invariant are_scattered(places, offsets, syllables, at + lanes * row)
+      invariant are_placed(places, offsets, syllables, at + lanes * row)
 
       syllables.prefetch(at + lanes * row + read_ahead)
       for k in 0..lanes {
@@ -461,7 +461,7 @@ simd fn scatter(syllables: [Syllable], edit places: [u32], edit offsets: [u16]) 
         offsets.prefetch(Int(places[cells[lanes * row + k + write_ahead]]) + 2)
         spec (old_places, old_offsets) = (places, offsets)
         put(batch[lanes * row + k], edit places[cells[lanes * row + k]], edit offsets)
-        proof one_more_scattered(
+        proof one_more_placed(
           old_places,
           old_offsets,
           places,
@@ -478,7 +478,7 @@ simd fn scatter(syllables: [Syllable], edit places: [u32], edit offsets: [u16]) 
   for i, syllable in syllables[at..] {
     spec (old_places, old_offsets) = (places, offsets)
     put(offset_of(syllable), edit places[cell_of(syllable)], edit offsets)
-    proof one_more_scattered(old_places, old_offsets, places, offsets, syllables, at + i)
+    proof one_more_placed(old_places, old_offsets, places, offsets, syllables, at + i)
   }
 }
 

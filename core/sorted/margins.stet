@@ -62,7 +62,7 @@ pub fn Margins.renew(edit self, patch: Patch, offsets: [u16], reach: u16, edit c
 // Widening the watch reads the whole patch, so it's made to last for about this many more rounds.
 const rounds_ahead = 4
 
-// Measuring this many syllables costs less than finding a patch's scattered runs.
+// Measuring this many syllables costs less than finding all of a patch's runs.
 const few = 64
 const sample_size = 128
 
@@ -114,7 +114,8 @@ pub fn Margins.watch(
   true
 }
 
-const lanes = 32
+// A vector has room for this many offsets, so their margins are read this many at a time.
+const margin_lanes = 32
 const read_ahead = 1024
 
 // Counts how many of the first `size` margins are at most `last`.
@@ -128,9 +129,9 @@ simd fn count_up_to(last: u8, margins: [u8], size: PatchSize) -> Size {
 
     margins.prefetch(at + read_ahead)
     mask = first_lanes(masks.bitmask_x32(k => margins[at + k] <= last), size - at)
-    proof mask_counts(mask, margins, last, at, min(size - at, lanes), 64)
+    proof mask_counts(mask, margins, last, at, min(size - at, margin_lanes), 64)
     count += mask.count_ones()
-    at += lanes
+    at += margin_lanes
   }
 
   count
@@ -143,7 +144,7 @@ simd fn pick(offsets: [u16], runs: [Run], margins: [u8], first: u8, last: u8, ed
 
   for run in runs {
     offsets.prefetch(run.start)
-    offsets.prefetch(run.start + lanes)
+    offsets.prefetch(run.start + margin_lanes)
   }
 
   var done: Size = 0, end = 0
@@ -160,33 +161,42 @@ simd fn pick(offsets: [u16], runs: [Run], margins: [u8], first: u8, last: u8, ed
       invariant picked[..end]
         == selected(earlier + own[..min(at, run.size)], margins, first, last + 1)
 
-      offsets.prefetch(next + at + 2 * lanes)
-      var row = [u16(0); lanes]
-      for k in 0..lanes { row[k] = own[at + k] }
+      offsets.prefetch(next + at + 2 * margin_lanes)
+      var row = [u16(0); margin_lanes]
+      for k in 0..margin_lanes { row[k] = own[at + k] }
       in_range =
         masks.bitmask_x32(k => (own_margins[at + k] >= first) & (own_margins[at + k] <= last))
       wanted = first_lanes(in_range, run.size - at)
-      spec real = min(run.size - at, lanes)
-      proof mask_selects(earlier + own[..at], row, wanted, margins, first, last + 1, real, lanes)
+      spec real = min(run.size - at, margin_lanes)
+      proof mask_selects(
+        earlier + own[..at],
+        row,
+        wanted,
+        margins,
+        first,
+        last + 1,
+        real,
+        margin_lanes,
+      )
       end = append(row, wanted, edit picked, end)
-      at += lanes
+      at += margin_lanes
     }
 
     done += run.size
   }
 }
 
-inline fn append(row: [u16; lanes], mask: u64, edit picked: [u16], end: Int) -> Int {
-  proved require mask < 1 << lanes, 0 <= end <= picked.size
+inline fn append(row: [u16; margin_lanes], mask: u64, edit picked: [u16], end: Int) -> Int {
+  proved require mask < 1 << margin_lanes, 0 <= end <= picked.size
   claim end <= result <= picked.size,
-    picked[..result] == (old picked)[..end] + chosen(row, mask, lanes)
+    picked[..result] == (old picked)[..end] + chosen(row, mask, margin_lanes)
 
   filters.append_selected_u16(row, mask, edit picked, end)
 }
 
 inline fn first_lanes(mask: u32, count: Size) -> u64 {
-  claim result < 1 << lanes
+  claim result < 1 << margin_lanes
   claim every k in 0..64 { has_bit(result, k) == (k < count and has_bit(mask, k)) }
 
-  u64(mask) & ((u64(1) << min(count, lanes)) - 1)
+  u64(mask) & ((u64(1) << min(count, margin_lanes)) - 1)
 }

@@ -220,9 +220,9 @@ inline fn weigh<shift>(halves: [u16; 2 * lanes], pair: [DuelWeight; 2]) -> [Term
 // A table of this many labels fits in one vector, where looking them up is several times faster.
 const few_clusters = 32
 
-// Each scorer is loaded once for this many rows.
-const block_rows = 4
-const block_size = block_rows * lanes
+// Each scorer is loaded once for a tile of this many rows.
+const tile_rows = 4
+const tile_size = tile_rows * lanes
 const read_ahead = 1024
 
 // Sets each syllable's label to that of its nearest centre.
@@ -232,9 +232,9 @@ pub fn label_all(syllables: [Syllable], centres: [Point], edit labels: [u8]) {
 
   scorers = Scorers.of(centres)
   done = if centres.size <= few_clusters {
-    label_blocks<few_clusters>(syllables, scorers, edit labels)
+    label_tiles<few_clusters>(syllables, scorers, edit labels)
   } else {
-    label_blocks<max_clusters>(syllables, scorers, edit labels)
+    label_tiles<max_clusters>(syllables, scorers, edit labels)
   }
 
   prove every at in 0..done { labels[at] == label_of(syllables[at], centres) }
@@ -245,8 +245,8 @@ pub fn label_all(syllables: [Syllable], centres: [Point], edit labels: [u8]) {
   }
 }
 
-// Labels whole blocks, and returns how many syllables those had.
-simd fn label_blocks<n>(syllables: [Syllable], scorers: Scorers, edit labels: [u8]) -> Size {
+// Labels whole tiles, and returns how many syllables those had.
+simd fn label_tiles<n>(syllables: [Syllable], scorers: Scorers, edit labels: [u8]) -> Size {
   require scorers.labels_by_rank.size <= n, labels.size == syllables.size
   proved require n <= 256, scorers.by_label.size >= 1, scorers.can_find_labels()
   claim result <= syllables.size
@@ -254,9 +254,9 @@ simd fn label_blocks<n>(syllables: [Syllable], scorers: Scorers, edit labels: [u
 
   var by_rank = [u8(0); n], at: Size = 0
   for rank, label in scorers.labels_by_rank { by_rank[rank] = label }
-  while at + block_size <= syllables.size {
-    var features = [Features.of([0; lanes]); block_rows]
-    for r in 0..block_rows {
+  while at + tile_size <= syllables.size {
+    var features = [Features.of([0; lanes]); tile_rows]
+    for r in 0..tile_rows {
       invariant every q in 0..r {
         every k in 0..lanes {
           features[q].row[k] == from_middle(syllables[at + q * lanes + k])
@@ -270,7 +270,7 @@ simd fn label_blocks<n>(syllables: [Syllable], scorers: Scorers, edit labels: [u
     }
 
     ranks = lowest_ranks(scorers.by_label, features)
-    prove every i in 0..block_size {
+    prove every i in 0..tile_size {
       ranks[i] < scorers.labels_by_rank.size
         and scorers.is_lowest(scorers.labels_by_rank[ranks[i]], syllables[at + i])
     } by {
@@ -278,25 +278,25 @@ simd fn label_blocks<n>(syllables: [Syllable], scorers: Scorers, edit labels: [u
     }
 
     // Every rank is below n. The remainder shows the compiler that it's in the table.
-    for k in 0..block_size { labels[at + k] = by_rank[Int(ranks[k]) % n] }
-    at += block_size
+    for k in 0..tile_size { labels[at + k] = by_rank[Int(ranks[k]) % n] }
+    at += tile_size
   }
 
   at
 }
 
-// For each syllable of a block, the rank of the scorer that gives it the lowest score.
-inline fn lowest_ranks(scorers: [Scorer], features: [Features; block_rows]) -> [u8; block_size] {
+// For each syllable of a tile, the rank of the scorer that gives it the lowest score.
+inline fn lowest_ranks(scorers: [Scorer], features: [Features; tile_rows]) -> [u8; tile_size] {
   proved require scorers.size >= 1
-  claim every i in 0..block_size {
+  claim every i in 0..tile_size {
     is_lowest_rank(scorers, features[i / lanes].row[i % lanes], result[i])
   }
 
-  var least = [[i32.max_value(); lanes]; block_rows]
+  var least = [[i32.max_value(); lanes]; tile_rows]
   for done, scorer in scorers {
-    invariant every r in 0..block_rows { are_least(scorers, done, features[r].row, least[r]) }
+    invariant every r in 0..tile_rows { are_least(scorers, done, features[r].row, least[r]) }
 
-    for r in 0..block_rows {
+    for r in 0..tile_rows {
       scores = scorer.scores(features[r])
       spec before = least[r]
       least[r] = lower(least[r], scores)
@@ -304,12 +304,12 @@ inline fn lowest_ranks(scorers: [Scorer], features: [Features; block_rows]) -> [
     }
   }
 
-  var ranks = [u8(0); block_size]
-  for r in 0..block_rows {
+  var ranks = [u8(0); tile_size]
+  for r in 0..tile_rows {
     for k in 0..lanes { ranks[r * lanes + k] = u8(least[r][k] & 255) }
   }
 
-  prove every i in 0..block_size {
+  prove every i in 0..tile_size {
     is_lowest_rank(scorers, features[i / lanes].row[i % lanes], ranks[i])
   } by {
     prove ranks[i] == least[i / lanes][i % lanes] & 255

@@ -7,7 +7,7 @@ fn expect_nearest(syllables: [Syllable], centres: [Point]) {
   expect labels == syllables.map(syllable => nearest(point_of(syllable), centres))
 }
 
-test "whole blocks and the last few are all labelled" {
+test "whole tiles and the last few are all labelled" {
   var rng = random.new(1)
   syllables: List<Syllable> = List.filled_by(400, _ => u32.wrap(rng.next()).le_bytes())
   centres = syllables.last_items(each(1, 7, few_clusters, few_clusters + 1, max_clusters))
@@ -15,7 +15,7 @@ test "whole blocks and the last few are all labelled" {
 }
 
 test "the corners are scored without overflow, and their ties go to the lowest label" {
-  corners: List<Syllable> = List.filled_by(block_size, i => {
+  corners: List<Syllable> = List.filled_by(tile_size, i => {
     [u8(i % 2 * 255), u8(i / 2 % 2 * 255), u8(i / 4 % 2 * 255), u8(i / 8 % 2 * 255)]
   })
 
@@ -23,7 +23,7 @@ test "the corners are scored without overflow, and their ties go to the lowest l
 }
 
 test "a centre that's nearer by the least amount wins" {
-  syllables = List<Syllable>.filled(block_size, [0; 4])
+  syllables = List<Syllable>.filled(tile_size, [0; 4])
   expect_nearest(syllables, [[8193, 0, 0, 0], [8192, 128, 0, 0], [128, 8192, 0, 0]])
 }
 

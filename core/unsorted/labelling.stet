@@ -13,8 +13,10 @@ import ./moves { Moves }
 
 // A batch and its scratch space fit in the fastest cache.
 const batch_size = 2048
-const lanes = 64
 const read_ahead = 1024
+
+// A vector has room for this many labels.
+const label_lanes = 64
 
 // A table of this many u16s fits in one vector, where looking labels up is several times faster.
 const few_clusters = 16
@@ -196,26 +198,26 @@ simd fn loosen<n>(
   for label, drift in drifts { (own[label], rival[label]) = (drift.own, drift.rival) }
 
   var at: Size = 0, count: Size = 0
-  while at + lanes <= labels.size {
+  while at + label_lanes <= labels.size {
     invariant every i in at..labels.size { margins[i] == (old margins)[i] }
     invariant every i in 0..at { margins[i] == loosened((old margins)[i], drifts[labels[i]]) }
     invariant every i in 0..at { margins[i] > 0 or doubts.lists(i, 0, count) }
 
     // This loop mostly waits for memory. A row of margins takes two cache lines.
     labels.prefetch(at + read_ahead)
-    for half in 0..2 { margins.prefetch(at + read_ahead + half * lanes / 2) }
+    for half in 0..2 { margins.prefetch(at + read_ahead + half * label_lanes / 2) }
 
-    var row = [u16(0); lanes]
-    for k in 0..lanes {
+    var row = [u16(0); label_lanes]
+    for k in 0..label_lanes {
       // Every label is below n. The remainder shows the compiler that it's in the table.
       label = Int(labels[at + k]) % n
       row[k] = loosened(margins[at + k], Drift { own: own[label], rival: rival[label] })
     }
 
-    for k in 0..lanes { margins[at + k] = row[k] }
+    for k in 0..label_lanes { margins[at + k] = row[k] }
     var doubtful = masks.bitmask_x64(k => is_in_doubt(row[k]))
     while doubtful != 0 {
-      invariant every i in 0..at + lanes {
+      invariant every i in 0..at + label_lanes {
         margins[i] > 0 or doubts.lists(i, 0, count) or has_bit(doubtful, i - at)
       }
 
@@ -226,7 +228,7 @@ simd fn loosen<n>(
       doubtful = masks.clear_first_set_bit(doubtful)
     }
 
-    at += lanes
+    at += label_lanes
   }
 
   for place in at..labels.size {

@@ -41,7 +41,7 @@ fn nudged(centre: Point, reach: Int, edit rng: random.Rng) -> Point {
 // The margins and drifts are exact here: centres at 110 and 100 steps both move to 104. There are
 // syllables for a row of lanes, and one left over.
 test "a rival with a lower label wins when it draws level" {
-  syllables = List<Syllable>.filled(lanes + 1, [0, 0, 0, 0])
+  syllables = List<Syllable>.filled(label_lanes + 1, [0, 0, 0, 0])
   after: List<Point> = [[104, 0, 0, 0], [0, 104, 0, 0]]
   var labels = List.filled(syllables.size, u8(1))
   var margins = List.filled(syllables.size, u16(10))

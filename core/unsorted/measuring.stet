@@ -7,7 +7,7 @@ import ../model { beats, label_of, square, squared }
 import ../rows { lanes }
 
 // For each lane, the nearest centre's label, and the squared distances to it and to the runner-up.
-type Row { labels: [i32; lanes], least: [i32; lanes], second: [i32; lanes] }
+type Leaders { labels: [i32; lanes], least: [i32; lanes], second: [i32; lanes] }
 
 type Pairs = [i16; 2 * lanes]
 
@@ -42,10 +42,10 @@ pub simd fn measure(
 
   var at: Size = 0
   while at + lanes <= syllables.size {
-    row = measure_row(syllables[at..at + lanes], centres)
-    for k in 0..lanes { labels[at + k] = u8.wrap(row.labels[k]) }
+    leaders = measure_row(syllables[at..at + lanes], centres)
+    for k in 0..lanes { labels[at + k] = u8.wrap(leaders.labels[k]) }
     for k in 0..lanes {
-      margins[at + k] = margin_between(row.least[k], row.second[k])
+      margins[at + k] = margin_between(leaders.least[k], leaders.second[k])
     }
 
     at += lanes
@@ -55,15 +55,15 @@ pub simd fn measure(
   if at < syllables.size {
     var padded: [Syllable; lanes] = [[0; 4]; lanes]
     padded[..syllables.size - at].copy_from(syllables[at..])
-    row = measure_row(padded, centres)
+    leaders = measure_row(padded, centres)
     for k in 0..syllables.size - at {
-      labels[at + k] = u8(row.labels[k])
-      margins[at + k] = margin_between(row.least[k], row.second[k])
+      labels[at + k] = u8(leaders.labels[k])
+      margins[at + k] = margin_between(leaders.least[k], leaders.second[k])
     }
   }
 }
 
-inline fn measure_row(syllables: [Syllable], centres: [Point]) -> Row {
+inline fn measure_row(syllables: [Syllable], centres: [Point]) -> Leaders {
   require syllables.size == lanes, centres.size <= max_clusters
   proved require centres.size >= 1
   claim every k in 0..lanes {
@@ -108,7 +108,7 @@ inline fn measure_row(syllables: [Syllable], centres: [Point]) -> Row {
     leader_is_marked(syllables[k], centres, labels[k], least[k], second[k])
   }
 
-  Row { labels, least, second }
+  Leaders { labels, least, second }
 }
 
 // The claim shows that nothing here wraps. The wrapping operators only save the guards.

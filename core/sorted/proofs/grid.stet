@@ -79,13 +79,7 @@ spec fn are_counted(counts: [u32], syllables: [Syllable], done: Int) -> Bool {
     and every cell in 0..cell_count { counts[cell] == bucket(syllables[..done], cell).size }
 }
 
-spec fn is_scattered(
-  place: Int,
-  offsets: [u16],
-  syllables: [Syllable],
-  done: Int,
-  cell: Int,
-) -> Bool {
+spec fn is_placed(place: Int, offsets: [u16], syllables: [Syllable], done: Int, cell: Int) -> Bool {
   require 0 <= done <= syllables.size
 
   (start, own) = (before_cell(syllables, cell), bucket(syllables[..done], cell))
@@ -95,15 +89,15 @@ spec fn is_scattered(
 }
 
 // The first `done` syllables are in their cells, and each cell's place is just after them.
-spec fn are_scattered(places: [u32], offsets: [u16], syllables: [Syllable], done: Int) -> Bool {
+spec fn are_placed(places: [u32], offsets: [u16], syllables: [Syllable], done: Int) -> Bool {
   opaque
 
   places.size == cell_count
     and 0 <= done <= syllables.size
-    and every cell in 0..cell_count { is_scattered(places[cell], offsets, syllables, done, cell) }
+    and every cell in 0..cell_count { is_placed(places[cell], offsets, syllables, done, cell) }
 }
 
-proof fn one_more_scattered(
+proof fn one_more_placed(
   old_places: [u32],
   old_offsets: [u16],
   places: [u32],
@@ -113,7 +107,7 @@ proof fn one_more_scattered(
 ) {
   require 0 <= done < syllables.size,
     old_places.size == cell_count,
-    are_scattered(old_places, old_offsets, syllables, done)
+    are_placed(old_places, old_offsets, syllables, done)
 
   spec own = cell_number(syllables[done])
 
@@ -121,12 +115,12 @@ proof fn one_more_scattered(
   require every cell in 0..cell_count { places[cell] == old_places[cell] + Int(cell == own) }
   require offsets == old_offsets.with_item_at(old_places[own], offset_number(syllables[done]))
 
-  claim are_scattered(places, offsets, syllables, done + 1)
+  claim are_placed(places, offsets, syllables, done + 1)
 
   written = Int(cell_number(syllables[done]))
   buckets_grow(syllables, written, done + 1)
   prove every cell in 0..cell_count {
-    is_scattered(places[cell], offsets, syllables, done + 1, cell)
+    is_placed(places[cell], offsets, syllables, done + 1, cell)
   } by {
     if cell != written {
       cells_are_apart(syllables, min(cell, written), max(cell, written))

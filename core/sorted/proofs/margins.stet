@@ -38,8 +38,8 @@ proof fn mask_counts(mask: u64, margins: [u8], last: u8, at: Int, real: Int, n: 
 }
 
 // The first `n` lanes of the row that are in the mask.
-spec fn chosen(row: [u16; lanes], mask: u64, n: Int) -> [u16] {
-  require 0 <= n <= lanes
+spec fn chosen(row: [u16; margin_lanes], mask: u64, n: Int) -> [u16] {
+  require 0 <= n <= margin_lanes
   claim result.size == count_ones(mask, n)
 
   if n == 0 {
@@ -51,7 +51,7 @@ spec fn chosen(row: [u16; lanes], mask: u64, n: Int) -> [u16] {
 
 proof fn mask_selects(
   earlier: [u16],
-  row: [u16; lanes],
+  row: [u16; margin_lanes],
   mask: u64,
   margins: [u8],
   from: Int,
@@ -59,8 +59,8 @@ proof fn mask_selects(
   real: Int,
   n: Int,
 ) {
-  require 0 <= n <= lanes, 0 <= real, earlier.size + real <= margins.size
-  require every k in 0..lanes {
+  require 0 <= n <= margin_lanes, 0 <= real, earlier.size + real <= margins.size
+  require every k in 0..margin_lanes {
     has_bit(mask, k) == (k < real and from <= margins[earlier.size + k] < to)
   }
 
