@@ -131,6 +131,10 @@ pub inline fn Territory.prefetch(self) {
 }
 
 // Brings the patch's part of the totals up to date, and returns how many syllables it measured.
+// There are three outcomes, from the cheapest to the dearest:
+// - No contender has moved, or there's only one, so nothing is measured.
+// - The contenders have moved a little, so only the watch list is measured.
+// - The contenders have changed or moved too far, so the whole patch is divided again.
 pub fn Territory.follow(
   edit self,
   edit lookout: Lookout,
@@ -142,31 +146,22 @@ pub fn Territory.follow(
   claim @patch == old @patch, @is_up_to_date(lookout, offsets, round.centres)
   claim have_followed(old worker.totals, worker.totals, @patch.syllables_in(offsets), round)
 
-  needs_survey = is_in_doubt(lookout.survey.margin)
-  if needs_survey {
-    lookout.survey = survey_cell(round, @patch.corner, edit worker.surveyed)
+  // While the last survey's margin lasts, no other centre can reach the cell.
+  is_survey_good = not is_in_doubt(lookout.survey.margin)
+  if is_survey_good and @follow_contenders(lookout, round, offsets, edit worker) is some(measured) {
+    return measured
   }
 
-  if not needs_survey or @has_same_contest(worker.surveyed) {
-    proof if needs_survey {
-      more_may_contend(
-        lookout.survey, worker.surveyed, @lineup.labels, @patch.corner, round.centres,
-      )
+  // Dividing the patch needs a new survey. But if the last one had run out, the new one may find no
+  // new rival, and then the cheap ways haven't been tried yet.
+  lookout.survey = survey_cell(round, @patch.corner, edit worker.surveyed)
+  if not is_survey_good and @has_same_contest(worker.surveyed) {
+    proof more_may_contend(
+      lookout.survey, worker.surveyed, @lineup.labels, @patch.corner, round.centres,
+    )
+    if @follow_contenders(lookout, round, offsets, edit worker) is some(measured) {
+      return measured
     }
-
-    proof survey_covers(lookout.survey, @lineup.labels, @patch.corner, round.centres)
-    if @contenders.size == 1 or @pace(round) == 0 {
-      proof nothing_changes(self, offsets, round)
-      return 0
-    }
-
-    if @watch_doubtful(round, offsets, edit worker.contest) {
-      return @measure_watched(round, offsets, edit worker)
-    }
-  }
-
-  if not needs_survey {
-    lookout.survey = survey_cell(round, @patch.corner, edit worker.surveyed)
   }
 
   whole = @withdraw(round, offsets, edit worker.totals)
@@ -174,6 +169,35 @@ pub fn Territory.follow(
   @deposit(round, offsets, edit worker.totals)
   lookout.contending = @contending()
   if @contenders.size == 1 { 0 } else { @patch.size }
+}
+
+// The two cheap outcomes, for when the survey has ruled out all but the patch's own contenders. It
+// returns how many syllables it measured, or none if the patch has to be divided again.
+inline fn Territory.follow_contenders(
+  edit self,
+  lookout: Lookout,
+  round: Round,
+  offsets: [u16],
+  edit worker: Worker,
+) -> Size? {
+  proved require @holds(offsets, round.before), worker.totals.size == round.centres.size
+  proved require is_surveyed(lookout.survey, @lineup.labels, @patch.corner, round.centres)
+  claim @patch == old @patch, @lineup == old @lineup, worker.surveyed == old worker.surveyed
+  claim if result is none {
+    @holds(offsets, round.before) and worker.totals == old worker.totals
+  } else {
+    @holds(offsets, round.centres)
+      and have_followed(old worker.totals, worker.totals, @patch.syllables_in(offsets), round)
+  }
+
+  proof survey_covers(lookout.survey, @lineup.labels, @patch.corner, round.centres)
+  if @contenders.size == 1 or @pace(round) == 0 {
+    proof nothing_changes(self, offsets, round)
+    return 0
+  }
+
+  if not @watch_doubtful(round, offsets, edit worker.contest) { return none }
+  @measure_watched(round, offsets, edit worker)
 }
 
 inline fn survey_cell(round: Round, corner: Syllable, edit labels: List<u8>) -> Survey {
@@ -227,7 +251,6 @@ fn Territory.withdraw(self, round: Round, offsets: [u16], edit totals: [Tally]) 
     }
   }
 
-  spec own = @patch.syllables_in(offsets)
   proof if round.before.size > 0 {
     all_are_among(@lineup.labels, @patch.corner, round.before, @patch.offsets_in(offsets))
     others_have_none(@lineup.labels, @patch.corner, round.before, @patch.offsets_in(offsets))
@@ -240,7 +263,7 @@ fn Territory.withdraw(self, round: Round, offsets: [u16], edit totals: [Tally]) 
         == if round.before.size == 0 {
           0
         } else {
-          total_among(own, round.before, @lineup.labels[..c], p)
+          total_among(syllables, round.before, @lineup.labels[..c], p)
         }
     }
 
@@ -249,14 +272,14 @@ fn Territory.withdraw(self, round: Round, offsets: [u16], edit totals: [Tally]) 
         totals[label].part(p)
           == (old totals)[label].part(p)
             - if is_among(label, @lineup.labels[..c]) {
-              total(own, round.before, label, p)
+              total(syllables, round.before, label, p)
             } else {
               0
             }
       }
     }
 
-    proof one_more_among(own, round.before, @lineup.labels, c)
+    proof one_more_among(syllables, round.before, @lineup.labels, c)
     proof one_more_label(@lineup.labels, c, round.before.size)
     whole = whole.plus(each.won)
     totals[each.label] = totals[each.label].minus(each.won)
@@ -267,16 +290,16 @@ fn Territory.withdraw(self, round: Round, offsets: [u16], edit totals: [Tally]) 
 
 // Adds the whole patch to the totals.
 fn Territory.deposit(self, round: Round, offsets: [u16], edit totals: [Tally]) {
+  spec syllables = @patch.syllables_in(offsets)
+
   proved require @holds(offsets, round.centres), totals.size == round.centres.size
   claim every label in 0..totals.size {
     every p in 0..part_count {
       totals[label].part(p)
-        == (old totals)[label].part(p)
-          + total(@patch.syllables_in(offsets), round.centres, label, p)
+        == (old totals)[label].part(p) + total(syllables, round.centres, label, p)
     }
   }
 
-  spec own = @patch.syllables_in(offsets)
   proof others_have_none(@lineup.labels, @patch.corner, round.centres, @patch.offsets_in(offsets))
   for c, each in @contenders {
     invariant every label in 0..totals.size {
@@ -284,7 +307,7 @@ fn Territory.deposit(self, round: Round, offsets: [u16], edit totals: [Tally]) {
         totals[label].part(p)
           == (old totals)[label].part(p)
             + if is_among(label, @lineup.labels[..c]) {
-              total(own, round.centres, label, p)
+              total(syllables, round.centres, label, p)
             } else {
               0
             }
