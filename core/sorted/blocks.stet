@@ -14,6 +14,9 @@ pub data Block { start: Size, size: BlockSize }
 const blocks_ahead = 6
 const offsets_per_line = 32
 
+// A block may begin partway through a cache line, and so reach into one more.
+const max_block_lines = block_size / offsets_per_line + 1
+
 pub spec fn in_blocks(offsets: [u16], blocks: [Block]) -> [u16] {
   last = blocks.last() else return []
   in_blocks(offsets, blocks[..blocks.size - 1]) + piece(offsets, last.start, last.size)
@@ -57,8 +60,9 @@ pub inline fn prefetch_ahead(blocks: [Block], current: Size, offsets: [u16]) {
   if blocks.get(current + blocks_ahead) is some(block) { prefetch(block, offsets) }
 }
 
+// A fixed count needs no branch, so a short block asks again for the last line that it will read.
 inline fn prefetch(block: Block, offsets: [u16]) {
-  for line in 0..9 {
+  for line in 0..max_block_lines {
     offsets.prefetch(block.start + min(line * offsets_per_line, block.size + lanes))
   }
 }

@@ -120,10 +120,14 @@ pub fn is_worth_sorting(syllables: [Syllable], clusters: Size) -> Bool {
   syllables.size >= min_sorted and has_enough_cells(syllables, clusters) and is_crowded(syllables)
 }
 
+// This is a prime, so that it seldom keeps step with a song that repeats itself. Even the shortest
+// sorted song gives over a thousand samples, which is four for each cluster that there can be.
+const sample_stride = 61
+
 // This judges by a sample, since a few strays do little to tell the clusters apart.
 fn has_enough_cells(syllables: [Syllable], clusters: Size) -> Bool {
   var is_used = List.filled(cell_count, false), used: Size = 0
-  for at in 0..syllables.size by 61 {
+  for at in 0..syllables.size by sample_stride {
     cell = cell_of(syllables[at])
     used += Int(not is_used[cell])
     is_used[cell] = true
@@ -152,11 +156,15 @@ pub fn sort(syllables: [Syllable], threads: Size) -> Grid {
   sort_in_sections(syllables, section_count(syllables.size, threads), threads)
 }
 
+// A shorter song is sorted in one section, since each needs a table of every cell. The sections
+// double at this size, and again each time that the song is four times as long.
+const min_split_size = 1 << 19
+
 // Each section is sorted by one thread, but adds a run to every cell, which slows the rounds. The
 // two balance when the sections grow as the square root of the syllables.
 fn section_count(count: Size, threads: Size) -> Size {
   var sections: Size = 1
-  while sections * sections <= count >> 19 { sections *= 2 }
+  while sections * sections <= count / min_split_size { sections *= 2 }
 
   // A place in a section is a u32.
   max(min(sections, threads), count.ceil_div(u32.max_value()))

@@ -109,4 +109,6 @@ fn label_shares(
   all_moves
 }
 
+// Only the claims of `relabel` read the last round's centres, so it takes them as a ProofOnly. That
+// has to be made here, since Stet refuses `proof_only` in a function whose closure has a `spec`.
 fn for_proofs(centres: [Point]) -> ProofOnly<List<Point>> { proof_only(centres) }
