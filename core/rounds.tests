@@ -1,6 +1,7 @@
 import random
 import sim
 import ./geometry { point_of }
+import ./helpers { OtherCentres }
 import ./repertoire { repertoire_of }
 import ../simulated
 import ../tests/compare { answer_of, plain_centres }
@@ -36,51 +37,44 @@ fn on_grid(count: Size, levels: Int, edit rng: random.Rng) -> List<Syllable> {
 
 type Few = Int where 1 <= it <= 20
 type ShareSize = Int where 1 <= it <= 300
-type OtherCentres = List<Point> where it.size < 256
 
-test "any syllables and centres get the plain answer" (
+data AnyRun {
   syllables: List<Syllable>,
   first: Point,
   rest: OtherCentres,
   max_rounds: u8,
   share_size: Few,
-) {
-  expect_plain_answer(syllables, [first] + rest, max_rounds, share_size)
 }
 
-test "syllables with many ties get the plain answer" (
-  seed: Int,
-  clusters: Few,
-  share_size: ShareSize,
-) {
-  var rng = random.new(seed)
+fn AnyRun.expect_plain(self, held: [Bool]) {
+  start = [@first] + @rest
+  expect_plain_answer(@syllables, start, @max_rounds, @share_size, held.first_items(start.size))
+}
+
+data TiedRun { seed: Int, clusters: Few, share_size: ShareSize }
+
+fn TiedRun.expect_plain(self, may_hold: Bool) {
+  var rng = random.new(@seed)
   levels = [2, 3, 4, 256][rng.below(4)]
   syllables = on_grid(rng.below(400), levels, edit rng)
-  expect_plain_answer(syllables, on_grid(clusters, levels, edit rng).map(point_of), 20, share_size)
+  start = on_grid(@clusters, levels, edit rng).map(point_of)
+  held: List<Bool> = if may_hold { start.map(_ => rng.below(2) == 0) } else { [] }
+  expect_plain_answer(syllables, start, 20, @share_size, held)
 }
 
-test "any mix of held and free centres gets the plain answer" (
-  syllables: List<Syllable>,
-  first: Point,
-  rest: OtherCentres,
-  held: List<Bool>,
-  max_rounds: u8,
-  share_size: Few,
-) {
-  start = [first] + rest
-  expect_plain_answer(syllables, start, max_rounds, share_size, held.first_items(start.size))
+// Each test gets the same time for its generated runs, so joining these would try fewer inputs.
+test "any syllables and centres get the plain answer" (drawn: AnyRun) { drawn.expect_plain([]) }
+
+test "any mix of held and free centres gets the plain answer" (drawn: AnyRun, held: List<Bool>) {
+  drawn.expect_plain(held)
 }
 
-test "held centres with many ties get the plain answer" (
-  seed: Int,
-  clusters: Few,
-  share_size: ShareSize,
-) {
-  var rng = random.new(seed)
-  levels = [2, 3, 4, 256][rng.below(4)]
-  syllables = on_grid(rng.below(400), levels, edit rng)
-  start = on_grid(clusters, levels, edit rng).map(point_of)
-  expect_plain_answer(syllables, start, 20, share_size, start.map(_ => rng.below(2) == 0))
+test "syllables with many ties get the plain answer" (drawn: TiedRun) {
+  drawn.expect_plain(may_hold: false)
+}
+
+test "held centres with many ties get the plain answer" (drawn: TiedRun) {
+  drawn.expect_plain(may_hold: true)
 }
 
 test "a held centre stays put while a free one moves" {

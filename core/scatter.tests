@@ -1,8 +1,8 @@
+import ./helpers { OtherCentres }
 import ../tests/compare { plain_centres }
 import ../tests/plain
 
 type ShareSize = Int where 1 <= it <= 20
-type OtherCentres = List<Point> where it.size < 256
 
 test "any syllables and centres get the plain scatter, however they're shared" (
   syllables: List<Syllable>,

@@ -1,5 +1,6 @@
 import random
-import ../geometry { Point, max_coordinate, nearest, point_of, squared_distance }
+import ../geometry { Point, nearest, point_of, squared_distance }
+import ../helpers { nudged }
 import ./grid { max_patch_size, padding }
 import ../rows { word_of }
 import ./scoring { Scorers }
@@ -35,15 +36,9 @@ type Few = Int where 1 <= it <= 6
 test "each contender wins the syllables that it's nearest to" (seed: Int, contenders: Few) {
   var rng = random.new(seed)
   corner = (u32.wrap(rng.next()) & 0xf0f0_f0f0).le_bytes()
-  step = [1, 64, 333, 9000][rng.below(4)]
-  centres = List.filled_by(contenders, _ => {
-    var centre = point_of(corner)
-    for edit steps in centre {
-      steps = i16((Int(steps) + 448 + step * rng.between(-3, 3)).clamp(0, max_coordinate))
-    }
-
-    centre
-  })
+  stride = [1, 64, 333, 9000][rng.below(4)]
+  middle = point_of((word_of(corner) + 0x0707_0707).le_bytes())
+  centres = List.filled_by(contenders, _ => nudged(middle, 3, edit rng, stride))
 
   offsets = List.filled_by(450 + padding, _ => u16.wrap(rng.next()))
   runs = List.filled_by(3, r => Run { start: 150 * r, size: rng.below(151) })

@@ -1,5 +1,6 @@
 import random
 import ../geometry { squared_distance }
+import ../helpers { corners }
 
 fn expect_nearest(syllables: [Syllable], centres: [Point]) {
   var labels = List.filled(syllables.size, u8(99))
@@ -15,11 +16,8 @@ test "whole tiles and the last few are all labelled" {
 }
 
 test "the corners are scored without overflow, and their ties go to the lowest label" {
-  corners: List<Syllable> = List.filled_by(tile_size, i => {
-    [u8(i % 2 * 255), u8(i / 2 % 2 * 255), u8(i / 4 % 2 * 255), u8(i / 8 % 2 * 255)]
-  })
-
-  expect_nearest(corners, [point_of(corners[each(0..16)]), point_of(corners[each(0..16)])])
+  tile = List.filled_by(tile_size, at => corners[at % corners.size])
+  expect_nearest(tile, [point_of(corners[each(0..16)]), point_of(corners[each(0..16)])])
 }
 
 test "a centre that's nearer by the least amount wins" {

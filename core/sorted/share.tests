@@ -1,5 +1,6 @@
 import random
-import ../geometry { Point, Syllable, max_coordinate, nearest, point_of }
+import ../geometry { Point, Syllable, nearest, point_of }
+import ../helpers { corners, nudged }
 import ./grid
 
 // Follows the centres through each of these places, and returns how many syllables were measured.
@@ -53,15 +54,6 @@ test "totals stay true as centres creep through crowded cells" (seed: Int) {
   _ = expect_true_totals(syllables, path)
 }
 
-fn nudged(centre: Point, reach: Int, edit rng: random.Rng) -> Point {
-  var moved = centre
-  for edit coordinate in moved {
-    coordinate = i16((Int(coordinate) + rng.between(-reach, reach)).clamp(0, max_coordinate))
-  }
-
-  moved
-}
-
 // Everything is on one line, where the triangle inequality has no slack. The centres' midpoint
 // sweeps across a cell, and stops exactly on each syllable.
 test "a rival with a lower label wins when it draws level" {
@@ -79,10 +71,6 @@ test "a rival with a lower label wins when it draws level" {
 // Scores, reaches and leads are largest when cells and centres are at opposite corners. The small
 // moves keep the one-byte margins in use.
 test "nothing overflows at the corners" {
-  corners: List<Syllable> = List.filled_by(16, i => {
-    [u8(i % 2 * 255), u8(i / 2 % 2 * 255), u8(i / 4 % 2 * 255), u8(i / 8 * 255)]
-  })
-
   corner = each(0..16)
   (far, opposite) = (point_of(corners[corner]), point_of(corners[15 - corner]))
   var beside = far

@@ -1,5 +1,6 @@
 import random
-import ../geometry { max_coordinate, nearest, point_of, squared_distance }
+import ../geometry { nearest, point_of, squared_distance }
+import ../helpers { OtherCentres, nudged }
 
 // How much further the rival is, with both distances rounded outward to whole steps.
 fn whole_gap(point: Point, own: Point, rival: Point) -> Int {
@@ -30,24 +31,14 @@ fn expect_true_survey(syllable: Syllable, centres: [Point]) {
   }
 }
 
-type OtherCentres = List<Point> where it.size < 256
-
 test "a survey holds for any centres" (syllable: Syllable, first: Point, rest: OtherCentres) {
   expect_true_survey(syllable, [first] + rest)
 }
 
 test "a survey holds for centres that crowd around the cell" (syllable: Syllable, seed: Int) {
   var rng = random.new(seed)
-  step = [1, 64, 320][rng.below(3)]
-  centres = List.filled_by(rng.between(1, 40), _ => {
-    var centre = point_of(syllable)
-    for edit steps in centre {
-      steps = i16((Int(steps) + step * rng.between(-9, 9)).clamp(0, max_coordinate))
-    }
-
-    centre
-  })
-
+  stride = [1, 64, 320][rng.below(3)]
+  centres = List.filled_by(rng.between(1, 40), _ => nudged(point_of(syllable), 9, edit rng, stride))
   expect_true_survey(syllable, centres)
 }
 

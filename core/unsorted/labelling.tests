@@ -1,6 +1,7 @@
 import random
 import ../bounds { drift_of }
-import ../geometry { max_coordinate, nearest, point_of, squared_distance }
+import ../geometry { nearest, point_of, squared_distance }
+import ../helpers { nudged }
 
 type Clusters = Int where 1 <= it <= 20
 
@@ -27,15 +28,6 @@ test "labels and margins stay true however the centres move" (seed: Int, cluster
       }
     }
   }
-}
-
-fn nudged(centre: Point, reach: Int, edit rng: random.Rng) -> Point {
-  var moved = centre
-  for edit coordinate in moved {
-    coordinate = i16((Int(coordinate) + rng.between(-reach, reach)).clamp(0, max_coordinate))
-  }
-
-  moved
 }
 
 // The margins and drifts are exact here: centres at 110 and 100 steps both move to 104. There are

@@ -1,6 +1,7 @@
 import random
 import ../bounds { lower_bound }
 import ../geometry { nearest, point_of, squared_distance }
+import ../helpers { corners }
 
 fn expect_nearest(syllables: [Syllable], centres: [Point]) {
   var labels = List.filled(syllables.size, u8(99))
@@ -20,10 +21,6 @@ test "whole rows and the last few are all measured" {
 }
 
 test "the corners are measured without overflow, and their ties go to the lowest label" {
-  corners: List<Syllable> = List.filled_by(16, i => {
-    [u8(i % 2 * 255), u8(i / 2 % 2 * 255), u8(i / 4 % 2 * 255), u8(i / 8 * 255)]
-  })
-
   expect_nearest(corners, [point_of(corners[each(0..16)]), point_of(corners[each(0..16)])])
 }
 
