@@ -69,10 +69,14 @@ fn song_with_strays(
   })
 }
 
-// This counts all that's allocated, even if it's soon freed. The megabyte is for fixed tables.
+// This counts all that's allocated, even if it's soon freed.
+fn bytes_for(song: [Syllable], options: Options) -> Int {
+  sim.bytes_allocated(() => { _ = cluster(song, options) })
+}
+
+// The megabyte is for fixed tables.
 fn expect_few_bytes_each(song: [Syllable], options: Options = Options {}) {
-  bytes = sim.bytes_allocated(() => { _ = cluster(song, Options { ..options, max_rounds: 1 }) })
-  expect bytes <= (1 << 20) + 10 * song.size
+  expect bytes_for(song, Options { ..options, max_rounds: 1 }) <= (1 << 20) + 10 * song.size
 }
 
 test "a song with background noise takes only a few bytes for each syllable" {
@@ -88,10 +92,6 @@ test "known centres and scatter keep to the same few bytes, sorted or not" {
   })
 
   expect_few_bytes_each(song, Options { known, with_scatter: true })
-}
-
-fn bytes_for(song: [Syllable], options: Options) -> Int {
-  sim.bytes_allocated(() => { _ = cluster(song, options) })
 }
 
 test "with no new clusters, more tries cost nothing" {

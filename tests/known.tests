@@ -1,9 +1,9 @@
 // Runs that start from a known repertoire, as a caller sees them.
 
-import birdsong { Centre, Known, NoSyllables, Options, Repertoire, Syllable, TooManyKnown, cluster }
-import random
+import birdsong { Centre, Known, NoSyllables, Options, Repertoire, TooManyKnown, cluster }
 import birdsong/simulated
 import ./helpers { expect_centres, free, held, song_of, with_scatter }
+import ./songs { rare_beside_common }
 
 test "held centres label a song in no rounds, and keep their order" (seed: Int, max_rounds: Size) {
   known: List<Known> = [held(1280), held(0), held(16_001)]
@@ -66,18 +66,8 @@ test "the one unknown syllable is found after a million known ones" {
 
 test "a new kind at one syllable in 200 is found beside a common one" {
   set_time_limit(120s)
-  var rng = random.new(1)
-  song: List<Syllable> = List.filled_by(100_000, at => {
-    var syllable: Syllable = [if at % 200 == 0 { 180 } else { 100 }, 100, 100, 100]
-    for edit feature in syllable {
-      feature = u8((F64(feature) + 10.0 * rng.normal()).round().to_int_clamped(0, 255))
-    }
-
-    syllable
-  })
-
   known = [Known { centre: [6400; 4], is_held: each(true, false) }]
-  found = cluster(song, Options { clusters: 2, known })
+  found = cluster(rare_beside_common(), Options { clusters: 2, known })
   expect 480 <= found.sizes[1] <= 530
   expect (found.centres[1][0] - 180 * 64).abs() <= 64
 }

@@ -6,8 +6,7 @@ import birdsong { Centre, Known, Options, Syllable, TryCount }
 import parallel
 import random
 import ../core/geometry { point_of, squared_distance, steps_per_unit }
-
-const song_size = 100_000
+import ./songs { common_kind, rare_beside_common, rare_kind, sing_near, song_size }
 
 data Trial {
   known_kinds: Int = 11,
@@ -78,15 +77,6 @@ fn draw_weights(trial: Trial, edit rng: random.Rng) -> List<F64> {
       List.filled_by(count, _ => (skew * rng.normal()).exp()).sorted().reversed()
     }
   }
-}
-
-fn sing_near(middle: Syllable, edit rng: random.Rng) -> Syllable {
-  var syllable = middle
-  for edit feature in syllable {
-    feature = u8((F64(feature) + 10.0 * rng.normal()).round().to_int_clamped(0, 255))
-  }
-
-  syllable
 }
 
 fn sing(middles: [Syllable], trial: Trial, edit rng: random.Rng) -> List<Syllable> {
@@ -172,19 +162,13 @@ fn expect_found(trial: Trial, at_least: Int = 95) {
   if found < at_least { fail TooSeldom { trial, found } }
 }
 
-// Every 200th syllable is of the new kind, and all the rest are of one known kind.
 fn expect_found_beside_one_kind(is_held: Bool) {
-  common: Syllable = [100; 4]
-  rare: Syllable = [180, 100, 100, 100]
-  var rng = random.new(1), found = 0
-  song = List.filled_by(song_size, at => {
-    sing_near(if at % 200 == 0 { rare } else { common }, edit rng)
-  })
-
+  song = rare_beside_common()
+  var found = 0
   for seed in 0..100 {
-    known = [Known { centre: point_of(common), is_held }]
+    known = [Known { centre: point_of(common_kind), is_held }]
     answer = birdsong.cluster(song, Options { clusters: 2, seed, known })
-    found += Int(finds(answer.centres[1..], rare) and 480 <= answer.sizes[1] <= 530)
+    found += Int(finds(answer.centres[1..], rare_kind) and 480 <= answer.sizes[1] <= 530)
   }
 
   Console.print("beside one kind, is_held: {is_held}: found in {found} of 100 runs")
@@ -194,19 +178,18 @@ fn expect_found_beside_one_kind(is_held: Bool) {
 // One new cluster goes to a rare distinct kind, and only a second to a commoner one that overlaps
 // the known kind.
 fn expect_distinct_kind_first() {
-  common: Syllable = [100; 4]
   distinct: Syllable = [100, 180, 100, 100]
   overlapping: Syllable = [125, 100, 100, 100]
   var rng = random.new(1)
   song = List.filled_by(song_size, at => {
-    middle = if at % 200 == 0 { distinct } else if at % 10 == 1 { overlapping } else { common }
+    middle = if at % 200 == 0 { distinct } else if at % 10 == 1 { overlapping } else { common_kind }
     sing_near(middle, edit rng)
   })
 
   for clusters in 2..=3 {
     var found = 0
     for seed in 0..100 {
-      known = [Known.held(point_of(common))]
+      known = [Known.held(point_of(common_kind))]
       centres = birdsong.cluster(song, Options { clusters, seed, known }).centres[1..]
       found += Int(finds(centres, distinct) and (clusters == 2 or finds(centres, overlapping)))
     }
