@@ -5,8 +5,8 @@
 
 must only panic explicitly
 
-import ./proofs/gaps { root_down, root_up, squares_keep_order }
 import ./geometry { Point, max_distance, squared_distance }
+import ./proofs/gaps { root_down, root_up, squares_keep_order }
 import ./proofs/triangle { is_within }
 
 // A float only guesses the root. The guess is checked in integers, and if it's on the wrong side

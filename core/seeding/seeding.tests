@@ -1,7 +1,7 @@
-import ../geometry { squared_distance }
-import ./sample { max_sample_size, weights_per_stride }
 import ../../simulated
 import ../../tests/plain_seeding
+import ../geometry { squared_distance }
+import ./sample { max_sample_size, weights_per_stride }
 
 type Few = Int where 1 <= it <= 6
 

@@ -1,8 +1,8 @@
 // A patch's runs are far apart, and mostly too short for the processor to see them coming. So
 // they're read in blocks, and each is prefetched a few blocks early.
 
-import ./grid { Run, fits, gathered, piece, runs_fit }
 import ../rows { lanes }
+import ./grid { Run, fits, gathered, piece, runs_fit }
 
 // An offset's features are at most 15, so their sums over this many rows fit in bytes.
 pub const block_rows = 16

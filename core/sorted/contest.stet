@@ -3,18 +3,18 @@
 
 part proofs/contest
 
+import ../bounds { shifts_keep_order }
+import ../geometry { Syllable, feature_count }
+import ../model { count_part, part_count }
+import ../rows { Row, lanes }
+import ../tally { Tally }
 import ./blocks {
   Block, BlockSize, block_rows, block_size, blocks_fit, cut_into_blocks, in_blocks, prefetch_ahead,
   spare_lanes,
 }
-import ../bounds { shifts_keep_order }
-import ../geometry { Syllable, feature_count }
 import ./grid { Run, gathered, max_patch_size, piece, runs_fit, word_at }
-import ../model { count_part, part_count }
 import ./packed { Lane, Sums, WideSums, Winnings, Word, group_size, is_offset, max_word, word_part }
-import ../rows { Row, lanes }
 import ./scoring { Duel, Features, Scorer }
-import ../tally { Tally }
 
 // A syllable's margin is stored as the runner-up's score less the winner's, without this many low
 // bits, and at most 255. Both of those round it down.

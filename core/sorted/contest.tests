@@ -1,8 +1,8 @@
 import random
 import ../geometry { Point, nearest, point_of, squared_distance }
 import ../helpers { nudged }
-import ./grid { max_patch_size, padding }
 import ../rows { word_of }
+import ./grid { max_patch_size, padding }
 import ./scoring { Scorers }
 
 fn expect_measured(corner: Syllable, offsets: [u16], runs: [Run], centres: [Point]) {

@@ -1,10 +1,10 @@
 // Adds up offsets in vector lanes, with several features to a word. The claims say that each
 // feature's sum is exact, so none carries into the next.
 
-import ./blocks { block_rows }
 import ../geometry { feature_count }
 import ../model { count_part, part_count }
 import ../rows { Row, byte, lanes }
+import ./blocks { block_rows }
 
 // An offset with a byte for each feature.
 pub const max_word = 0x0f0f_0f0f

@@ -8,9 +8,9 @@
 part proofs/scoring
 
 import ../geometry { Point, Syllable, max_clusters, max_coordinate, nearest, point_of }
-import ./grid { is_corner, syllable_at, word_at }
 import ../model { are_labelled, beats, label_of, square, squared }
 import ../rows { Row, byte, halves_of, lanes, row_at, word_of }
+import ./grid { is_corner, syllable_at, word_at }
 
 // Coordinates are taken from the middle of their range, so that a score fits in an i32.
 const middle = 8192

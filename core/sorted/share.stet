@@ -3,9 +3,9 @@
 part proofs/share
 
 import ../geometry { Point, Syllable }
-import ./grid { Patch, are_in, in_patches }
 import ../model { earlier_total, part_count }
 import ../tally { Tally }
+import ./grid { Patch, are_in, in_patches }
 import ./territory {
   Lookout, Round, Territory, Worker, have_followed, is_unchanged, noticing_is_enough,
 }

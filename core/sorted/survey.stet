@@ -4,14 +4,14 @@ part proofs/survey
 
 import masks
 import ../bounds { lower_bound, upper_bound }
-import ../proofs/gaps { gap, root_is_at_least, root_up }
 import ../geometry {
   Coordinate, Point, SquaredDistance, Syllable, feature_count, max_clusters, max_distance,
   pythagoras, squared_gap, steps_per_unit,
 }
-import ./grid { cell_width, is_in_cell }
 import ../model { beats, square, squared }
+import ../proofs/gaps { gap, root_is_at_least, root_up }
 import ../rows { lanes }
+import ./grid { cell_width, is_in_cell }
 
 // How far a syllable can be from the middle of its cell, in steps along one feature.
 const half_width = (cell_width - 1) * steps_per_unit / 2

@@ -4,20 +4,20 @@
 part proofs/territory
 
 import ../bounds { Drift, are_drifts, distance_moved, drift_of, is_in_doubt, loosened, upper_bound }
-import ./contest { Contest, prize }
-import ../proofs/gaps { root_is_at_most, root_up }
 import ../geometry { Point, Syllable, steps_per_unit }
+import ../model { earlier_total, part_count, squared, total }
+import ../proofs/gaps { root_is_at_most, root_up }
+import ../tally { Tally }
+import ./contest { Contest, prize }
 import ./grid { Patch, Run, gathered, is_corner, syllable_at, syllables_at }
+import ./margins { Margins }
 import ./proofs/lineups {
   Lineup, all_are_among, covers, is_among, is_surveyed, lineup_is_true, one_more_among,
   only_watched_change, others_have_none, prizes_add_up, prizes_are_totals, survey_covers,
   survey_lasts, total_among, totals_stay, whole_total, wide_margins_last,
 }
-import ./margins { Margins }
-import ../model { earlier_total, part_count, squared, total }
 import ./scoring { Scorer, Scorers }
 import ./survey { Survey, Surveyor, are_in_order, squared_reach }
-import ../tally { Tally }
 
 // What every thread needs to know about one round's centres.
 pub type Round {

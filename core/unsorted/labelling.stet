@@ -5,10 +5,10 @@ part proofs/labelling
 
 import masks
 import ../bounds { Drift, are_drifts, is_drift, is_in_doubt, loosened }
-import ../proofs/gaps { gap, gap_decides, gap_narrows }
 import ../geometry { Point, Syllable, max_clusters }
-import ./measuring { are_marked, is_marked, measure }
 import ../model { are_labelled, beats, label_of, part, part_count, total, totals_add_up }
+import ../proofs/gaps { gap, gap_decides, gap_narrows }
+import ./measuring { are_marked, is_marked, measure }
 import ./moves { Moves }
 
 // A batch and its scratch space fit in the fastest cache.

@@ -1,9 +1,9 @@
 // Measures the distance from syllables to every centre, with a syllable in each lane of a vector.
 
 import ../bounds { margin_between, upper_bound }
-import ../proofs/gaps { margin_holds, root_is_at_most }
 import ../geometry { Point, Syllable, max_clusters, max_distance, steps }
 import ../model { beats, label_of, square, squared }
+import ../proofs/gaps { margin_holds, root_is_at_most }
 import ../rows { lanes }
 
 // For each lane, the nearest centre's label, and the squared distances to it and to the runner-up.

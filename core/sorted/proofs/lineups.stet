@@ -2,12 +2,12 @@
 // and a syllable's own margin each say to which centre is the nearest.
 
 import ../../bounds { Drift, beyond_doubt, distance_moved, is_drift, last_in_doubt, loosened }
-import ../contest { are_distinct, gain, one_wins, prize, winner, wins }
-import ../../proofs/gaps { gap, gap_decides, gap_narrows, root_up }
 import ../../geometry { Point, Syllable }
+import ../../model { beats, count_part, credit, label_of, part, part_count, squared, total }
+import ../../proofs/gaps { gap, gap_decides, gap_narrows, root_up }
+import ../contest { are_distinct, gain, one_wins, prize, winner, wins }
 import ../grid { is_corner, is_in_cell, syllable_at, syllables_at, word_at }
 import ../margins { Margins, only_watched_count }
-import ../../model { beats, count_part, credit, label_of, part, part_count, squared, total }
 import ../scoring { Scorer, Scorers, scorers_compare_truly }
 import ../survey { Survey, are_in_order }
 
