@@ -69,12 +69,14 @@ pub fn Sample.draw_any(self, edit rng: random.Rng) -> Candidate { @candidate(rng
 // Draws this many candidates by their costs, and returns the one that would leave the least cost in
 // all. It returns none if nothing has a cost.
 pub fn Sample.best_of(self, count: Size, edit rng: random.Rng) -> Candidate? {
-  @draw_by(@costs, count, edit rng).min_by(candidate => @total_cost_with(candidate.syllable))
+  places = draw_places(@costs, count, edit rng)
+  @candidate(try places.min_by(at => @total_cost_with(@syllables[at])))
 }
 
 // Draws this many candidates by their costs, among those that cost at least `least`, if any do.
 pub fn Sample.draw_costly(self, count: Size, least: Cost, edit rng: random.Rng) -> List<Candidate> {
-  @draw_by(@costs.map(cost => if cost >= least { cost } else { 0 }), count, edit rng)
+  weights: List<Cost> = @costs.map(cost => if cost >= least { cost } else { 0 })
+  draw_places(weights, count, edit rng).map(at => @candidate(at))
 }
 
 fn Sample.candidate(self, at: Int) -> Candidate {
@@ -84,11 +86,11 @@ fn Sample.candidate(self, at: Int) -> Candidate {
 // A draw passes over this many weights at a time.
 pub const weights_per_stride = 128
 
-// Each syllable's chance is in proportion to its weight. If they're all 0, nothing is drawn.
-fn Sample.draw_by(self, weights: [Cost], count: Size, edit rng: random.Rng) -> List<Candidate> {
+// Each place's chance is in proportion to its weight. If they're all 0, nothing is drawn.
+fn draw_places(weights: [Cost], count: Size, edit rng: random.Rng) -> List<Int> {
   strides = weights.chunks(weights_per_stride).map(stride => stride.sum(weight => Int(weight)))
   if strides.sum() == 0 { return [] }
-  List.filled_by(count, _ => @candidate(draw_place(weights, strides, edit rng)))
+  List.filled_by(count, _ => draw_place(weights, strides, edit rng))
 }
 
 // `strides` has the sum of each stride's weights.
