@@ -3,8 +3,8 @@
 
 import ./birdsong { Centre, Options, Repertoire, Syllable, ThreadCount, cluster }
 import ./core/model {
-  are_labelled, beats, centres_after, centres_of, count_part, final_scatter, held_of, is_held,
-  is_settled_after, label_of, next_centre, nth_seed, scatter_of, settled_centres_stay, total,
+  are_labelled, beats, centres_after, count_part, final_scatter, held_of, is_held, is_settled_after,
+  label_of, next_centre, nth_seed, scatter_of, settled_centres_stay, total,
 }
 import ./core/seeding/seeding { starting_centres }
 
@@ -187,7 +187,7 @@ pub proof fn stopping_loses_nothing(
   require max_rounds == first.max_rounds + second.max_rounds, second.clusters == first.clusters
   require every label in 0..first.clusters { holds(second, label) == holds(first, label) }
   claim if cluster(syllables, first) returns stopped
-      and centres_of(second.known) == stopped.centres
+      and gives_back(second, stopped.centres)
       and cluster(syllables, second) returns resumed
       and cluster(syllables, Options { ..first, max_rounds }) returns whole {
     resumed.labels == whole.labels
@@ -198,7 +198,7 @@ pub proof fn stopping_loses_nothing(
   }
 
   if cluster(syllables, first) returns stopped
-      and centres_of(second.known) == stopped.centres
+      and gives_back(second, stopped.centres)
       and cluster(syllables, second) returns resumed
       and cluster(syllables, Options { ..first, max_rounds }) returns whole {
     the_same_seed_wins(syllables, first, Options { ..first, max_rounds })
@@ -230,6 +230,11 @@ pub proof fn scatter_is_exact(syllables: [Syllable], options: Options, label: Si
   if cluster(syllables, options) returns found {
     scatter_goes_by_label(syllables, found.centres, found.labels, label)
   }
+}
+
+spec fn gives_back(options: Options, centres: [Centre]) -> Bool {
+  options.known.size == centres.size
+    and every label in 0..centres.size { options.known[label].centre == centres[label] }
 }
 
 spec fn holds(options: Options, label: Int) -> Bool {
